@@ -1,0 +1,23 @@
+expect parse("09:05") == 545
+expect parse(" 9.05 ") == 545
+expect parse("0905") == 545
+expect parse("905") == 545
+expect parse("0000") == 0
+
+test "what isn't a time is refused" {
+  expect parse(each("", "9", "12", "9:5", ":05", "24:00", "12:60", "00905", "-905", "noon", "1é"))
+    is none
+}
+
+test "every time reads back as it's shown" {
+  for time in 0..1440 { expect parse(show(time)) == time }
+}
+
+expect offset_of(at("00:22"), at("23:45")) == 37
+expect offset_of(at("23:30"), at("00:20")) == -50
+expect offset_of(at("08:00"), at("12:00")) == -240
+expect offset_of(at("07:59"), at("12:00")) == 1199
+
+expect show_with_day(at("00:00"), at("23:45")) == "00:00 the next day"
+expect show_with_day(at("23:59"), at("00:20")) == "23:59 the day before"
+expect show_with_day(at("00:00"), at("00:20")) == "00:00"
