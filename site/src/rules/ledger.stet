@@ -1,0 +1,85 @@
+// The account of the delay. It hands out real minutes of the clock, from the pushback backward, so
+// a minute that has gone to one job is out of reach of the next.
+import ./causes { Cause }
+import ./plan { Job }
+
+// A job loses time by starting or arriving late, or by taking too long.
+pub type Fault = lateness | overrun
+
+// The minutes `from..to`, counted from the scheduled departure, which were lost in one job.
+pub data Loss { job: Job, fault: Fault, from: Int, to: Int, cause: Cause? }
+
+pub fn Loss.minutes(self) -> Int { @to - @from }
+
+fn with_cause(loss: Loss) -> Int {
+  if loss.cause is none { 0 } else { loss.minutes() }
+}
+
+fn without_cause(loss: Loss) -> Int {
+  if loss.cause is none { loss.minutes() } else { 0 }
+}
+
+pub type Ledger {
+  pub readonly delay: Int,
+  // The latest comes first.
+  pub readonly losses: List<Loss>,
+  // The latest that the event being traced could have happened, for the flight to leave on time.
+  pub readonly due: Int,
+  // How many minutes after `due` are still to be traced.
+  pub readonly untraced: Int,
+}
+  claim @untraced >= 0
+  claim @losses.sum(with_cause) + @losses.sum(without_cause) + @untraced == @delay
+  claim every loss in @losses { @due + @untraced <= loss.from < loss.to }
+  claim every j in 0..@losses.size {
+    every i in 0..j { @losses[j].to <= @losses[i].from }
+  }
+
+pub fn Ledger.new(delay: Int) -> Ledger {
+  require delay >= 0
+
+  Ledger { delay, losses: [], due: 0, untraced: delay }
+}
+
+pub fn Ledger.assigned(self) -> Int { @losses.sum(with_cause) }
+
+// Minutes that were traced to a job are still unexplained if nobody knows why they were lost.
+pub fn Ledger.unexplained(self) -> Int { @untraced + @losses.sum(without_cause) }
+
+pub fn Ledger.lost_in(self, job: Job) -> Int {
+  @losses.sum(loss => if loss.job == job { loss.minutes() } else { 0 })
+}
+
+pub fn Ledger.untraced_after(self, moment: Int) -> Int {
+  (@due + @untraced - moment).clamp(0, @untraced)
+}
+
+// Puts down to a job all the untraced minutes that came after a moment.
+pub fn Ledger.charge(edit self, job: Job, fault: Fault, after: Int, cause: Cause?) {
+  minutes = @untraced_after(after)
+  if minutes == 0 { return }
+
+  to = @due + @untraced
+  @losses.push(Loss { job, fault, from: to - minutes, to, cause })
+  @untraced -= minutes
+}
+
+// Steps back over minutes that the plan allows for, which are nobody's fault.
+pub fn Ledger.rewind(edit self, minutes: Int) {
+  require minutes >= 0
+
+  @due -= minutes
+}
+
+pub proof fn every_minute_is_counted(ledger: Ledger) {
+  claim ledger.assigned() + ledger.unexplained() == ledger.delay
+  claim ledger.assigned() >= 0 and ledger.unexplained() >= 0
+}
+
+pub proof fn no_minute_is_claimed_twice(ledger: Ledger, minute: Int) {
+  claim every i, a in ledger.losses {
+    every j, b in ledger.losses {
+      if a.from <= minute < a.to and b.from <= minute < b.to { i == j }
+    }
+  }
+}
