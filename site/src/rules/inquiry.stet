@@ -1,0 +1,163 @@
+// The questioning, one answer at a time. It works backward from the pushback, and stops as soon as
+// no minutes are left to trace.
+import ./causes { Cause }
+import ./clock { ClockTime }
+import ./flight { Flight }
+import ./ledger { Ledger }
+import ./plan { Job }
+import ./questions { Answer, Question }
+
+pub type Stage =
+  | departure
+  | waiting(job: Job)
+  | finish(job: Job, waiter: Job)
+  // The waiter could have started at `ready`, and didn't.
+  | handover(job: Job, waiter: Job, ready: Int)
+  | start(job: Job)
+  // At its planned pace, the job would have finished at `expected`.
+  | overrun(job: Job, expected: Int)
+  // The job was late with nothing to wait for, so the chain begins with it.
+  | origin(job: Job)
+  | done
+
+pub data Step { key question: Question, answer: Answer }
+
+pub type Objection = not_allowed | not_late | later_than(Question, ClockTime)
+
+pub type Inquiry {
+  pub readonly flight: Flight,
+  pub readonly stage: Stage,
+  pub readonly steps: List<Step>,
+  pub readonly ledger: Ledger,
+}
+
+pub fn Inquiry.new(flight: Flight) -> Inquiry {
+  Inquiry { flight, stage: :departure, steps: [], ledger: Ledger(0) }
+}
+
+pub fn Inquiry.question(self) -> Question? {
+  match @stage {
+    :departure => :started(:pushback)
+    :waiting(job) => :waited_for(job)
+    :finish(job, _) => :finished(job)
+    :handover(_, waiter, _) => :why_late(waiter)
+    :start(job) => :started(job)
+    :overrun(job, _) => :why_slow(job)
+    :origin(job) => :why_late(job)
+    :done => none
+  }
+}
+
+// How many minutes the answer to the present question will assign.
+pub fn Inquiry.at_stake(self) -> Int {
+  match @stage {
+    :handover(_, _, moment) | :overrun(_, moment) => @ledger.untraced_after(moment)
+    :origin(_) => @ledger.untraced
+    else => 0
+  }
+}
+
+pub fn Inquiry.answer_to(self, question: Question) -> Answer? {
+  @steps.first_where(step => step.question == question)?.answer
+}
+
+pub fn Inquiry.time_of(self, question: Question) -> ClockTime? {
+  if @answer_to(question) is some(:time(time)) { time } else { none }
+}
+
+pub fn Inquiry.objection(self, answer: Answer) -> Objection? {
+  question = @question() else return :not_allowed
+  if not question.allows(answer) { return :not_allowed }
+
+  :time(time) = answer else return none
+  moment = @flight.offset_of(time)
+  if @stage == :departure and moment <= 0 { return :not_late }
+  @conflict(moment)
+}
+
+// Of the times already given that this one can't come after, names the earliest that it does.
+fn Inquiry.conflict(self, moment: Int) -> Objection? {
+  limits = @limits().filter_map(limit => (limit, try @time_of(limit)))
+  (question, time) = try limits.min_by(limit => @flight.offset_of(limit.1))
+  if moment > @flight.offset_of(time) { :later_than(question, time) } else { none }
+}
+
+// A job may begin before the one that it's waiting for has ended, but can't be over first. Nothing
+// can begin before the aircraft is there.
+fn Inquiry.limits(self) -> List<Question> {
+  match @stage {
+    :finish(:inbound, _) => @steps.map(step => step.question)
+    :finish(_, :pushback) => [:started(:pushback)]
+    :finish(_, job) | :start(job) => [:finished(job)]
+    else => []
+  }
+}
+
+pub fn Inquiry.accept(edit self, answer: Answer) {
+  require @objection(answer) is none
+
+  question = @question() else never
+  @steps.push(Step { question, answer })
+  match (@stage, answer) {
+    (_, :time(time)) => @accept_time(@flight.offset_of(time))
+    (_, :cause(cause)) => @accept_cause(cause)
+    (:waiting(job), :job(awaited)) => @stage = :finish(awaited, job)
+    (:waiting(job), :nothing) => @stage = :origin(job)
+    // The trail goes on past an unknown cause, but ends at an unknown time or job.
+    else => if question is :why_late(_) | :why_slow(_) {
+      @accept_cause(none)
+    } else {
+      @stage = :done
+    }
+  }
+}
+
+fn Inquiry.accept_time(edit self, moment: Int) {
+  match @stage {
+    :departure => {
+      @ledger = Ledger(moment)
+      @stage = :waiting(:pushback)
+    }
+    :finish(job, waiter) => {
+      @stage = :handover(job, waiter, moment + @flight.plan.lead(job, waiter))
+      if @at_stake() == 0 { @rewind_to_finish(job, waiter) }
+    }
+    :start(job) => {
+      @stage = :overrun(job, moment + @flight.plan.duration(job))
+      if @at_stake() == 0 { @rewind_to_start(job) }
+    }
+    else => panic("no time was asked for")
+  }
+}
+
+fn Inquiry.accept_cause(edit self, cause: Cause?) {
+  match @stage {
+    :handover(job, waiter, ready) => {
+      @ledger.charge(waiter, :lateness, after: ready, cause: cause)
+      @rewind_to_finish(job, waiter)
+    }
+    :overrun(job, expected) => {
+      @ledger.charge(job, :overrun, after: expected, cause: cause)
+      @rewind_to_start(job)
+    }
+    :origin(job) => {
+      @ledger.charge(job, :lateness, after: @ledger.due, cause: cause)
+      @stage = :done
+    }
+    else => panic("no cause was asked for")
+  }
+}
+
+fn Inquiry.rewind_to_finish(edit self, job: Job, waiter: Job) {
+  @ledger.rewind(@flight.plan.lead(job, waiter))
+  @go_on(if job.is_arrival { :origin(job) } else { :start(job) })
+}
+
+fn Inquiry.rewind_to_start(edit self, job: Job) {
+  @ledger.rewind(@flight.plan.duration(job))
+  @go_on(:waiting(job))
+}
+
+fn Inquiry.go_on(edit self, next: Stage) {
+  @stage = if @ledger.untraced == 0 { :done } else { next }
+}

@@ -1,0 +1,92 @@
+import ./clock
+import ./examples { at, changed, lisbon, long_chain }
+
+fn after_changing(changes: [(Question, Answer)]) -> Inquiry {
+  replay(lisbon, changed(long_chain, changes))
+}
+
+fn losses(inquiry: Inquiry) -> List<Text> {
+  inquiry.ledger.losses.map(loss => {
+    code = loss.cause?.code else "?"
+    "{loss.job.name} {code} {lisbon.clock_at(loss.from)} +{loss.minutes()}"
+  })
+}
+
+test "a chain across midnight is traced back to the inbound aircraft" {
+  inquiry = replay(lisbon, long_chain)
+  expect inquiry.steps.map(step => step.question) == long_chain.keys()
+  expect losses(inquiry) == [
+    "pushback R7 00:18 +4",
+    "boarding P2 00:10 +3",
+    "cleaning C2 23:39 +11",
+    "inbound I2 22:55 +19",
+  ]
+  expect (inquiry.stage, inquiry.ledger.unexplained()) == (:done, 0)
+}
+
+test "cleaning isn't charged for minutes in which boarding had already begun" {
+  inquiry = after_changing([(:finished(:cleaning), at("00:12"))])
+  expect losses(inquiry) == losses(replay(lisbon, long_chain))
+}
+
+test "a job that made up time passes on only what was left" {
+  inquiry =
+    after_changing([(:started(:pushback), at("00:10")), (:finished(:boarding), at("00:05"))])
+  expect losses(inquiry) == ["cleaning C2 23:39 +6", "inbound I2 22:55 +19"]
+}
+
+test "a late job that was done before it was needed isn't asked about further" {
+  inquiry =
+    after_changing([(:waited_for(:pushback), :job(:fueling)), (:finished(:fueling), at("23:40"))])
+  expect losses(inquiry) == ["pushback R7 23:45 +37"]
+  expect inquiry.stage == :done
+}
+
+test "another branch drops the old one, and picks up the answers that they share" {
+  turned = changed(long_chain, [(:waited_for(:boarding), :job(:fueling))])
+  expect replay(lisbon, turned).question() == :finished(:fueling)
+  expect losses(replay(lisbon, turned)) == ["pushback R7 00:18 +4", "boarding P2 00:10 +3"]
+
+  rejoined = changed(turned, [
+    (:finished(:fueling), at("23:50")),
+    (:started(:fueling), at("23:26")),
+    (:why_slow(:fueling), :cause(:pump_fault)),
+    (:waited_for(:fueling), :job(:inbound)),
+  ])
+
+  // Fueling has a minute to spare in the plan, which takes one off the inbound aircraft's 19.
+  expect losses(replay(lisbon, rejoined))[2..] == ["fueling F3 23:38 +12", "inbound I2 22:56 +18"]
+}
+
+test "an unknown cause leaves its own minutes unexplained, and the trail goes on" {
+  inquiry = after_changing([(:why_slow(:cleaning), :unknown)])
+  expect (inquiry.ledger.assigned(), inquiry.ledger.unexplained()) == (26, 11)
+}
+
+test "an unknown time ends the trail" {
+  inquiry = after_changing([(:started(:boarding), :unknown)])
+  expect (inquiry.stage, inquiry.ledger.unexplained()) == (:done, 33)
+}
+
+test "a kept time that has become impossible is asked for again" {
+  inquiry = after_changing([(:started(:pushback), at("00:12"))])
+  expect inquiry.question() == :finished(:boarding)
+  expect inquiry.objection(at("00:13")) == :later_than(:started(:pushback), clock.at("00:12"))
+  expect inquiry.objection(at("00:12")) is none
+}
+
+test "times that can't be true are refused" {
+  (question, time, limit) = each(
+    (Question.started(:boarding), "00:14", Question.finished(:boarding)),
+    (Question.finished(:cleaning), "00:14", Question.finished(:boarding)),
+    (Question.finished(:inbound), "23:27", Question.started(:cleaning)),
+    (Question.finished(:inbound), "00:30", Question.started(:cleaning)),
+  )
+  objection = replay_until(lisbon, long_chain, question).objection(at(time))
+  expect objection is some(:later_than(named, _)) and named == limit
+}
+
+expect Inquiry(lisbon).objection(at("23:45")) == :not_late
+expect Inquiry(lisbon).objection(at("23:46")) is none
+expect Inquiry(lisbon).objection(:unknown) == :not_allowed
+expect after_changing([(:waited_for(:boarding), :job(:boarding))]).stage == :waiting(:boarding)
