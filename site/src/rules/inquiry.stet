@@ -20,6 +20,22 @@ pub type Stage =
   | origin(job: Job)
   | done
 
+// Counts down with each answer, which is why the questions come to an end.
+pub spec fn remaining(stage: Stage) -> Int {
+  claim result >= 0
+
+  match stage {
+    :departure => 5 * Job.all.size + 5
+    :finish(job, _) => 5 * (Job.all.size - Int(job)) + 4
+    :handover(job, _, _) => 5 * (Job.all.size - Int(job)) + 3
+    :start(job) => 5 * (Job.all.size - Int(job)) + 2
+    :overrun(job, _) => 5 * (Job.all.size - Int(job)) + 1
+    :waiting(job) => 5 * (Job.all.size - Int(job))
+    :origin(_) => 1
+    :done => 0
+  }
+}
+
 pub data Step { key question: Question, answer: Answer }
 
 pub type Objection = not_allowed | not_late | later_than(Question, ClockTime)
@@ -93,23 +109,24 @@ fn Inquiry.limits(self) -> List<Question> {
   }
 }
 
-pub fn Inquiry.accept(edit self, answer: Answer) {
+pub fn Inquiry.after(self, answer: Answer) -> Inquiry {
   require @objection(answer) is none
+  claim remaining(result.stage) < remaining(@stage)
+  claim @question() is some(asked) and result.steps == @steps + [Step { question: asked, answer }]
 
-  question = @question() else never
-  @steps.push(Step { question, answer })
+  var next = self
+  next.steps.push(Step { question: @question() else never, answer })
   match (@stage, answer) {
-    (_, :time(time)) => @accept_time(@flight.offset_of(time))
-    (_, :cause(cause)) => @accept_cause(cause)
-    (:waiting(job), :job(awaited)) => @stage = :finish(awaited, job)
-    (:waiting(job), :nothing) => @stage = :origin(job)
+    (_, :time(time)) => next.accept_time(@flight.offset_of(time))
+    (_, :cause(cause)) => next.accept_cause(cause)
+    (:waiting(job), :job(awaited)) => next.stage = :finish(awaited, job)
+    (:waiting(job), :nothing) => next.stage = :origin(job)
     // The trail goes on past an unknown cause, but ends at an unknown time or job.
-    else => if question is :why_late(_) | :why_slow(_) {
-      @accept_cause(none)
-    } else {
-      @stage = :done
-    }
+    (:handover(_, _, _) | :overrun(_, _) | :origin(_), _) => next.accept_cause(none)
+    else => next.stage = :done
   }
+
+  next
 }
 
 fn Inquiry.accept_time(edit self, moment: Int) {

@@ -1,11 +1,19 @@
 // A report is never stored. It's worked out afresh from the answers, so that a change to one of
 // them can't leave anything stale behind.
 import ./flight { Flight }
-import ./inquiry { Inquiry }
+import ./inquiry { Inquiry, remaining }
 import ./questions { Answer, Answers, Question }
 
 // Goes as far as the answers allow, which is to the end or to the question that's to be asked next.
-pub fn replay(flight: Flight, answers: Answers) -> Inquiry { follow(Inquiry(flight), answers) }
+pub fn replay(flight: Flight, answers: Answers) -> Inquiry {
+  // The report has the answers as they were given, and none that still applies is asked for again.
+  claim every step in result.steps { answers.get(step.question) == step.answer }
+  claim if result.question() is some(next) and answers.get(next) is some(kept) {
+    result.objection(kept) is not none
+  }
+
+  follow(Inquiry(flight), answers)
+}
 
 // Stops at a question even if it has been answered, so that it can be asked again.
 pub fn replay_until(flight: Flight, take answers: Answers, question: Question) -> Inquiry {
@@ -13,13 +21,45 @@ pub fn replay_until(flight: Flight, take answers: Answers, question: Question) -
   replay(flight, answers)
 }
 
-pub fn follow(take inquiry: Inquiry, answers: Answers) -> Inquiry {
+pub fn follow(inquiry: Inquiry, answers: Answers) -> Inquiry {
+  claim usable_answer(result, answers) is none
+  claim every step in inquiry.steps { result.steps.has(step) }
+  claim every step in result.steps {
+    inquiry.steps.has(step) or answers.get(step.question) == step.answer
+  }
+
+  claim terminates
+  decreases remaining(inquiry.stage)
+
   answer = usable_answer(inquiry, answers) else return inquiry
-  inquiry.accept(answer)
-  follow(inquiry, answers)
+  follow(inquiry.after(answer), answers)
 }
 
 pub fn usable_answer(inquiry: Inquiry, answers: Answers) -> Answer? {
   answer = try answers.get(try inquiry.question())
   if inquiry.objection(answer) is none { answer } else { none }
+}
+
+// Two sets of answers give the same report if they agree on the questions that it asks. So nothing
+// from an abandoned branch can show in it.
+pub proof fn abandoned_answers_have_no_effect(flight: Flight, answers: Answers, others: Answers) {
+  require agree_on(replay(flight, answers), answers, others)
+  claim replay(flight, others) == replay(flight, answers)
+
+  same_path(Inquiry(flight), answers, others)
+}
+
+spec fn agree_on(report: Inquiry, answers: Answers, others: Answers) -> Bool {
+  (every step in report.steps { others.get(step.question) == answers.get(step.question) })
+    and (if report.question() is some(next) { others.get(next) == answers.get(next) } else { true })
+}
+
+proof fn same_path(inquiry: Inquiry, answers: Answers, others: Answers) {
+  require agree_on(follow(inquiry, answers), answers, others)
+  claim follow(inquiry, others) == follow(inquiry, answers)
+  decreases remaining(inquiry.stage)
+
+  if usable_answer(inquiry, answers) is some(answer) {
+    same_path(inquiry.after(answer), answers, others)
+  }
 }
