@@ -1,0 +1,129 @@
+// What every report owes to the people that it names, in terms of the times that were given. These
+// are proofs, so nothing here runs.
+import ./flight { Flight }
+import ./inquiry { Inquiry, remaining }
+import ./ledger { Loss }
+import ./plan { Job }
+import ./questions { Answer, Answers, Question }
+import ./tracing { follow, replay, usable_answer }
+
+pub proof fn every_report_is_fair(flight: Flight, answers: Answers) {
+  spec report = replay(flight, answers)
+  spec ledger = report.ledger
+
+  // The minutes add up to the time from the scheduled departure to the pushback.
+  claim if given(flight, answers, :started(:pushback)) is some(delay) and delay > 0 {
+    ledger.delay == delay and ledger.assigned() + ledger.unexplained() == delay
+  }
+
+  claim every loss in ledger.losses { is_deserved(loss, flight, answers) }
+
+  // A finished report has unexplained minutes only if something wasn't known.
+  claim if report.stage == :done and knows_all(report) { ledger.unexplained() == 0 }
+
+  stays_sound(Inquiry(flight), answers)
+}
+
+// An overrun comes after the job has had all of its planned time, and before it finished. Lateness
+// comes between the planned start and the real one, and not while the job was still being held up.
+spec fn is_deserved(loss: Loss, flight: Flight, answers: Answers) -> Bool {
+  job = loss.job
+  finish = given(flight, answers, :finished(job))
+  start =
+    (if job.is_arrival { finish } else { given(flight, answers, :started(job)) }) else return false
+
+  match loss.fault {
+    :overrun =>
+      start + flight.plan.duration(job) <= loss.from and finish is some(end) and loss.to <= end
+    :lateness => flight.plan.start(job) <= loss.from
+      and loss.to <= start
+      and is_free(job, loss.from, flight, answers)
+  }
+}
+
+spec fn is_free(job: Job, moment: Int, flight: Flight, answers: Answers) -> Bool {
+  if job.is_arrival { return true }
+  some(:job(awaited)) = answers.get(:waited_for(job)) else return true
+  given(flight, answers, :finished(awaited)) is some(end)
+    and end + flight.plan.lead(awaited, job) <= moment
+}
+
+spec fn given(flight: Flight, answers: Answers, question: Question) -> Int? {
+  if answers.get(question) is some(:time(time)) { flight.offset_of(time) } else { none }
+}
+
+spec fn knows_all(inquiry: Inquiry) -> Bool {
+  every step in inquiry.steps { step.answer != :unknown }
+}
+
+// The rest of the file is the induction. This holds before and after each answer.
+spec fn is_sound(inquiry: Inquiry, answers: Answers) -> Bool {
+  (every loss in inquiry.ledger.losses { is_deserved(loss, inquiry.flight, answers) })
+    and has_the_delay(inquiry, answers)
+    and is_on_track(inquiry, answers)
+    and (not knows_all(inquiry) or has_dropped_nothing(inquiry))
+}
+
+spec fn has_the_delay(inquiry: Inquiry, answers: Answers) -> Bool {
+  inquiry.stage == :departure
+    or given(inquiry.flight, answers, :started(:pushback)) == inquiry.ledger.delay
+}
+
+spec fn has_dropped_nothing(inquiry: Inquiry) -> Bool {
+  (every loss in inquiry.ledger.losses { loss.cause is not none })
+    and (inquiry.stage != :done or inquiry.ledger.untraced == 0)
+}
+
+// The untraced minutes lie between the plan and the real time of the event that's being traced.
+spec fn is_on_track(inquiry: Inquiry, answers: Answers) -> Bool {
+  flight = inquiry.flight
+  match inquiry.stage {
+    :departure | :done => true
+    :waiting(job) => is_at_start(job, inquiry, answers)
+    :finish(job, waiter) => is_held_by(job, waiter, inquiry, answers)
+    :handover(job, waiter, ready) => is_held_by(job, waiter, inquiry, answers)
+      and given(flight, answers, :finished(job)) is some(end)
+      and ready == end + flight.plan.lead(job, waiter)
+    :start(job) => not job.is_arrival and is_at_finish(job, inquiry, answers)
+    :overrun(job, expected) => not job.is_arrival
+      and is_at_finish(job, inquiry, answers)
+      and given(flight, answers, :started(job)) is some(start)
+      and expected == start + flight.plan.duration(job)
+    :origin(job) if job.is_arrival => is_at_finish(job, inquiry, answers)
+    :origin(job) => is_at_start(job, inquiry, answers) and answers.get(:waited_for(job)) == :nothing
+  }
+}
+
+spec fn is_held_by(job: Job, waiter: Job, inquiry: Inquiry, answers: Answers) -> Bool {
+  is_at_start(waiter, inquiry, answers)
+    and plan.can_wait_for(waiter).has(job)
+    and answers.get(:waited_for(waiter)) == :job(job)
+}
+
+spec fn is_at_start(job: Job, inquiry: Inquiry, answers: Answers) -> Bool {
+  start = given(inquiry.flight, answers, :started(job)) else return false
+  not job.is_arrival
+    and inquiry.flight.plan.start(job) <= inquiry.ledger.due <= start - inquiry.ledger.untraced
+}
+
+spec fn is_at_finish(job: Job, inquiry: Inquiry, answers: Answers) -> Bool {
+  end = given(inquiry.flight, answers, :finished(job)) else return false
+  inquiry.flight.plan.finish(job) <= inquiry.ledger.due <= end - inquiry.ledger.untraced
+}
+
+proof fn stays_sound(inquiry: Inquiry, answers: Answers) {
+  require is_sound(inquiry, answers)
+  claim is_sound(follow(inquiry, answers), answers)
+  claim follow(inquiry, answers).flight == inquiry.flight
+  decreases remaining(inquiry.stage)
+
+  answer = usable_answer(inquiry, answers) else return
+  one_answer_is_sound(inquiry, answers, answer)
+  stays_sound(inquiry.after(answer), answers)
+}
+
+proof fn one_answer_is_sound(inquiry: Inquiry, answers: Answers, answer: Answer) {
+  require is_sound(inquiry, answers) and usable_answer(inquiry, answers) == answer
+  claim is_sound(inquiry.after(answer), answers)
+  claim inquiry.after(answer).flight == inquiry.flight
+}
