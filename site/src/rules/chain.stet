@@ -1,0 +1,34 @@
+// The jobs that a report has traced, for the timeline and the statement to describe.
+import ./inquiry { Inquiry }
+import ./ledger { Loss }
+import ./plan { Job }
+import ./questions { Question }
+
+// Times are in minutes from the scheduled departure. An arrival has no start, and the pushback has
+// no finish.
+pub data Link { key job: Job, start: Int?, finish: Int?, awaited: Job?, losses: List<Loss> }
+
+// In the order that things happened, which ends with the pushback.
+pub fn links(inquiry: Inquiry) -> List<Link> {
+  var found = List<Link>(), next: Job? = :pushback
+  while next is some(job) {
+    next = awaited_by(inquiry, job)
+    found.push(Link {
+      job,
+      start: moment_of(inquiry, :started(job)),
+      finish: moment_of(inquiry, :finished(job)),
+      awaited: next,
+      losses: inquiry.ledger.losses.filter(loss => loss.job == job).reversed(),
+    })
+  }
+
+  found.reversed()
+}
+
+pub fn awaited_by(inquiry: Inquiry, job: Job) -> Job? {
+  if inquiry.answer_to(:waited_for(job)) is some(:job(awaited)) { awaited } else { none }
+}
+
+pub fn moment_of(inquiry: Inquiry, question: Question) -> Int? {
+  inquiry.flight.offset_of(try inquiry.time_of(question))
+}

@@ -1,0 +1,23 @@
+import ../rules/questions { Question }
+
+pub fn minutes(count: Int) -> Text {
+  if count == 1 { "1 minute" } else { "{count} minutes" }
+}
+
+pub fn capitalized(text: Str) -> Text { text[..1].upper_ascii() + text[1..] }
+
+pub fn uncapitalized(text: Str) -> Text { text[..1].lower_ascii() + text[1..] }
+
+// What a question is about, as it would read in the middle of a sentence.
+pub fn topic(question: Question) -> Text {
+  match question {
+    :started(:pushback) => "the aircraft pushed back"
+    :started(job) => "{job.noun} started"
+    :finished(job) => if job.is_arrival { "{job.noun} arrived" } else { "{job.noun} finished" }
+    :waited_for(:pushback) => "what finished last"
+    :waited_for(job) => "what {job.noun} waited for"
+    :why_late(:loaders) => "why the loaders were late"
+    :why_late(job) => "why {job.noun} was late"
+    :why_slow(job) => "why {job.noun} overran"
+  }
+}

@@ -1,0 +1,101 @@
+// The statement on the last page. It's written from the inquiry and not from the saved answers, so
+// it can't mention an abandoned branch.
+import ../rules/chain { Link }
+import ../rules/clock
+import ../rules/flight { Flight }
+import ../rules/inquiry { Inquiry }
+import ../rules/ledger { Loss }
+import ./phrases { capitalized, minutes, topic, uncapitalized }
+
+// As plain text, with a blank line between paragraphs.
+pub fn write(inquiry: Inquiry, remarks: Str) -> Text {
+  var events = List<Text>()
+  for link in chain.links(inquiry) {
+    if describe(link, inquiry.flight) is some(event) { events.push("{events.size + 1}. {event}") }
+  }
+
+  var paragraphs: List<Text> = [opening(inquiry), events.join("\n"), closing(inquiry)]
+  if not remarks.is_blank() { paragraphs.push("Remarks: {remarks.trim()}") }
+  paragraphs.join("\n\n")
+}
+
+fn opening(inquiry: Inquiry) -> Text {
+  (flight, delay) = (inquiry.flight, inquiry.ledger.delay)
+  pushback = clock.show_with_day(clock.time_at(delay, flight.scheduled), flight.scheduled)
+  "{flight.title()} was due out at {clock.show(flight.scheduled)} and pushed back at {pushback}, "
+    + "{minutes(delay)} late."
+}
+
+// Gives none for a job whose times aren't known.
+fn describe(link: Link, flight: Flight) -> Text? {
+  timing = match (link.start, link.finish) {
+    (some(start), some(end)) => "ran from {flight.clock_at(start)} to {flight.clock_at(end)}"
+    (some(start), none) => "began at {flight.clock_at(start)}"
+    (none, some(end)) if link.job.is_arrival => "arrived at {flight.clock_at(end)}"
+    (none, some(end)) => "finished at {flight.clock_at(end)}"
+    (none, none) => return none
+  }
+
+  wait = if link.awaited is some(job) { "waited for {job.noun} and " } else { "" }
+  "{capitalized(link.job.noun)} {wait}{timing}.{link.losses.map(describe_loss).join("")}"
+}
+
+fn describe_loss(loss: Loss) -> Text {
+  reason = if loss.cause is some(cause) {
+    "{uncapitalized(cause.title)} ({cause.code})"
+  } else {
+    "cause not known"
+  }
+
+  " {fault_of(loss)} cost {minutes(loss.minutes())}: {reason}."
+}
+
+pub fn fault_of(loss: Loss) -> Text {
+  match loss.fault {
+    :lateness => if loss.job.is_arrival { "Late arrival" } else { "Late start" }
+    :overrun => "Overrun"
+  }
+}
+
+fn closing(inquiry: Inquiry) -> Text {
+  ledger = inquiry.ledger
+  var sentences = List<Text>()
+  if ledger.untraced > 0 and inquiry.steps.last() is some(step) {
+    missing = if step.question.asks_for_time() {
+      "when {topic(step.question)}"
+    } else {
+      topic(step.question)
+    }
+
+    sentences.push("It is not known {missing}, so {minutes(ledger.untraced)} could not be traced.")
+  }
+
+  if finding(inquiry) is some(sentence) { sentences.push(sentence) }
+  sentences.push(
+    "Assigned: {minutes(ledger.assigned())}. Unexplained: {minutes(ledger.unexplained())}."
+  )
+  sentences.join(" ")
+}
+
+// Says how much of the delay belongs to the job that would otherwise get the blame. Gives none if
+// the trail went cold while the untraced minutes could still be that job's.
+pub fn finding(inquiry: Inquiry) -> Text? {
+  last = try chain.awaited_by(inquiry, :pushback)
+  if inquiry.ledger.untraced > 0 {
+    awaited = try chain.awaited_by(inquiry, last)
+    if inquiry.time_of(:finished(awaited)) is none { return none }
+  }
+
+  (own, delay) = (inquiry.ledger.lost_in(last), inquiry.ledger.delay)
+  share = if own == 0 {
+    "but accounts for none of the delay"
+  } else if own == delay {
+    "and accounts for all of the delay"
+  } else if own * 2 < delay {
+    "but accounts for only {own} of the {delay} minutes"
+  } else {
+    "and accounts for {own} of the {delay} minutes"
+  }
+
+  "{capitalized(last.noun)} finished last, {share}."
+}

@@ -1,0 +1,46 @@
+import ../rules/examples { at, changed, lisbon, long_chain }
+import ../rules/questions { Answer, Question }
+import ../rules/tracing
+
+fn after_changing(changes: [(Question, Answer)]) -> Inquiry {
+  tracing.replay(lisbon, changed(long_chain, changes))
+}
+
+test "the chain is told in the order that it happened" {
+  expect write(after_changing([]), " Tug 4 had a flat tire. ").lines() == [
+    "TN 412 to Lisbon was due out at 23:45 and pushed back at 00:22 the next day, 37 minutes late.",
+    "",
+    "1. The inbound aircraft arrived at 23:14. Late arrival cost 19 minutes: weather on the way in (I2).",
+    "2. Cleaning waited for the inbound aircraft and ran from 23:26 to 23:50. Overrun cost 11 minutes: cabin needed a deep clean (C2).",
+    "3. Boarding waited for cleaning and ran from 23:50 to 00:13. Overrun cost 3 minutes: too many cabin bags (P2).",
+    "4. Pushback waited for boarding and began at 00:22. Late start cost 4 minutes: no tug at the stand (R7).",
+    "",
+    "Boarding finished last, but accounts for only 3 of the 37 minutes. Assigned: 37 minutes. Unexplained: 0 minutes.",
+    "",
+    "Remarks: Tug 4 had a flat tire.",
+  ]
+}
+
+test "a job isn't cleared while the untraced minutes could be its own" {
+  expect closing(after_changing([(:started(:boarding), :unknown)]))
+    == "It is not known when boarding started, so 33 minutes could not be traced. Assigned: 4 minutes. Unexplained: 33 minutes."
+  expect finding(after_changing([(:waited_for(:boarding), :unknown)])) is none
+  expect finding(after_changing([(:finished(:cleaning), :unknown)])) is none
+  expect finding(after_changing([(:started(:cleaning), :unknown)])) is not none
+}
+
+test "minutes with no known cause are listed as such" {
+  text = write(after_changing([(:why_slow(:cleaning), :unknown)]), "")
+  expect text.contains("Overrun cost 11 minutes: cause not known.")
+  expect text.ends_with("Assigned: 26 minutes. Unexplained: 11 minutes.")
+}
+
+test "the finding gives the last job's share" {
+  expect finding(after_changing([(:finished(:boarding), at("23:40"))]))
+    == "Boarding finished last, but accounts for none of the delay."
+  expect finding(after_changing([(:started(:boarding), at("23:20"))]))
+    == "Boarding finished last, and accounts for 33 of the 37 minutes."
+  expect finding(after_changing([
+    (:started(:boarding), at("23:20")), (:finished(:boarding), at("00:17")),
+  ])) == "Boarding finished last, and accounts for all of the delay."
+}
