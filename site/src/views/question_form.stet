@@ -1,0 +1,110 @@
+// One step of the form.
+import ../rules/clock
+import ../rules/inquiry { Inquiry }
+import ../rules/questions { Answer, Question }
+import ../words/phrases { minutes }
+import ../words/prompts
+
+// `kept` is what was answered before, if anything.
+pub view QuestionForm(inquiry: Inquiry, question: Question, kept: Answer?, on.answer: Answer) {
+  var typed = if kept is some(:time(time)) { clock.show(time) } else { "" }
+  var chosen = kept
+
+  // A kept time that no longer fits is explained at once, and a new one only when it's sent.
+  var shows_problem = kept is some(:time(_))
+
+  live answer: Answer? = if not question.asks_for_time() {
+    @chosen
+  } else if @typed.is_blank() and kept == :unknown {
+    kept
+  } else {
+    clock.parse(@typed).map(time => Answer.time(time))
+  }
+
+  live problem = problem_with(@answer, question, inquiry)
+
+  fn submit() {
+    @shows_problem = true
+    if @answer is some(answer) and @problem is none { on.answer(answer) }
+  }
+
+  <form class="sheet" on.submit={submit()}>
+    <p class="caption">"Question {inquiry.steps.size + 1}"</p>
+    <div class="sheet-body">
+      <h2 id="question">{prompts.heading(inquiry)}</h2>
+      <p id="background">
+        {prompts.background(inquiry)}
+        if inquiry.at_stake() > 0 {
+          " " <mark>"This accounts for {minutes(inquiry.at_stake())}."</mark>
+        }
+      </p>
+      if question.asks_for_time() {
+        <TimeField
+          typed={edit @typed}
+          is_wrong={@shows_problem and @problem is not none}
+          on.typing={@shows_problem = false}
+        >
+          if @answer is some(:time(time)) { {prompts.comparison(inquiry, question, time)} }
+        </TimeField>
+      } else {
+        <Choices question={question} chosen={edit @chosen}/>
+      }
+      if @shows_problem and @problem is some(problem) {
+        <p class="problem" role="alert">{problem}</p>
+      }
+      <div class="row">
+        <button class="primary">"Continue"</button>
+        if question.asks_for_time() and question.allows(:unknown) {
+          <button type="button" on.click={on.answer(:unknown)}>"Time not known"</button>
+        }
+      </div>
+    </div>
+  </form>
+}
+
+fn problem_with(answer: Answer?, question: Question, inquiry: Inquiry) -> Text? {
+  if answer is some(given) { return inquiry.objection(given).map(prompts.objection_text) }
+  if question.asks_for_time() { prompts.time_format } else { prompts.objection_text(:not_allowed) }
+}
+
+// The browser's own time field may ask for AM or PM, and four digits are quicker to type.
+view TimeField(edit typed: Text, is_wrong: Bool, on.typing, children: view()) {
+  <div class="time-field">
+    <label>
+      "Time, 24-hour"
+      <input
+        class="time"
+        inputmode="numeric"
+        autocomplete="off"
+        placeholder="HHMM"
+        autofocus
+        aria-describedby="question background"
+        aria-invalid={is_wrong}
+        value={edit @typed}
+        on.input={on.typing()}
+      />
+    </label>
+    <output>children()</output>
+  </div>
+}
+
+view Choices(question: Question, edit chosen: Answer?) {
+  <div class="choices" role="radiogroup" aria-labelledby="question" aria-describedby="background">
+    for i, choice in question.choices() key i {
+      <label class="choice">
+        <input
+          type="radio"
+          name="answer"
+          aria-label={prompts.answer_text(question, choice)}
+          autofocus={@chosen == choice or (@chosen is none and i == 0)}
+          checked={@chosen == choice}
+          on.change={@chosen = choice}
+        />
+        <span>{prompts.answer_text(question, choice)}</span>
+        if choice is :cause(cause) {
+          <span class="code category-{cause.category.name}">{cause.code}</span>
+        }
+      </label>
+    }
+  </div>
+}

@@ -1,0 +1,126 @@
+// The wording of each question and its answers.
+import ../rules/chain
+import ../rules/clock
+import ../rules/inquiry { Inquiry, Objection }
+import ../rules/plan { Job }
+import ../rules/questions { Answer, Question }
+import ./phrases { capitalized, minutes, topic }
+
+pub const time_format = "Enter a 24-hour time, such as 0935 or 21:05."
+
+pub fn heading(inquiry: Inquiry) -> Text {
+  match inquiry.stage {
+    :departure => "When did the aircraft push back?"
+    :waiting(:pushback) => "What finished last?"
+    :waiting(job) => "What was {job.noun} waiting for?"
+    :finish(job, _) if job.is_arrival => "When did {job.noun} arrive?"
+    :finish(job, _) => "When did {job.noun} finish?"
+    :handover(_, waiter, _) => "Why didn't {waiter.noun} start sooner?"
+    :start(job) => "When did {job.noun} start?"
+    :overrun(job, _) => "Why did {job.noun} take so long?"
+    :origin(job) if job.is_arrival => "Why did {job.noun} arrive late?"
+    :origin(job) => "Why did {job.noun} start late?"
+    :done => "Statement of delay"
+  }
+}
+
+// Says why the form is asking, by comparing what it has been told with the plan.
+pub fn background(inquiry: Inquiry) -> Text {
+  (flight, ledger) = (inquiry.flight, inquiry.ledger)
+  due = flight.clock_at(ledger.due)
+  match inquiry.stage {
+    :departure => "It was due out at {due}."
+    :waiting(:pushback) =>
+      "The flight left {minutes(ledger.delay)} late. Naming a job here doesn't blame it."
+    :waiting(job) =>
+      "{late_start(inquiry, job)} If it waited for several things, choose the last to be ready."
+    :finish(job, waiter) => deadline(inquiry, job, ledger.due - flight.plan.lead(job, waiter))
+    :handover(job, waiter, ready) => handover(inquiry, job, waiter, ready)
+    :start(job) => "The plan gives it {minutes(flight.plan.duration(job))}, from {flight.clock_at(flight.plan.start(job))}."
+    :overrun(job, _) => overrun(inquiry, job)
+    :origin(job) if job.is_arrival =>
+      "{fact(inquiry, :finished(job))}, and had to be there by {due}."
+    :origin(job) => late_start(inquiry, job)
+    :done => ""
+  }
+}
+
+fn deadline(inquiry: Inquiry, job: Job, needed: Int) -> Text {
+  flight = inquiry.flight
+  planned = flight.plan.finish(job)
+  slack = if needed > planned {
+    ", and it could slip to {flight.clock_at(needed)} without delaying the flight"
+  } else {
+    ""
+  }
+
+  "The plan says {flight.clock_at(planned)}{slack}."
+}
+
+fn late_start(inquiry: Inquiry, job: Job) -> Text {
+  "{fact(inquiry, :started(job))}, and had to start by {inquiry.flight.clock_at(inquiry.ledger.due)}."
+}
+
+fn handover(inquiry: Inquiry, job: Job, waiter: Job, ready: Int) -> Text {
+  earliest = inquiry.flight.clock_at(max(ready, inquiry.ledger.due))
+  actual = inquiry.flight.clock_at(known(inquiry, :started(waiter)))
+  "{fact(inquiry, :finished(job))}, so {waiter.noun} could have started at {earliest}. It started at {actual}."
+}
+
+fn overrun(inquiry: Inquiry, job: Job) -> Text {
+  took = known(inquiry, :finished(job)) - known(inquiry, :started(job))
+  allowed = inquiry.flight.plan.duration(job)
+  caveat = if inquiry.at_stake() < took - allowed {
+    " Not all of the extra time held up the flight."
+  } else {
+    ""
+  }
+
+  "It took {minutes(took)}, and the plan allows {allowed}.{caveat}"
+}
+
+fn fact(inquiry: Inquiry, question: Question) -> Text {
+  "{capitalized(topic(question))} at {inquiry.flight.clock_at(known(inquiry, question))}"
+}
+
+fn known(inquiry: Inquiry, question: Question) -> Int {
+  chain.moment_of(inquiry, question) else panic("an earlier step should have asked for that time")
+}
+
+pub fn answer_text(question: Question, answer: Answer) -> Text {
+  match answer {
+    :time(time) => clock.show(time)
+    :job(job) => job.title
+    :nothing if question == :waited_for(:pushback) => "Everything was ready in time"
+    :nothing => "None of these"
+    :cause(cause) => cause.title
+    :unknown => "Not known"
+  }
+}
+
+pub fn objection_text(objection: Objection) -> Text {
+  match objection {
+    :not_allowed => "Choose one of the answers."
+    :not_late => "That isn't after the scheduled time, so there's no delay to explain. This form takes delays of under 20 hours."
+    :later_than(question, time) => "That can't be after {topic(question)}, at {clock.show(time)}. Correct this time, or go back and change that one."
+  }
+}
+
+// Compares a time with the plan while it's being typed.
+pub fn comparison(inquiry: Inquiry, question: Question, time: clock.ClockTime) -> Text {
+  flight = inquiry.flight
+  planned = match question {
+    :started(job) => flight.plan.start(job)
+    :finished(job) => flight.plan.finish(job)
+    else => panic("no time was asked for")
+  }
+
+  late = flight.offset_of(time) - planned
+  verdict = if late == 0 {
+    "exactly as planned"
+  } else {
+    "{minutes(late.abs())} {if late > 0 { "behind" } else { "ahead of" }} the plan"
+  }
+
+  "{clock.show_with_day(time, flight.scheduled)} is {verdict}."
+}
