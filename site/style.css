@@ -65,3 +65,5 @@ main { display: grid; grid-template-columns: minmax(0, 1fr); gap: 1.25rem; paddi
 .category-operations { --category: #4c7318 }
 .category-airport { --category: #7a5a36 }
 .category-other { --category: #5b6270 }
+
+.unexplained { background: repeating-linear-gradient(135deg, var(--signal) 0 8px, #d9a800 8px 12px) }

@@ -1,4 +1,5 @@
 import icons { Icon }
+import widgets/tooltips
 import ./desk
 import ./views/board { Board }
 import ./views/report { Report }
@@ -16,4 +17,5 @@ view Page(flight: Text = "") at "/" {
       <Board flights={desk.flights}/>
     }
   </main>
+  <tooltips.Tooltips/>
 }

@@ -1,6 +1,23 @@
 // The steps that the page tests share.
 import test_tabs { BrowserTab, css, open_tab }
 
+// What the Lisbon flight's log says, in the order that the form asks.
+pub const lisbon_replies: [Str] = [
+  "0022",
+  "Boarding",
+  "0013",
+  "No tug at the stand",
+  "2350",
+  "Too many cabin bags",
+  "Cleaning",
+  "2350",
+  "2326",
+  "Cabin needed a deep clean",
+  "Inbound aircraft",
+  "2314",
+  "Weather on the way in",
+]
+
 pub fn open_flight(title: Str) -> BrowserTab {
   tab = open_tab("/")
   tab.click(title)
@@ -18,3 +35,5 @@ pub fn answer(tab: BrowserTab, replies: [Str]) {
 pub fn text_of(tab: BrowserTab, selector: Str) -> Text { tab.texts(css(selector)).join(" | ") }
 
 pub fn asked(tab: BrowserTab) -> Text { text_of(tab, "#question") }
+
+pub fn figures(tab: BrowserTab) -> Text { text_of(tab, ".figures") }

@@ -4,6 +4,7 @@ import ../rules/clock
 import ../rules/flight { Flight }
 import ../rules/tracing
 import ../samples
+import ./minute_bar { MinuteBar }
 import ./question_form { QuestionForm }
 import ./ramp_log { RampLog }
 
@@ -18,6 +19,7 @@ pub view Report(flight: Flight) {
       "Due out at {clock.show(flight.scheduled)} · {flight.plan.title}, {flight.plan.turnaround()}-minute turnaround"
     </p>
   </header>
+  <MinuteBar ledger={@report.ledger}/>
   <div class="report">
     <div class="main-column">
       if @report.question() is some(question) {

@@ -1,0 +1,39 @@
+// The whole delay as one bar, whose striped part shrinks to uncover the causes.
+import ../rules/ledger { Ledger }
+import ../words/phrases { minutes }
+
+pub view MinuteBar(ledger: Ledger) {
+  <section class="account" aria-label="Minutes of delay">
+    <p class="figures" role="status">
+      if ledger.delay == 0 {
+        <span class="muted">"The delay is measured once you give the pushback time."</span>
+      } else {
+        <span><b>"{ledger.unexplained()}"</b>" unexplained"</span>
+        " + "
+        <span><b>"{ledger.assigned()}"</b>" assigned"</span>
+        " = "
+        <span><b>"{ledger.delay}"</b>" min late"</span>
+      }
+    </p>
+    <div class="bar" aria-hidden="true">
+      if ledger.delay > 0 { <Segments ledger={ledger}/> }
+    </div>
+  </section>
+}
+
+view Segments(ledger: Ledger) {
+  for i, loss in ledger.losses key i {
+    cause = loss.cause else continue
+    <div
+      class="segment category-{cause.category.name}"
+      style.width="{percent(loss.minutes(), ledger)}%"
+      data-tip="{loss.job.title}, {minutes(loss.minutes())}: {cause.title}"
+    >
+      <b>"{loss.minutes()}"</b>
+      <span>" {loss.job.title}"</span>
+    </div>
+  }
+  <div class="remainder unexplained" style.width="{percent(ledger.unexplained(), ledger)}%"></div>
+}
+
+fn percent(part: Int, ledger: Ledger) -> F64 { 100.0 * F64(part) / F64(ledger.delay) }
