@@ -1,4 +1,5 @@
 import icons { Icon }
+import widgets/toasts
 import widgets/tooltips
 import ./desk
 import ./views/board { Board }
@@ -17,5 +18,6 @@ view Page(flight: Text = "") at "/" {
       <Board flights={desk.flights}/>
     }
   </main>
+  <toasts.ToastList/>
   <tooltips.Tooltips/>
 }

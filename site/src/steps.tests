@@ -37,3 +37,5 @@ pub fn text_of(tab: BrowserTab, selector: Str) -> Text { tab.texts(css(selector)
 pub fn asked(tab: BrowserTab) -> Text { text_of(tab, "#question") }
 
 pub fn figures(tab: BrowserTab) -> Text { text_of(tab, ".figures") }
+
+pub fn revisit(tab: BrowserTab, topic: Str) { tab.click(css(".answers span", text: topic)) }

@@ -6,7 +6,13 @@ import ../words/phrases { minutes }
 import ../words/prompts
 
 // `kept` is what was answered before, if anything.
-pub view QuestionForm(inquiry: Inquiry, question: Question, kept: Answer?, on.answer: Answer) {
+pub view QuestionForm(
+  inquiry: Inquiry,
+  question: Question,
+  kept: Answer?,
+  on.answer: Answer,
+  on.back,
+) {
   var typed = if kept is some(:time(time)) { clock.show(time) } else { "" }
   var chosen = kept
 
@@ -56,6 +62,9 @@ pub view QuestionForm(inquiry: Inquiry, question: Question, kept: Answer?, on.an
         <button class="primary">"Continue"</button>
         if question.asks_for_time() and question.allows(:unknown) {
           <button type="button" on.click={on.answer(:unknown)}>"Time not known"</button>
+        }
+        if not inquiry.steps.is_empty() {
+          <button type="button" class="ghost end" on.click={on.back()}>"Back"</button>
         }
       </div>
     </div>

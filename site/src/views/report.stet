@@ -1,16 +1,43 @@
 // The screen for one flight's report.
+import widgets/toasts
 import ../desk
 import ../rules/clock
 import ../rules/flight { Flight }
+import ../rules/questions { Answer, Question }
 import ../rules/tracing
 import ../samples
+import ../words/prompts
+import ./answer_list { AnswerList }
 import ./minute_bar { MinuteBar }
 import ./question_form { QuestionForm }
 import ./ramp_log { RampLog }
 
 pub view Report(flight: Flight) {
+  // An earlier question that's open in place of the next one.
+  var revisited: Question? = none
+
   live answers = desk.draft_for(flight).answers
   live report = tracing.replay(flight, @answers)
+  live on_screen = if @revisited is some(question) {
+    tracing.replay_until(flight, @answers, question)
+  } else {
+    @report
+  }
+
+  // Confirming an answer moves on by one step. A new one skips to the first question that's open.
+  fn accept(question: Question, answer: Answer) {
+    if @report.answer_to(question) == answer {
+      @revisited = @on_screen.after(answer).question()
+      return
+    }
+
+    before = copy @report
+    desk.record(flight, question, answer)
+    @revisited = none
+    if prompts.change_notice(before, @report, question) is some(notice) { toasts.show(notice) }
+  }
+
+  fn go_back() { @revisited = @on_screen.steps.last()?.question }
 
   <title>"{flight.title()} · Late Departure Report"</title>
   <header class="flight-heading">
@@ -22,18 +49,26 @@ pub view Report(flight: Flight) {
   <MinuteBar ledger={@report.ledger}/>
   <div class="report">
     <div class="main-column">
-      if @report.question() is some(question) {
+      if @on_screen.question() is some(question) {
         <QuestionForm
           key={question}
-          inquiry={@report}
+          inquiry={@on_screen}
           question={question}
           kept={@answers.get(question)}
-          on.answer={desk.record(flight, question, value)}
+          on.answer={accept(question, value)}
+          on.back={go_back()}
         />
       }
     </div>
     <div class="side-column">
       if samples.find(flight.id) is some(sample) { <RampLog log={sample.log}/> }
+      if not @report.steps.is_empty() {
+        <AnswerList
+          steps={@report.steps}
+          current={@on_screen.question()}
+          on.revisit={@revisited = value}
+        />
+      }
     </div>
   </div>
 }

@@ -124,3 +124,23 @@ pub fn comparison(inquiry: Inquiry, question: Question, time: clock.ClockTime) -
 
   "{clock.show_with_day(time, flight.scheduled)} is {verdict}."
 }
+
+// Says what a new answer did to the others, if it did anything.
+pub fn change_notice(before: Inquiry, after: Inquiry, changed: Question) -> Text? {
+  removed = before.steps.count(step => after.answer_to(step.question) is none)
+  reused =
+    after.steps.count(step => step.question != changed and before.answer_to(step.question) is none)
+
+  var sentences = List<Text>()
+  if removed > 0 {
+    sentences.push(
+      "Set aside {removed.with_noun("later answer", "later answers")}. Any that apply again will come back."
+    )
+  }
+
+  if reused > 0 {
+    sentences.push("Brought back {reused.with_noun("answer", "answers")} that you gave earlier.")
+  }
+
+  if sentences.is_empty() { none } else { sentences.join(" ") }
+}
