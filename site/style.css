@@ -39,7 +39,7 @@ main { display: grid; grid-template-columns: minmax(0, 1fr); gap: 1.25rem; paddi
 /* Each part of the form is a ruled box with a caption, as it would be on paper. */
 .sheet { display: block; max-width: none; border: 1px solid var(--rule); border-top: 2px solid var(--foreground); background: var(--paper) }
 .sheet-body { display: grid; grid-template-columns: minmax(0, 1fr); gap: 1rem; padding: 1.25rem }
-.sheet-body > h2 { font-size: clamp(1.4rem, 3vw, 1.8rem); line-height: 1.15; letter-spacing: -0.02em }
+.sheet-body h2 { font-size: clamp(1.4rem, 3vw, 1.8rem); line-height: 1.15; letter-spacing: -0.02em }
 .sheet-body > .row > button { min-height: 2.6rem; padding-inline: 1.1rem }
 
 .caption {
@@ -67,3 +67,9 @@ main { display: grid; grid-template-columns: minmax(0, 1fr); gap: 1.25rem; paddi
 .category-other { --category: #5b6270 }
 
 .unexplained { background: repeating-linear-gradient(135deg, var(--signal) 0 8px, #d9a800 8px 12px) }
+
+@media print {
+  :root { --desk: #fff; print-color-adjust: exact }
+  .screen-only { display: none !important }
+  .sheet { break-inside: avoid }
+}

@@ -1,4 +1,5 @@
 import icons { Icon }
+import widgets/dialog
 import widgets/toasts
 import widgets/tooltips
 import ./desk
@@ -18,6 +19,7 @@ view Page(flight: Text = "") at "/" {
       <Board flights={desk.flights}/>
     }
   </main>
+  <dialog.ConfirmDialog/>
   <toasts.ToastList/>
   <tooltips.Tooltips/>
 }

@@ -1,4 +1,5 @@
 // The screen for one flight's report.
+import widgets/dialog
 import widgets/toasts
 import ../desk
 import ../rules/clock
@@ -8,6 +9,8 @@ import ../rules/tracing
 import ../samples
 import ../words/prompts
 import ./answer_list { AnswerList }
+import ./cause_table { CauseTable }
+import ./last_page { LastPage }
 import ./minute_bar { MinuteBar }
 import ./question_form { QuestionForm }
 import ./ramp_log { RampLog }
@@ -39,28 +42,52 @@ pub view Report(flight: Flight) {
 
   fn go_back() { @revisited = @on_screen.steps.last()?.question }
 
+  action start_over() {
+    skip if running
+
+    detail = "This erases every answer and remark for {flight.title()}."
+    if await dialog.confirm("Start over?", detail: detail, accept: "Erase", is_destructive: true) {
+      desk.start_over(flight)
+      @revisited = none
+    }
+  }
+
   <title>"{flight.title()} · Late Departure Report"</title>
   <header class="flight-heading">
     <h1>{flight.title()}</h1>
     <p class="muted">
       "Due out at {clock.show(flight.scheduled)} · {flight.plan.title}, {flight.plan.turnaround()}-minute turnaround"
     </p>
+    <div class="row end screen-only">
+      if not @answers.is_empty() {
+        <button class="ghost small" on.click={start_over()}>"Start over"</button>
+      }
+      <a class="button small" href="/">"All flights"</a>
+    </div>
   </header>
   <MinuteBar ledger={@report.ledger}/>
   <div class="report">
     <div class="main-column">
       if @on_screen.question() is some(question) {
         <QuestionForm
-          key={question}
+          key={(question, @answers.get(question))}
           inquiry={@on_screen}
           question={question}
           kept={@answers.get(question)}
           on.answer={accept(question, value)}
           on.back={go_back()}
         />
+      } else {
+        <LastPage
+          report={@report}
+          remarks={desk.draft_for(flight).remarks}
+          on.remarks={desk.set_remarks(flight, value)}
+          on.back={go_back()}
+        />
+        <CauseTable ledger={@report.ledger}/>
       }
     </div>
-    <div class="side-column">
+    <div class="side-column screen-only">
       if samples.find(flight.id) is some(sample) { <RampLog log={sample.log}/> }
       if not @report.steps.is_empty() {
         <AnswerList

@@ -1,0 +1,16 @@
+h2:focus { outline: none }
+
+.stamp {
+  padding: 0.25rem 0.6rem;
+  border: 3px double;
+  color: light-dark(#9a5b00, var(--signal));
+  font: 700 0.8rem var(--font-time);
+  letter-spacing: 0.06em;
+  text-transform: uppercase;
+  rotate: -2deg;
+}
+
+.stamp.complete { color: light-dark(#17693a, #7fd6a0) }
+
+.statement { display: grid; gap: 0.4rem; padding: 1rem; border: 1px solid var(--rule); font: 0.88rem/1.45 var(--font-time); overflow-wrap: anywhere }
+textarea { min-height: 2.6rem }

@@ -1,0 +1,54 @@
+// The finished statement, ready to copy.
+import icons { Icon }
+import widgets/toasts
+import ../rules/inquiry { Inquiry }
+import ../words/phrases { minutes }
+import ../words/prompts
+import ../words/statement
+
+pub view LastPage(report: Inquiry, remarks: Text, on.remarks: Text, on.back) {
+  live text = statement.write(report, remarks)
+
+  <section class="sheet">
+    <p class="caption">"Last page"</p>
+    <div class="sheet-body">
+      <div class="row">
+        <h2 id="question" tabindex="-1" autofocus>{prompts.heading(report)}</h2>
+        <Stamp unexplained={report.ledger.unexplained()}/>
+      </div>
+      <div class="statement">
+        for i, line in @text.lines() key i { <p>{line}</p> }
+      </div>
+      <label class="screen-only">
+        "Remarks (optional)"
+        <textarea rows="1" value={remarks} on.input={on.remarks(value)}></textarea>
+      </label>
+      <div class="row screen-only">
+        <button class="primary" on.click={copy_statement(@text)}>
+          <Icon name={icons.clipboard_copy}/>"Copy statement"
+        </button>
+        <button on.click={Window.print()}><Icon name={icons.printer}/>"Print"</button>
+        <button class="ghost end" on.click={on.back()}>"Back"</button>
+      </div>
+    </div>
+  </section>
+}
+
+view Stamp(unexplained: Int) {
+  <p class="stamp end" class.complete={unexplained == 0}>
+    if unexplained == 0 { "Every minute assigned" } else { "{minutes(unexplained)} unexplained" }
+  </p>
+}
+
+action copy_statement(text: Text) {
+  skip if running
+
+  if await Clipboard.write(text) {
+    toasts.show("The statement is copied.", kind: :success)
+  } else {
+    toasts.show(
+      "This browser wouldn't copy it. Select the statement and copy it by hand.",
+      kind: :error,
+    )
+  }
+}

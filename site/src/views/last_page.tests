@@ -1,0 +1,81 @@
+import test_tabs { css }
+import ../steps { answer, asked, figures, lisbon_replies, open_flight, revisit, text_of }
+
+with test_tabs
+
+test "overlapping jobs share out the delay, and the statement is copied as it's shown" {
+  tab = open_flight("TN 230 to Oslo")
+  answer(tab, ["0038", "Boarding", "0033", "0013", "Fueling", "0016", "2358"])
+  expect text_of(tab, "#background")
+    == "It took 18 minutes, and the plan allows 12. Not all of the extra time held up the flight. This accounts for 3 minutes."
+  answer(tab, ["Captain asked for more fuel", "None of these", "Fuel truck came late"])
+  tab.type("Remarks (optional)", "Fire crew stood by.")
+  tab.reload()
+  tab.click("Copy statement")
+
+  expected = """
+    TN 230 to Oslo was due out at 00:20 and pushed back at 00:38, 18 minutes late.
+
+    1. Fueling ran from 23:58 to 00:16. Late start cost 15 minutes: fuel truck came late (F1). Overrun cost 3 minutes: captain asked for more fuel (F2).
+    2. Boarding waited for fueling and ran from 00:13 to 00:33.
+    3. Pushback waited for boarding and began at 00:38.
+
+    Boarding finished last, but accounts for none of the delay. Assigned: 18 minutes. Unexplained: 0 minutes.
+
+    Remarks: Fire crew stood by.
+    """
+  expect tab.copied() == expected
+  expect tab.texts(css(".statement p")).join("\n") == expected
+  expect text_of(tab, ".stamp") == "Every minute assigned"
+}
+
+test "the table lists the minutes that have no cause too" {
+  tab = open_flight("TN 655 to Naples")
+  answer(tab, ["0749", "Bag loading", "0737", "Not known", "0717", "Loaders", "0717"])
+  answer(tab, ["Loaders were on another flight"])
+  expect text_of(tab, ".stamp") == "7 minutes unexplained"
+  expect text_of(tab, ".causes td")
+    == "Loaders were on another flight | R1 | Ramp and bags | Loaders | 12 | Not known | – | Unexplained | Pushback | 7"
+
+  revisit(tab, "The loaders arrived")
+  tab.click("Time not known")
+  expect text_of(tab, ".stamp") == "19 minutes unexplained"
+  expect text_of(tab, ".causes td")
+    == "Not traced | – | Unexplained | – | 12 | Not known | – | Unexplained | Pushback | 7"
+}
+
+test "the statement says nothing of an abandoned branch" {
+  tab = open_flight("TN 412 to Lisbon")
+  answer(tab, lisbon_replies)
+  expect text_of(tab, ".statement").contains("Boarding")
+  revisit(tab, "What finished last")
+  answer(tab, ["Everything was ready in time"])
+  expect tab.texts(css(".statement p"))[2..] == [
+    "1. Pushback began at 00:22. Late start cost 37 minutes: no tug at the stand (R7).",
+    "",
+    "Assigned: 37 minutes. Unexplained: 0 minutes.",
+  ]
+}
+
+test "starting over asks first, and then forgets everything" {
+  tab = open_flight("TN 412 to Lisbon")
+  answer(tab, lisbon_replies)
+  tab.click("Start over")
+  tab.click("Cancel")
+  expect asked(tab) == "Statement of delay"
+
+  tab.click("Start over")
+  tab.click("Erase")
+  answer(tab, ["0022"])
+  expect asked(tab) == "What finished last?"
+  expect figures(tab) == "37 unexplained + 0 assigned = 37 min late"
+}
+
+test "starting over on the first question empties its field" {
+  tab = open_flight("TN 412 to Lisbon")
+  answer(tab, ["0022"])
+  tab.click("Back")
+  tab.click("Start over")
+  tab.click("Erase")
+  expect tab.value("Time, 24-hour") == ""
+}
