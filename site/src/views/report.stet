@@ -14,6 +14,7 @@ import ./last_page { LastPage }
 import ./minute_bar { MinuteBar }
 import ./question_form { QuestionForm }
 import ./ramp_log { RampLog }
+import ./timeline { Timeline }
 
 pub view Report(flight: Flight) {
   // An earlier question that's open in place of the next one.
@@ -84,8 +85,14 @@ pub view Report(flight: Flight) {
           on.remarks={desk.set_remarks(flight, value)}
           on.back={go_back()}
         />
-        <CauseTable ledger={@report.ledger}/>
       }
+      if @report.ledger.delay > 0 {
+        <section class="sheet">
+          <h2 class="caption">"Where the minutes went"</h2>
+          <Timeline report={@report}/>
+        </section>
+      }
+      if @on_screen.stage == :done { <CauseTable ledger={@report.ledger}/> }
     </div>
     <div class="side-column screen-only">
       if samples.find(flight.id) is some(sample) { <RampLog log={sample.log}/> }

@@ -1,0 +1,33 @@
+.timeline { --names: 9rem; --actual: light-dark(#c5c8ce, #565b64); padding: 0.9rem 1.25rem }
+
+.ticks { position: relative; height: 1.4rem; margin-left: var(--names); color: var(--muted-foreground); font: 0.75rem var(--font-time) }
+.ticks span { position: absolute; translate: -50% }
+
+.lane { display: grid; grid-template-columns: var(--names) 1fr; align-items: center; border-top: 1px solid var(--rule) }
+.lane p { display: grid; font-size: 0.88rem; line-height: 1.25 }
+.lane small { color: var(--muted-foreground); font: 0.75rem var(--font-time) }
+
+.track { position: relative; height: 2.9rem }
+.track > * { position: absolute }
+.gridline { inset-block: 0; border-left: 1px dotted var(--rule) }
+
+.planned { top: 0.5rem; height: 0.4rem; border: 1px solid var(--muted-foreground) }
+.actual, .loss { top: 1.15rem; height: 1.3rem }
+.actual { background: var(--actual) }
+.planned.moment { min-width: 0.4rem; translate: -50%; rotate: 45deg }
+.actual.moment { z-index: 1; min-width: 3px; background: var(--foreground); scale: 1 1.3 }
+
+.loss { overflow: hidden; color: var(--night); font-size: 0.78rem; font-weight: 700; line-height: 1.3rem; text-align: center }
+.loss:not(.unexplained) { background: var(--category); color: #fff }
+
+.legend { display: flex; flex-wrap: wrap; gap: 0.2rem 1.1rem; padding-top: 0.7rem; border-top: 1px solid var(--rule); color: var(--muted-foreground); font-size: 0.78rem }
+.legend span { display: flex; gap: 0.4rem; align-items: center }
+.legend i { width: 1.3rem }
+.legend i:not(.planned) { height: 0.75rem }
+.any-cause { background: linear-gradient(90deg, #24579b 33%, #0f766e 0 67%, #b2500f 0) }
+
+@media (max-width: 36rem) {
+  .ticks { margin-left: 0 }
+  .lane { grid-template-columns: 1fr }
+  .lane p { display: block; padding-top: 0.4rem }
+}

@@ -1,0 +1,83 @@
+// The traced jobs against their plan, with the lost minutes marked where they happened.
+import ../rules/chain { Link }
+import ../rules/flight { Flight }
+import ../rules/inquiry { Inquiry }
+import ../rules/ledger { Loss }
+import ../words/statement
+import ./axis { Axis }
+
+pub view Timeline(report: Inquiry) {
+  // The minutes that are being asked about are drawn already, as having no cause.
+  live links = chain.links(if report.at_stake() > 0 { report.after(:unknown) } else { report })
+  live scale = Axis.around(@links, report.flight)
+
+  <div class="timeline">
+    <div class="ticks" aria-hidden="true">
+      for tick in @scale.ticks(report.flight) {
+        <span style.left="{@scale.position(tick)}%">{report.flight.clock_at(tick)}</span>
+      }
+    </div>
+    for link in @links {
+      <Lane link={link} flight={report.flight} scale={@scale}/>
+    }
+    <p class="legend" aria-hidden="true">
+      <span><i class="planned"></i>"Planned"</span>
+      <span><i class="actual"></i>"Actual"</span>
+      <span><i class="any-cause"></i>"Minutes assigned"</span>
+      <span><i class="unexplained"></i>"Unexplained"</span>
+    </p>
+  </div>
+}
+
+view Lane(link: Link, flight: Flight, scale: Axis) {
+  <div class="lane lane-{link.job.name}">
+    <p><b>"{link.job.title} "</b><small>{real_times(link, flight)}</small></p>
+    <div class="track">
+      for tick in scale.ticks(flight) {
+        <i class="gridline" style.left="{scale.position(tick)}%"></i>
+      }
+      <Period
+        class="planned"
+        from={flight.plan.start(link.job)}
+        to={flight.plan.finish(link.job)}
+        scale={scale}
+      />
+      if (link.start else link.finish) is some(from) {
+        <Period class="actual" from={from} to={link.finish else from} scale={scale}/>
+      }
+      for loss in link.losses key loss.from { <LostMinutes loss={loss} scale={scale}/> }
+    </div>
+  </div>
+}
+
+view Period(from: Int, to: Int, scale: Axis, ...i) {
+  <i
+    class.moment={from == to}
+    style.left="{scale.position(from)}%"
+    style.width="{scale.width(from, to)}%"
+    ...
+  ></i>
+}
+
+view LostMinutes(loss: Loss, scale: Axis) {
+  category = loss.cause?.category else :other
+
+  <span
+    class="loss category-{category.name}"
+    class.unexplained={loss.cause is none}
+    style.left="{scale.position(loss.from)}%"
+    style.width="{scale.width(loss.from, loss.to)}%"
+    data-tip="{statement.fault_of(loss)}: {loss.cause?.title else "Unexplained"}"
+  >
+    "{loss.minutes()}"
+  </span>
+}
+
+fn real_times(link: Link, flight: Flight) -> Text {
+  match (link.start, link.finish) {
+    (some(start), some(end)) => "{flight.clock_at(start)}–{flight.clock_at(end)}"
+    (none, some(end)) if not link.job.is_arrival => "until {flight.clock_at(end)}"
+    (some(moment), none) | (none, some(moment)) => flight.clock_at(moment)
+    (none, none) => "no time given"
+  }
+}
