@@ -16,7 +16,7 @@ view Page(flight: Text = "") at "/" {
     if desk.flights.first_where(it => it.id == flight.to_int()) is some(chosen) {
       <Report key={chosen.id} flight={chosen}/>
     } else {
-      <Board flights={desk.flights}/>
+      <Board/>
     }
   </main>
   <dialog.ConfirmDialog/>

@@ -27,3 +27,5 @@ ul { margin: 0; padding: 0; list-style: none }
 
 /* The link covers its whole row. */
 .flight a::after { content: ""; position: absolute; inset: 0 }
+
+footer { padding: 0.8rem 1.25rem; border-top: 1px solid var(--rule) }

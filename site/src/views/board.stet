@@ -1,10 +1,16 @@
 // The first screen, where a flight is chosen.
 import icons { Icon }
+import router
+import ../desk
 import ../rules/clock
 import ../rules/flight { Flight }
+import ../rules/tracing
 import ../samples
+import ./flight_dialog { FlightDialog }
 
-pub view Board(flights: [Flight]) {
+pub view Board() {
+  var is_adding = false
+
   <title>"Late Departure Report"</title>
   <div class="board">
     <section class="intro">
@@ -21,10 +27,26 @@ pub view Board(flights: [Flight]) {
     <section class="sheet">
       <h2 class="caption">"Choose a late departure"</h2>
       <ul>
-        for flight in flights { <FlightRow flight={flight}/> }
+        for flight in desk.flights { <FlightRow flight={flight}/> }
       </ul>
+      <footer>
+        <button on.click={@is_adding = true}>
+          <Icon name={icons.plus}/>"Report another flight"
+        </button>
+      </footer>
     </section>
   </div>
+  if @is_adding {
+    <FlightDialog
+      key="new"
+      existing={none}
+      on.save={
+        @is_adding = false
+        router.push("/?flight={desk.add_flight(value)}")
+      }
+      on.close={@is_adding = false}
+    />
+  }
 }
 
 view FlightRow(flight: Flight) {
@@ -33,7 +55,20 @@ view FlightRow(flight: Flight) {
     <div>
       <a href="/?flight={flight.id}">{flight.title()}</a>
       if samples.find(flight.id) is some(sample) { <p class="muted">{sample.rumor}</p> }
+      <Progress flight={flight}/>
     </div>
     <Icon name={icons.arrow_right}/>
   </li>
+}
+
+view Progress(flight: Flight) {
+  report = tracing.replay(flight, desk.draft_for(flight).answers)
+
+  if report.steps.is_empty() { return }
+
+  is_done = report.stage == :done
+
+  <p class="status" class.success={is_done} class.warning={not is_done}>
+    "{if is_done { "Statement ready" } else { "In progress" }}, {report.ledger.assigned()} of {report.ledger.delay} min assigned"
+  </p>
 }

@@ -1,8 +1,6 @@
 // The screen for one flight's report.
-import widgets/dialog
 import widgets/toasts
 import ../desk
-import ../rules/clock
 import ../rules/flight { Flight }
 import ../rules/questions { Answer, Question }
 import ../rules/tracing
@@ -10,6 +8,7 @@ import ../samples
 import ../words/prompts
 import ./answer_list { AnswerList }
 import ./cause_table { CauseTable }
+import ./flight_heading { FlightHeading }
 import ./last_page { LastPage }
 import ./minute_bar { MinuteBar }
 import ./question_form { QuestionForm }
@@ -43,29 +42,13 @@ pub view Report(flight: Flight) {
 
   fn go_back() { @revisited = @on_screen.steps.last()?.question }
 
-  action start_over() {
-    skip if running
-
-    detail = "This erases every answer and remark for {flight.title()}."
-    if await dialog.confirm("Start over?", detail: detail, accept: "Erase", is_destructive: true) {
-      desk.start_over(flight)
-      @revisited = none
-    }
+  fn start_over() {
+    desk.start_over(flight)
+    @revisited = none
   }
 
   <title>"{flight.title()} · Late Departure Report"</title>
-  <header class="flight-heading">
-    <h1>{flight.title()}</h1>
-    <p class="muted">
-      "Due out at {clock.show(flight.scheduled)} · {flight.plan.title}, {flight.plan.turnaround()}-minute turnaround"
-    </p>
-    <div class="row end screen-only">
-      if not @answers.is_empty() {
-        <button class="ghost small" on.click={start_over()}>"Start over"</button>
-      }
-      <a class="button small" href="/">"All flights"</a>
-    </div>
-  </header>
+  <FlightHeading flight={flight} on.start_over={start_over()}/>
   <MinuteBar ledger={@report.ledger}/>
   <div class="report">
     <div class="main-column">

@@ -1,0 +1,64 @@
+import test_tabs { BrowserTab, open_tab }
+import ../steps { answer, figures, lisbon_replies, open_flight, text_of }
+
+with test_tabs
+
+fn add_flight(tab: BrowserTab, destination: Str, scheduled: Str) {
+  tab.click("Report another flight")
+  tab.type("Flight number", "ZX 9")
+  tab.type("Destination", destination)
+  tab.type("Scheduled departure", scheduled)
+  tab.click("Save flight")
+}
+
+test "the list says how far each report has got" {
+  tab = open_flight("TN 412 to Lisbon")
+  answer(tab, lisbon_replies[..4])
+  tab.click("All flights")
+  expect text_of(tab, ".flight .status") == "In progress, 4 of 37 min assigned"
+  tab.back()
+  answer(tab, lisbon_replies[4..])
+  tab.click("All flights")
+  expect text_of(tab, ".flight .status") == "Statement ready, 37 of 37 min assigned"
+}
+
+test "a half-filled flight isn't saved" {
+  tab = open_tab("/")
+  add_flight(tab, " ", "2460")
+  expect text_of(tab, ".problem") == "Enter the flight number and the destination."
+  tab.type("Destination", "Accra")
+  tab.click("Save flight")
+  expect text_of(tab, ".problem") == "Enter a 24-hour time, such as 0935 or 21:05."
+  tab.click("Cancel")
+  expect not text_of(tab, ".flight a").contains("Accra")
+}
+
+test "correcting a flight keeps its answers, and measures them again" {
+  tab = open_tab("/")
+  add_flight(tab, "Accra", "2350")
+  answer(tab, ["0030", "Boarding", "0025"])
+  expect figures(tab) == "40 unexplained + 0 assigned = 40 min late"
+
+  tab.click("Edit")
+  tab.type("Scheduled departure", "0005")
+  tab.type("Turnaround plan", "Long haul, 90 minutes")
+  tab.click("Save flight")
+  expect figures(tab) == "25 unexplained + 0 assigned = 25 min late"
+  expect text_of(tab, "#background") == "The plan gives it 35 minutes, from 23:25."
+}
+
+test "two tabs keep each other's flights, and a removed one goes from both" {
+  (tab, other) = (open_tab("/"), open_tab("/"))
+  add_flight(tab, "Accra", "1000")
+  add_flight(other, "Quito", "1100")
+  answer(tab, ["1010"])
+  answer(other, ["1120"])
+  expect figures(tab) == "10 unexplained + 0 assigned = 10 min late"
+
+  other.visit(tab.address())
+  tab.click("Remove")
+  tab.click("Erase")
+  expect tab.address() == "/"
+  expect text_of(other, ".flight a").starts_with("ZX 9 to Quito | TN 412 to Lisbon")
+  expect text_of(other, ".flight .status") == "In progress, 0 of 20 min assigned"
+}
