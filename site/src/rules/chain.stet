@@ -6,18 +6,19 @@ import ./questions { Question }
 
 // Times are in minutes from the scheduled departure. An arrival has no start, and the pushback has
 // no finish.
-pub data Link { key job: Job, start: Int?, finish: Int?, awaited: Job?, losses: List<Loss> }
+pub data Link { key job: Job, start: Int?, finish: Int?, held_up_by: Job?, losses: List<Loss> }
 
 // In the order that things happened, which ends with the pushback.
 pub fn links(inquiry: Inquiry) -> List<Link> {
-  var found = List<Link>(), next: Job? = :pushback
+  var found = List<Link>(), next: Job? = :pushback, inherited = inquiry.ledger.delay
   while next is some(job) {
     next = awaited_by(inquiry, job)
+    inherited -= inquiry.ledger.lost_in(job)
     found.push(Link {
       job,
       start: moment_of(inquiry, :started(job)),
       finish: moment_of(inquiry, :finished(job)),
-      awaited: next,
+      held_up_by: if inherited > 0 { next } else { none },
       losses: inquiry.ledger.losses.filter(loss => loss.job == job).reversed(),
     })
   }

@@ -36,7 +36,7 @@ fn describe(link: Link, flight: Flight) -> Text? {
     (none, none) => return none
   }
 
-  wait = if link.awaited is some(job) { "waited for {job.noun} and " } else { "" }
+  wait = if link.held_up_by is some(job) { "waited for {job.noun} and " } else { "" }
   "{capitalized(link.job.noun)} {wait}{timing}.{link.losses.map(describe_loss).join("")}"
 }
 

@@ -44,3 +44,10 @@ test "the finding gives the last job's share" {
     (:started(:boarding), at("23:20")), (:finished(:boarding), at("00:17")),
   ])) == "Boarding finished last, and accounts for all of the delay."
 }
+
+test "nothing is said to have waited for a job that was done in time" {
+  expect write(after_changing([(:finished(:boarding), at("23:40"))]), "").lines()[2..4] == [
+    "1. Boarding finished at 23:40.",
+    "2. Pushback began at 00:22. Late start cost 37 minutes: no tug at the stand (R7).",
+  ]
+}
