@@ -37,7 +37,7 @@ main { display: grid; grid-template-columns: minmax(0, 1fr); gap: 1.25rem; paddi
 .masthead > span { font: 0.8rem var(--font-time); letter-spacing: 0.06em; text-transform: uppercase }
 
 /* Each part of the form is a ruled box with a caption, as it would be on paper. */
-.sheet { display: block; max-width: none; border: 1px solid var(--rule); border-top: 2px solid var(--foreground); background: var(--paper) }
+.sheet { --background: var(--paper); display: block; max-width: none; border: 1px solid var(--rule); border-top: 2px solid var(--foreground); background: var(--paper) }
 .sheet-body { display: grid; grid-template-columns: minmax(0, 1fr); gap: 1rem; padding: 1.25rem }
 .sheet-body h2 { font-size: clamp(1.4rem, 3vw, 1.8rem); line-height: 1.15; letter-spacing: -0.02em }
 .sheet-body > .row > button { min-height: 2.6rem; padding-inline: 1.1rem }
@@ -51,6 +51,9 @@ main { display: grid; grid-template-columns: minmax(0, 1fr); gap: 1.25rem; paddi
   letter-spacing: 0.09em;
   text-transform: uppercase;
 }
+
+/* This keeps a question clear of the bar, which stays at the top of the window. */
+#question { scroll-margin-top: 12rem }
 
 .time { font-family: var(--font-time); font-weight: 700 }
 .problem { padding-left: 0.75rem; border-left: 4px solid; color: light-dark(#b3261e, #ff9c94); font-weight: 700 }

@@ -22,3 +22,5 @@ output { padding-bottom: 1rem; font-weight: 700 }
 .choice:has(:checked) { border-color: var(--foreground); background: var(--highlight); box-shadow: inset 0 0 0 1px var(--foreground) }
 .choice input { flex: none; margin: 0 }
 .choice .code { margin-left: auto }
+
+.link { justify-self: start }

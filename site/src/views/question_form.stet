@@ -11,7 +11,7 @@ pub view QuestionForm(
   question: Question,
   kept: Answer?,
   on.answer: Answer,
-  on.back,
+  on.revisit: Question,
 ) {
   var typed = if kept is some(:time(time)) { clock.show(time) } else { "" }
   var chosen = kept
@@ -55,6 +55,12 @@ pub view QuestionForm(
       } else {
         <Choices question={question} chosen={edit @chosen}/>
       }
+      // A gap often means that a second job was late too, and the waiter shouldn't pay for that.
+      if inquiry.stage is :handover(_, waiter, _) {
+        <button type="button" class="link" on.click={on.revisit(:waited_for(waiter))}>
+          "It was still waiting for another job"
+        </button>
+      }
       if @shows_problem and @problem is some(problem) {
         <p class="problem" role="alert">{problem}</p>
       }
@@ -63,8 +69,10 @@ pub view QuestionForm(
         if question.asks_for_time() and question.allows(:unknown) {
           <button type="button" on.click={on.answer(:unknown)}>"Time not known"</button>
         }
-        if not inquiry.steps.is_empty() {
-          <button type="button" class="ghost end" on.click={on.back()}>"Back"</button>
+        if inquiry.steps.last() is some(previous) {
+          <button type="button" class="ghost end" on.click={on.revisit(previous.question)}>
+            "Back"
+          </button>
         }
       </div>
     </div>

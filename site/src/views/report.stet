@@ -40,7 +40,12 @@ pub view Report(flight: Flight) {
     if prompts.change_notice(before, @report, question) is some(notice) { toasts.show(notice) }
   }
 
-  fn go_back() { @revisited = @on_screen.steps.last()?.question }
+  // The list of answers can be a long way below the question that it opens.
+  task show_step {
+    restart on @on_screen.stage
+
+    Window.scroll_into_view("question")
+  }
 
   fn start_over() {
     desk.start_over(flight)
@@ -52,6 +57,12 @@ pub view Report(flight: Flight) {
   <MinuteBar ledger={@report.ledger}/>
   <div class="report">
     <div class="main-column">
+      if @on_screen.stage != @report.stage {
+        <p class="detour">
+          "You're back at an earlier question. "
+          <button class="link" on.click={@revisited = none}>"Leave it as it was"</button>
+        </p>
+      }
       if @on_screen.question() is some(question) {
         <QuestionForm
           key={(question, @answers.get(question))}
@@ -59,18 +70,18 @@ pub view Report(flight: Flight) {
           question={question}
           kept={@answers.get(question)}
           on.answer={accept(question, value)}
-          on.back={go_back()}
+          on.revisit={@revisited = value}
         />
       } else {
         <LastPage
           report={@report}
           remarks={desk.draft_for(flight).remarks}
           on.remarks={desk.set_remarks(flight, value)}
-          on.back={go_back()}
+          on.back={@revisited = @report.steps.last()?.question}
         />
       }
       if @report.ledger.delay > 0 {
-        <section class="sheet">
+        <section class="sheet chart">
           <h2 class="caption">"Where the minutes went"</h2>
           <Timeline report={@report}/>
         </section>

@@ -1,4 +1,4 @@
-import test_tabs { BrowserTab, open_tab }
+import test_tabs { BrowserTab, css, open_tab, wait }
 import ../steps { answer, asked, figures, lisbon_replies, open_flight, revisit, text_of }
 
 with test_tabs
@@ -84,4 +84,34 @@ test "a question closes when another tab abandons its branch" {
   revisit(other, "What finished last")
   answer(other, ["Bag loading"])
   expect asked(tab) == "When did bag loading finish?"
+}
+
+test "a gap after one late job leads on to the other that overlapped it" {
+  tab = open_flight("TN 230 to Oslo")
+  answer(tab, ["0038", "Boarding", "0033", "0013", "Cleaning", "0004"])
+  expect asked(tab) == "Why didn't boarding start sooner?"
+  tab.click("It was still waiting for another job")
+  answer(tab, ["Fueling", "0016"])
+  expect text_of(tab, ".lane b") == "Fueling | Boarding | Pushback"
+}
+
+test "an earlier question can be left as it was" {
+  tab = finished_report()
+  revisit(tab, "What finished last")
+  tab.click("Catering")
+  tab.click("Leave it as it was")
+  expect asked(tab) == "Statement of delay"
+  expect figures(tab) == "0 unexplained + 37 assigned = 37 min late"
+}
+
+test "on a phone, nothing spills sideways and a reopened question comes into view" {
+  set_time_limit(120s)
+  tab = finished_report()
+  tab.resize(360, 700)
+  expect not tab.overflows_horizontally(css("html"))
+  revisit(tab, "Why the inbound aircraft was late")
+  wait(1s)
+  expect not tab.overflows_horizontally(css("html"))
+  (bar, heading) = (tab.bounding_box(css(".bar")), tab.bounding_box(css("#question")))
+  expect bar.y + bar.height <= heading.y < 400.0
 }
