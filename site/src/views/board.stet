@@ -7,6 +7,7 @@ import ../rules/flight { Flight }
 import ../rules/tracing
 import ../samples
 import ./flight_dialog { FlightDialog }
+import ./specimen { Specimen }
 
 pub view Board() {
   var is_adding = false
@@ -35,6 +36,7 @@ pub view Board() {
         </button>
       </footer>
     </section>
+    <Specimen/>
   </div>
   if @is_adding {
     <FlightDialog

@@ -62,3 +62,10 @@ test "two tabs keep each other's flights, and a removed one goes from both" {
   expect text_of(other, ".flight a").starts_with("ZX 9 to Quito | TN 412 to Lisbon")
   expect text_of(other, ".flight .status") == "In progress, 0 of 20 min assigned"
 }
+
+test "the first screen has a worked example" {
+  tab = open_tab("/")
+  expect text_of(tab, ".finding")
+    == "Boarding finished last, but accounts for only 2 of the 26 minutes."
+  expect text_of(tab, ".specimen .loss") == "15 | 9 | 2"
+}
