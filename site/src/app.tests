@@ -97,3 +97,17 @@ test "answers outlast a reload, and belong to their own flight" {
   tab.click("TN 230 to Oslo")
   expect asked(tab) == "When did the aircraft push back?"
 }
+
+test "saved text that can't be read gives an empty form that works" {
+  tab = open_flight("TN 412 to Lisbon")
+  tab.store(:local, "late-departure-reports", `{"drafts": 7}`)
+  answer(tab, ["0022"])
+  expect asked(tab) == "What finished last?"
+}
+
+test "random use of a finished report doesn't break the page" {
+  set_time_limit(120s)
+  tab = open_flight("TN 412 to Lisbon")
+  answer(tab, steps.lisbon_replies)
+  tab.run_random_steps(60)
+}
