@@ -7,9 +7,9 @@
   --font-size: 16px;
   --font-sans: "Helvetica Neue", Helvetica, Arial, sans-serif;
   --font-time: ui-monospace, Menlo, Consolas, "Liberation Mono", monospace;
-  --desk: light-dark(#f3f1ea, #141517);
-  --paper: light-dark(#fff, #1e2023);
-  --rule: light-dark(#d3cfc3, #3d4046);
+  --desk: light-dark(#f3f1ea, #151412);
+  --paper: light-dark(#fff, #211f1b);
+  --rule: light-dark(#d3cfc3, #44413a);
   --highlight: light-dark(#fff9dd, #2c2a1d);
   --night: #16191f;
   --signal: #ffd21f;

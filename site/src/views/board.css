@@ -21,7 +21,7 @@ ul { margin: 0; padding: 0; list-style: none }
 
 .flight + .flight { border-top: 1px solid var(--rule) }
 .flight:hover { background: var(--highlight) }
-.flight p { font-size: 0.92rem }
+.flight p { font-size: 0.92rem; white-space: normal }
 .flight .time { padding: 0.3rem 0.55rem; background: var(--night); color: var(--signal); font-size: 1.15rem }
 .flight a { color: inherit; font-size: 1.1rem; font-weight: 700; text-decoration: none }
 

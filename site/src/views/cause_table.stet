@@ -9,7 +9,7 @@ pub view CauseTable(ledger: Ledger) {
   live columns = [
     data_table.column("cause", "Cause", cell_class: "wrap"),
     data_table.column("code", "Code"),
-    data_table.column("category", "Category"),
+    data_table.column("category", "Category", cell_class: "wide-only"),
     data_table.column("job", "Lost in"),
     data_table.column("minutes", "Minutes"),
   ]

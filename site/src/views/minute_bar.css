@@ -9,11 +9,10 @@
 .remainder { position: absolute; inset: 0 auto 0 0 }
 @media (prefers-reduced-motion: no-preference) { .remainder { transition: width 0.6s ease-out } }
 
-/* A name that doesn't fit wraps out of sight, and leaves just the number. */
+/* A name or a number that doesn't fit wraps out of sight. */
 .segment {
   display: flex;
   flex-wrap: wrap;
-  gap: 0 0.3rem;
   justify-content: center;
   overflow: hidden;
   background: var(--category);
@@ -23,3 +22,6 @@
   line-height: 2.4rem;
   white-space: nowrap;
 }
+
+.segment::before { content: ""; height: 100% }
+.segment span { margin-left: 0.3rem }

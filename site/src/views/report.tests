@@ -114,4 +114,6 @@ test "on a phone, nothing spills sideways and a reopened question comes into vie
   expect not tab.overflows_horizontally(css("html"))
   (bar, heading) = (tab.bounding_box(css(".bar")), tab.bounding_box(css("#question")))
   expect bar.y + bar.height <= heading.y < 400.0
+  tab.click("All flights")
+  expect not tab.overflows_horizontally(css("html"))
 }

@@ -17,7 +17,10 @@
 .planned.moment { min-width: 0.4rem; translate: -50%; rotate: 45deg }
 .actual.moment { z-index: 1; min-width: 3px; background: var(--foreground); scale: 1 1.3 }
 
-.loss { overflow: hidden; color: var(--night); font-size: 0.78rem; font-weight: 700; line-height: 1.3rem; text-align: center }
+.loss { display: flex; flex-wrap: wrap; justify-content: center; overflow: hidden; color: var(--night); font-size: 0.78rem; font-weight: 700; line-height: 1.3rem }
+
+/* This makes a number that doesn't fit wrap out of sight, since half of one would be misread. */
+.loss::before { content: ""; height: 100% }
 .loss:not(.unexplained) { background: var(--category); color: #fff }
 
 .legend { display: flex; flex-wrap: wrap; gap: 0.2rem 1.1rem; padding-top: 0.7rem; border-top: 1px solid var(--rule); color: var(--muted-foreground); font-size: 0.78rem }
