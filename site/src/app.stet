@@ -1,4 +1,5 @@
 import icons { Icon }
+import router
 import widgets/dialog
 import widgets/toasts
 import widgets/tooltips
@@ -7,13 +8,15 @@ import ./views/board { Board }
 import ./views/report { Report }
 
 // The flight is in the query and not the path, so that any static host can serve the page.
-view Page(flight: Text = "") at "/" {
+view Page() {
+  live open_id = router.query("flight")?.to_int()
+
   <header class="masthead">
     <a href="/"><Icon name={icons.plane_takeoff}/>"Late Departure Report"</a>
     <span class="wide-only">"Northmere Airport · Form LD-1"</span>
   </header>
   <main>
-    if desk.flights.first_where(it => it.id == flight.to_int()) is some(chosen) {
+    if desk.flights.first_where(it => it.id == @open_id) is some(chosen) {
       <Report key={chosen.id} flight={chosen}/>
     } else {
       <Board/>

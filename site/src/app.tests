@@ -111,3 +111,15 @@ test "random use of a finished report doesn't break the page" {
   answer(tab, steps.lisbon_replies)
   tab.run_random_steps(60)
 }
+
+test "the form can be finished even if nothing can be saved" {
+  tab = open_flight("TN 412 to Lisbon")
+  tab.set_storage_full(true)
+  answer(tab, steps.lisbon_replies)
+  expect steps.figures(tab) == "0 unexplained + 37 assigned = 37 min late"
+}
+
+test "an address that names no flight shows the list" {
+  tab = test_tabs.open_tab(each("/index.html", "/?flight=99", "/?flight=x"))
+  expect tab.is_visible("Choose a late departure")
+}
