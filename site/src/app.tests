@@ -57,6 +57,16 @@ test "a time is compared with the plan as it's typed" {
   expect text_of(tab, "output") == "00:22 the next day is 37 minutes behind the plan."
   tab.type("Time, 24-hour", "23:44")
   expect text_of(tab, "output") == "23:44 is 1 minute ahead of the plan."
+  answer(tab, ["0022", "Boarding"])
+  tab.type("Time, 24-hour", "2340")
+  expect text_of(tab, "output") == "23:40 is exactly as planned."
+}
+
+test "a job that finished early doesn't make the pushback any later" {
+  tab = open_flight("TN 412 to Lisbon")
+  answer(tab, ["0022", "Fueling", "2319"])
+  expect text_of(tab, "#background")
+    == "Fueling finished at 23:19, so pushback could have started at 23:45. It started at 00:22. This accounts for 37 minutes."
 }
 
 test "a missing or impossible answer is explained, and the form stays where it is" {
@@ -96,6 +106,12 @@ test "answers outlast a reload, and belong to their own flight" {
   tab.click("Late Departure Report")
   tab.click("TN 230 to Oslo")
   expect asked(tab) == "When did the aircraft push back?"
+
+  answer(tab, ["0038"])
+  tab.click("Start over")
+  tab.click("Erase")
+  tab.visit("/?flight=1")
+  expect asked(tab) == "When did boarding finish?"
 }
 
 test "saved text that can't be read gives an empty form that works" {

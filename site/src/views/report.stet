@@ -22,7 +22,7 @@ pub view Report(flight: Flight) {
   live answers = desk.draft_for(flight).answers
   live report = tracing.replay(flight, @answers)
   live on_screen = if @revisited is some(question) {
-    tracing.replay_until(flight, @answers, question)
+    tracing.replay_until(flight, copy @answers, question)
   } else {
     @report
   }
