@@ -34,6 +34,11 @@ pub fn can_wait_for(job: Job) -> List<Job> {
   }
 }
 
+// The branches that the brief names.
+claim every job in [Job.bags, :boarding] { can_wait_for(:pushback).has(job) }
+claim every job in [Job.loaders, :connecting_luggage] { can_wait_for(:bags).has(job) }
+claim every job in [Job.cleaning, :fueling, :inbound] { can_wait_for(:boarding).has(job) }
+
 pub table Plan | title: Str {
   short_haul   | "Short haul"
   long_haul    | "Long haul"
@@ -99,6 +104,18 @@ claim every plan: Plan {
   every waiter: Job {
     every awaited in can_wait_for(waiter) {
       plan.finish(awaited) + plan.lead(awaited, waiter) <= plan.start(waiter)
+    }
+  }
+}
+
+// A job that names the aircraft as what it waited for isn't charged for the jobs in between, as bag
+// loading would be for unloading.
+claim every plan: Plan {
+  every waiter: Job {
+    every between in can_wait_for(waiter) {
+      if can_wait_for(waiter).has(:inbound) and not between.is_arrival {
+        plan.lead(:inbound, waiter) >= plan.lead(:inbound, between) + plan.duration(between)
+      }
     }
   }
 }
