@@ -1,5 +1,7 @@
 import ./clock
 import ./examples { lisbon }
+import ./handbook
+import ./ledger { Fault }
 import ./plan { Plan }
 
 type Minutes = Int where 0 <= it <= 40
@@ -14,10 +16,11 @@ fn planted(mishaps: [Mishap], job: Job, is_overrun: Bool) -> Int {
 fn play(flight: Flight, mishaps: [Mishap]) -> Map<Question, Answer> {
   var truth = Map<Question, Answer>(), finishes = Map<Job, Int>()
   for job in Job.all.reversed() {
-    var ready = flight.plan.start(job)
+    entry = handbook.entry(flight.plan, job)
+    var ready = -entry.ahead
     truth[:waited_for(job)] = :nothing
-    for awaited in plan.can_wait_for(job) {
-      free = (finishes.get(awaited) else never) + flight.plan.lead(awaited, job)
+    for (awaited, lead) in entry.waits {
+      free = (finishes.get(awaited) else never) + lead
       if free > ready {
         ready = free
         truth[:waited_for(job)] = :job(awaited)
@@ -25,13 +28,23 @@ fn play(flight: Flight, mishaps: [Mishap]) -> Map<Question, Answer> {
     }
 
     start = ready + planted(mishaps, job, false)
-    finish = start + flight.plan.duration(job) + planted(mishaps, job, true)
+    finish = start + entry.takes + planted(mishaps, job, true)
     finishes[job] = finish
     truth[:started(job)] = :time(clock.time_at(start, flight.scheduled))
     truth[:finished(job)] = :time(clock.time_at(finish, flight.scheduled))
   }
 
   truth
+}
+
+// Panics if a true answer is refused.
+fn answer_truly(flight: Flight, truth: Map<Question, Answer>) -> Inquiry {
+  var inquiry = Inquiry(flight)
+  while inquiry.question() is some(question) {
+    inquiry = inquiry.after(truth.get(question) else :cause(:other))
+  }
+
+  inquiry
 }
 
 test "tracing backward finds only the mishaps that were planted" (
@@ -43,15 +56,76 @@ test "tracing backward finds only the mishaps that were planted" (
   truth = play(flight, mishaps)
   if truth.get(:started(:pushback)) == :time(scheduled) { return }
 
-  var inquiry = Inquiry(flight)
-  while inquiry.question() is some(question) {
-    inquiry = inquiry.after(truth.get(question) else :cause(:other))
-  }
-
+  inquiry = answer_truly(flight, truth)
   expect inquiry.ledger.assigned() == inquiry.ledger.delay
   for loss in inquiry.ledger.losses {
     expect loss.minutes() <= planted(mishaps, loss.job, loss.fault == :overrun)
   }
+}
+
+// Below zero, a job starts before the one that it waits for is done, or works faster than planned.
+type Slip = Int where -15 <= it <= 40
+type Leg { choice: u8, late: Slip, slow: Slip }
+
+// The lost minutes pile up as the turnaround goes on, and time that's made up comes off the top.
+fn pile_up(edit pile: List<(Job, Fault)>, job: Job, fault: Fault, minutes: Int) {
+  for _ in 0..minutes { pile.push((job, fault)) }
+  for _ in minutes..0 { _ = pile.pop() }
+}
+
+// The jobs that the legs choose, first to last, each with its lead from the one before.
+fn route(kind: Plan, legs: [Leg]) -> List<(Job, Int, Leg)> {
+  var found = List<(Job, Int, Leg)>(), job = Job.pushback
+  for leg in legs {
+    waits = handbook.entry(kind, job).waits
+    wait = waits.get(Int(leg.choice) % (waits.size + 1))
+    found.push((job, wait?.1 else 0, leg))
+    job = wait?.0 else break
+  }
+
+  found.reversed()
+}
+
+test "each job gets exactly its share, with slack, overlaps and time made up" (
+  scheduled: ClockTime,
+  kind: Plan,
+  legs: [Leg; 6],
+) {
+  var truth = Map<Question, Answer>(), pile = List<(Job, Fault)>()
+  var previous: Job? = none, finish = -240, arrival = -240
+  for (job, lead, leg) in route(kind, legs) {
+    entry = handbook.entry(kind, job)
+    ready = if previous is none { -entry.ahead } else { finish + lead }
+    start = max(ready + leg.late, if job == :pushback { finish } else { arrival })
+    finish = if entry.takes == 0 {
+      start
+    } else {
+      max(start + entry.takes + leg.slow, max(start, finish))
+    }
+
+    pile_up(edit pile, job, :lateness, start - ready)
+    pile_up(edit pile, job, :overrun, finish - start - entry.takes)
+
+    truth[:waited_for(job)] = previous.map(it => Answer.job(it)) else :nothing
+    truth[:started(job)] = :time(clock.time_at(start, scheduled))
+    truth[:finished(job)] = :time(clock.time_at(finish, scheduled))
+    previous = job
+    if job == :inbound { arrival = finish }
+  }
+
+  delay = finish
+  if delay <= 0 { return }
+
+  var charged = List<(Job, Fault)>()
+  for loss in reverse answer_truly(
+    Flight { ..lisbon, scheduled, plan: kind },
+    truth,
+  ).ledger.losses {
+    pile_up(edit charged, loss.job, loss.fault, loss.minutes())
+  }
+
+  // Slack takes the bottom of the pile.
+  expect charged == pile[pile.size - delay..]
 }
 
 test "whatever is answered, nothing is asked twice and the bar never grows" (picks: [u8; 30]) {

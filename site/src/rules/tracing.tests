@@ -1,5 +1,6 @@
 import ./clock
 import ./examples { at, changed, lisbon, long_chain }
+import ./plan { Job }
 
 fn after_changing(changes: [(Question, Answer)]) -> Inquiry {
   replay(lisbon, changed(long_chain, changes))
@@ -40,6 +41,22 @@ test "a late job that was done before it was needed isn't asked about further" {
     after_changing([(:waited_for(:pushback), :job(:fueling)), (:finished(:fueling), at("23:40"))])
   expect losses(inquiry) == ["pushback R7 23:45 +37"]
   expect inquiry.stage == :done
+}
+
+test "a job that kept to the plan after a late aircraft is charged nothing" {
+  (job, start, finish, pushback, expected) = each(
+    (Job.boarding, "23:50", "00:10", "00:15", "inbound I2 22:55 +30"),
+    (Job.bags, "23:45", "00:05", "00:10", "inbound I2 23:00 +25"),
+  )
+  inquiry = after_changing([
+    (:started(:pushback), at(pushback)),
+    (:waited_for(:pushback), :job(job)),
+    (:finished(job), at(finish)),
+    (:started(job), at(start)),
+    (:waited_for(job), :job(:inbound)),
+    (:finished(:inbound), at("23:25")),
+  ])
+  expect losses(inquiry) == [expected]
 }
 
 test "another branch drops the old one, and picks up the answers that they share" {
