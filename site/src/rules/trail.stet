@@ -1,0 +1,83 @@
+// The order in which a report's answers come, which other proofs build on. Nothing here runs.
+import ./flight { Flight }
+import ./inquiry { Inquiry, Stage, Step, remaining }
+import ./plan { Job }
+import ./questions { Answer, Answers, Question }
+import ./tracing { follow, replay, usable_answer }
+
+pub proof fn nothing_is_asked_twice(flight: Flight, answers: Answers) {
+  spec report = replay(flight, answers)
+  claim every step in report.steps { step.question != report.question() }
+
+  stays_in_order(Inquiry(flight), answers)
+}
+
+// This holds before and after each answer.
+pub spec fn is_in_order(inquiry: Inquiry, answers: Answers) -> Bool {
+  (every step in inquiry.steps {
+    answers.get(step.question) == step.answer and is_behind(step.question, inquiry.stage)
+  })
+    and (every step in inquiry.steps {
+      if step.answer is :job(job) { has_reached(job, step.question, inquiry.stage) }
+    })
+    and is_linked(inquiry)
+}
+
+spec fn rank(question: Question) -> Int {
+  match question {
+    :finished(job) => 5 * Int(job)
+    :started(job) => 5 * Int(job) + 1
+    :why_slow(job) => 5 * Int(job) + 2
+    :waited_for(job) => 5 * Int(job) + 3
+    :why_late(job) => 5 * Int(job) + 4
+  }
+}
+
+// Questions are asked by rank, except that a job's finish comes before why its waiter was late.
+spec fn is_behind(question: Question, stage: Stage) -> Bool {
+  match stage {
+    :departure => false
+    :finish(_, waiter) => rank(question) < rank(:why_late(waiter))
+    :handover(job, waiter, _) =>
+      rank(question) < rank(:why_late(waiter)) or question == :finished(job)
+    :start(job) => rank(question) < rank(:started(job))
+    :overrun(job, _) => rank(question) < rank(:why_slow(job))
+    :waiting(job) => rank(question) < rank(:waited_for(job))
+    :origin(job) => rank(question) < rank(:why_late(job))
+    :done => true
+  }
+}
+
+// Once a question has named a job, the form is at that job or beyond it.
+spec fn has_reached(named: Job, by: Question, stage: Stage) -> Bool {
+  match stage {
+    :finish(job, waiter) | :handover(job, waiter, _) =>
+      Int(named) <= Int(waiter) or (named == job and by == :waited_for(waiter))
+    :start(job) | :overrun(job, _) | :waiting(job) | :origin(job) => Int(named) <= Int(job)
+    :departure | :done => true
+  }
+}
+
+spec fn is_linked(inquiry: Inquiry) -> Bool {
+  match inquiry.stage {
+    :finish(job, waiter) | :handover(job, waiter, _) => Int(waiter) < Int(job)
+      and inquiry.steps.has(Step { question: :waited_for(waiter), answer: :job(job) })
+    else => true
+  }
+}
+
+proof fn stays_in_order(inquiry: Inquiry, answers: Answers) {
+  require is_in_order(inquiry, answers)
+  claim is_in_order(follow(inquiry, answers), answers)
+  decreases remaining(inquiry.stage)
+
+  answer = usable_answer(inquiry, answers) else return
+  one_answer_is_in_order(inquiry, answers, answer)
+  stays_in_order(inquiry.after(answer), answers)
+}
+
+pub proof fn one_answer_is_in_order(inquiry: Inquiry, answers: Answers, answer: Answer) {
+  require is_in_order(inquiry, answers) and usable_answer(inquiry, answers) == answer
+  claim is_in_order(inquiry.after(answer), answers)
+  claim inquiry.after(answer).flight == inquiry.flight
+}
