@@ -4,8 +4,9 @@ import ./flight { Flight }
 import ./inquiry { Inquiry, remaining }
 import ./ledger { Loss }
 import ./plan { Job }
-import ./questions { Answer, Answers, Question }
+import ./questions { Answer, Answers }
 import ./tracing { follow, replay, usable_answer }
+import ./trail { given }
 
 pub proof fn every_report_is_fair(flight: Flight, answers: Answers) {
   spec report = replay(flight, answers)
@@ -46,10 +47,6 @@ spec fn is_free(job: Job, moment: Int, flight: Flight, answers: Answers) -> Bool
   some(:job(awaited)) = answers.get(:waited_for(job)) else return true
   given(flight, answers, :finished(awaited)) is some(end)
     and end + flight.plan.lead(awaited, job) <= moment
-}
-
-spec fn given(flight: Flight, answers: Answers, question: Question) -> Int? {
-  if answers.get(question) is some(:time(time)) { flight.offset_of(time) } else { none }
 }
 
 spec fn knows_all(inquiry: Inquiry) -> Bool {
@@ -124,6 +121,6 @@ proof fn stays_sound(inquiry: Inquiry, answers: Answers) {
 
 proof fn one_answer_is_sound(inquiry: Inquiry, answers: Answers, answer: Answer) {
   require is_sound(inquiry, answers) and usable_answer(inquiry, answers) == answer
-  claim is_sound(inquiry.after(answer), answers)
+  claim is_sound(inquiry.after(answer), answers) by { cases inquiry.stage }
   claim inquiry.after(answer).flight == inquiry.flight
 }

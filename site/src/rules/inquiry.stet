@@ -93,6 +93,10 @@ pub fn Inquiry.objection(self, answer: Answer) -> Objection? {
 
 // Of the times already given that this one can't come after, names the earliest that it does.
 fn Inquiry.conflict(self, moment: Int) -> Objection? {
+  claim (result is none) == every limit in @limits() {
+    if @time_of(limit) is some(time) { moment <= @flight.offset_of(time) }
+  }
+
   limits = @limits().filter_map(limit => (limit, try @time_of(limit)))
   (question, time) = try limits.min_by(limit => @flight.offset_of(limit.1))
   if moment > @flight.offset_of(time) { :later_than(question, time) } else { none }
@@ -100,7 +104,7 @@ fn Inquiry.conflict(self, moment: Int) -> Objection? {
 
 // A job may begin before the one that it's waiting for has ended, but can't be over first. Nothing
 // can begin before the aircraft is there.
-fn Inquiry.limits(self) -> List<Question> {
+pub fn Inquiry.limits(self) -> List<Question> {
   match @stage {
     :finish(:inbound, _) => @steps.map(step => step.question)
     :finish(_, :pushback) => [:started(:pushback)]

@@ -103,7 +103,16 @@ test "times that can't be true are refused" {
   expect objection is some(:later_than(named, _)) and named == limit
 }
 
+test "a job further along the chain can't start before the aircraft is there" {
+  // Boarding began even before cleaning, which is the job that waited for the aircraft.
+  answers = changed(long_chain, [(:started(:boarding), at("23:24"))])
+  inquiry = replay_until(lisbon, answers, :finished(:inbound))
+  expect inquiry.objection(at("23:25")) == :later_than(:started(:boarding), clock.at("23:24"))
+  expect inquiry.objection(at("23:24")) is none
+}
+
 expect Inquiry(lisbon).objection(at("23:45")) == :not_late
 expect Inquiry(lisbon).objection(at("23:46")) is none
 expect Inquiry(lisbon).objection(:unknown) == :not_allowed
 expect after_changing([(:waited_for(:boarding), :job(:boarding))]).stage == :waiting(:boarding)
+expect replay(lisbon, long_chain).objection(:unknown) == :not_allowed

@@ -12,6 +12,11 @@ pub proof fn nothing_is_asked_twice(flight: Flight, answers: Answers) {
   stays_in_order(Inquiry(flight), answers)
 }
 
+// The time that answers a question, in minutes from the scheduled departure.
+pub spec fn given(flight: Flight, answers: Answers, question: Question) -> Int? {
+  if answers.get(question) is some(:time(time)) { flight.offset_of(time) } else { none }
+}
+
 // This holds before and after each answer.
 pub spec fn is_in_order(inquiry: Inquiry, answers: Answers) -> Bool {
   (every step in inquiry.steps {
