@@ -2,10 +2,10 @@
 import ./clock { ClockTime }
 import ./flight { Flight }
 import ./inquiry { Inquiry, Step, remaining }
-import ./plan { Job }
 import ./questions { Answer, Answers, Question }
 import ./tracing { follow, replay, usable_answer }
-import ./trail { given, is_in_order, one_answer_is_in_order }
+import ./trail { given, has_time, is_in_order, one_answer_is_in_order, waited }
+import ./plan { Job }
 
 pub proof fn just_the_possible_times_are_accepted(
   flight: Flight,
@@ -56,10 +56,6 @@ spec fn comes_first(earlier: Question, later: Question, report: Inquiry) -> Bool
   }
 }
 
-spec fn waited(waiter: Job, job: Job, report: Inquiry) -> Bool {
-  report.steps.has(Step { question: :waited_for(waiter), answer: :job(job) })
-}
-
 // The rest of the file is the induction. The times that the next one has to be compared with are
 // there, and each job that the form has left behind started before it finished.
 spec fn has_its_times(inquiry: Inquiry, answers: Answers) -> Bool {
@@ -92,11 +88,6 @@ spec fn has_run(job: Job, inquiry: Inquiry, answers: Answers) -> Bool {
     and given(inquiry.flight, answers, :started(job)) is some(start)
     and given(inquiry.flight, answers, :finished(job)) is some(end)
     and start <= end
-}
-
-spec fn has_time(question: Question, inquiry: Inquiry, answers: Answers) -> Bool {
-  answers.get(question) is some(:time(time))
-    and inquiry.steps.has(Step { question, answer: :time(time) })
 }
 
 proof fn keeps_its_times(inquiry: Inquiry, answers: Answers) {

@@ -17,6 +17,15 @@ pub spec fn given(flight: Flight, answers: Answers, question: Question) -> Int? 
   if answers.get(question) is some(:time(time)) { flight.offset_of(time) } else { none }
 }
 
+pub spec fn has_time(question: Question, inquiry: Inquiry, answers: Answers) -> Bool {
+  answers.get(question) is some(:time(time))
+    and inquiry.steps.has(Step { question, answer: :time(time) })
+}
+
+pub spec fn waited(waiter: Job, job: Job, report: Inquiry) -> Bool {
+  report.steps.has(Step { question: :waited_for(waiter), answer: :job(job) })
+}
+
 // This holds before and after each answer.
 pub spec fn is_in_order(inquiry: Inquiry, answers: Answers) -> Bool {
   (every step in inquiry.steps {
@@ -55,7 +64,7 @@ spec fn is_behind(question: Question, stage: Stage) -> Bool {
 
 // Once a question has named a job, the form is at that job or beyond it.
 spec fn has_reached(named: Job, by: Question, stage: Stage) -> Bool {
-  match stage {
+  rank(by) < rank(:finished(named)) and match stage {
     :finish(job, waiter) | :handover(job, waiter, _) =>
       Int(named) <= Int(waiter) or (named == job and by == :waited_for(waiter))
     :start(job) | :overrun(job, _) | :waiting(job) | :origin(job) => Int(named) <= Int(job)
