@@ -18,6 +18,8 @@ pub proof fn every_report_is_fair(flight: Flight, answers: Answers) {
   }
 
   claim every loss in ledger.losses { is_deserved(loss, flight, answers) }
+  claim has_the_given_causes(report, answers)
+  claim stops_when_it_should(report)
 
   // A finished report has unexplained minutes only if something wasn't known.
   claim if report.stage == :done and knows_all(report) { ledger.unexplained() == 0 }
@@ -47,6 +49,23 @@ spec fn is_free(job: Job, moment: Int, flight: Flight, answers: Answers) -> Bool
   some(:job(awaited)) = answers.get(:waited_for(job)) else return true
   given(flight, answers, :finished(awaited)) is some(end)
     and end + flight.plan.lead(awaited, job) <= moment
+}
+
+// No cause is made up, dropped, or moved to another job.
+spec fn has_the_given_causes(inquiry: Inquiry, answers: Answers) -> Bool {
+  every loss in inquiry.ledger.losses {
+    told =
+      answers.get(if loss.fault == :overrun { :why_slow(loss.job) } else { :why_late(loss.job) })
+    if loss.cause is some(cause) { told == :cause(cause) } else { told == :unknown }
+  }
+}
+
+// The questions go on for as long as there are minutes to trace, unless a time or a job isn't
+// known.
+spec fn stops_when_it_should(inquiry: Inquiry) -> Bool {
+  last = inquiry.steps.last() else return inquiry.stage == :departure
+  is_cold = last.answer == :unknown and last.question is :started(_) | :finished(_) | :waited_for(_)
+  (inquiry.stage == :done) == (inquiry.ledger.untraced == 0 or is_cold)
 }
 
 spec fn knows_all(inquiry: Inquiry) -> Bool {
@@ -110,12 +129,17 @@ spec fn is_at_finish(job: Job, inquiry: Inquiry, answers: Answers) -> Bool {
 
 proof fn stays_sound(inquiry: Inquiry, answers: Answers) {
   require is_sound(inquiry, answers)
-  claim is_sound(follow(inquiry, answers), answers)
-  claim follow(inquiry, answers).flight == inquiry.flight
+  require has_the_given_causes(inquiry, answers) and stops_when_it_should(inquiry)
+
+  spec report = follow(inquiry, answers)
+  claim is_sound(report, answers) and report.flight == inquiry.flight
+  claim has_the_given_causes(report, answers) and stops_when_it_should(report)
+
   decreases remaining(inquiry.stage)
 
   answer = usable_answer(inquiry, answers) else return
   one_answer_is_sound(inquiry, answers, answer)
+  one_answer_is_heeded(inquiry, answers, answer)
   stays_sound(inquiry.after(answer), answers)
 }
 
@@ -123,4 +147,11 @@ proof fn one_answer_is_sound(inquiry: Inquiry, answers: Answers, answer: Answer)
   require is_sound(inquiry, answers) and usable_answer(inquiry, answers) == answer
   claim is_sound(inquiry.after(answer), answers) by { cases inquiry.stage }
   claim inquiry.after(answer).flight == inquiry.flight
+}
+
+proof fn one_answer_is_heeded(inquiry: Inquiry, answers: Answers, answer: Answer) {
+  require has_the_given_causes(inquiry, answers) and stops_when_it_should(inquiry)
+  require usable_answer(inquiry, answers) == answer
+  claim has_the_given_causes(inquiry.after(answer), answers) by { cases inquiry.stage }
+  claim stops_when_it_should(inquiry.after(answer)) by { cases inquiry.stage }
 }

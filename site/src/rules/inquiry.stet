@@ -118,6 +118,12 @@ pub fn Inquiry.after(self, answer: Answer) -> Inquiry {
   claim remaining(result.stage) < remaining(@stage)
   claim @question() is some(asked) and result.steps == @steps + [Step { question: asked, answer }]
 
+  // Once the delay is known, the bar shrinks only when a cause is named, and by what was at stake.
+  claim if @stage != :departure {
+    result.ledger.unexplained()
+      == @ledger.unexplained() - (if answer is :cause(_) { @at_stake() } else { 0 })
+  }
+
   var next = self
   next.steps.push(Step { question: @question() else never, answer })
   match (@stage, answer) {
