@@ -70,3 +70,42 @@ test "the first screen has a worked example" {
     == "Boarding finished last, but accounts for only 2 of the 26 minutes."
   expect text_of(tab, ".specimen .loss") == "15 | 9 | 2"
 }
+
+test "correcting a flight leaves those before and after it as they were" {
+  tab = open_tab("/")
+  for (destination, scheduled) in [("Accra", "1000"), ("Quito", "1100"), ("Hanoi", "1200")] {
+    add_flight(tab, destination, scheduled)
+    answer(tab, ["1230"])
+    tab.click("All flights")
+  }
+
+  tab.click("ZX 9 to Quito")
+  tab.click("Edit")
+  tab.type("Destination", "Lima")
+  tab.type("Scheduled departure", "1115")
+  tab.click("Save flight")
+  tab.click("All flights")
+  tab.reload()
+  expect text_of(tab, ".flight a").starts_with("ZX 9 to Hanoi | ZX 9 to Lima | ZX 9 to Accra | TN")
+  expect text_of(tab, ".flight .time").starts_with("12:00 | 11:15 | 10:00 | 23:45")
+  expect text_of(tab, ".flight .status")
+    == [30, 75, 150].map(it => "In progress, 0 of {it} min assigned").join(" | ")
+}
+
+const saved_desk = `{"own_flights":[{"id":100,"number":"ZX 9","destination":"Accra",`
+  + `"scheduled":1430,"plan":"long_haul"}],"next_id":101,"drafts":[[100,{"answers":[`
+  + `[{"started":"pushback"},{"time":30}],[{"waited_for":"pushback"},{"job":"boarding"}],`
+  + `[{"finished":"boarding"},{"time":20}],[{"why_late":"pushback"},{"cause":"no_tug"}]],`
+  + `"remarks":""}]]}`
+
+test "a saved report opens, and a correction changes only what was typed over" {
+  tab = open_tab("/")
+  tab.store(:local, "late-departure-reports", saved_desk)
+  tab.click("ZX 9 to Accra")
+  tab.click("Edit")
+  tab.type("Flight number", "ZX 10")
+  tab.click("Save flight")
+  expect text_of(tab, "h1") == "ZX 10 to Accra"
+  expect tab.is_visible("Due out at 23:50 · 90-minute turnaround")
+  expect figures(tab) == "35 unexplained + 5 assigned = 40 min late"
+}

@@ -1,0 +1,98 @@
+// The flights and answers that are kept. Each change says what it does, and that it leaves the rest
+// alone.
+import json { Json }
+import ./flight { Flight }
+import ./questions { Answer, Answers, Question }
+
+pub data Draft { answers: Answers = Map(), remarks: Text = "" }
+
+// The ids below this are left for the samples.
+pub const first_own_id = 100
+
+pub type Desk {
+  pub readonly own_flights: List<Flight> = [],
+  next_id: Int = first_own_id,
+  drafts: Map<Int, Draft> = Map(),
+}
+  // No two flights have the same id, so none can show another's answers.
+  claim @next_id >= first_own_id
+  claim every flight in @own_flights { first_own_id <= flight.id < @next_id }
+  // allow(slow-guard): Each flight is typed in by hand, so there are few of them.
+  claim every j in 0..@own_flights.size {
+    every i in 0..j { @own_flights[i].id != @own_flights[j].id }
+  }
+
+pub Desk is Json
+
+pub fn Desk.new() -> Desk { Desk {} }
+
+pub fn Desk.draft(self, id: Int) -> Draft { @drafts.get(id) else Draft {} }
+
+pub fn Desk.add_flight(edit self, flight: Flight) -> Int {
+  claim result == old @next_id and @next_id > result
+  claim @own_flights == old @own_flights + [Flight { ..flight, id: result }]
+  claim identical(@drafts, old @drafts)
+
+  id = @next_id
+  @next_id += 1
+  @own_flights.push(Flight { ..flight, id })
+  id
+}
+
+pub fn Desk.correct_flight(edit self, flight: Flight) {
+  claim @own_flights.size == old @own_flights.size
+  claim every i, before in old @own_flights {
+    @own_flights[i] == if before.id == flight.id { flight } else { before }
+  }
+
+  claim identical(@drafts, old @drafts) and @next_id == old @next_id
+
+  for edit own in @own_flights {
+    if own.id == flight.id { own = flight }
+  }
+}
+
+pub fn Desk.remove_flight(edit self, id: Int) {
+  claim @own_flights == (old @own_flights).filter(own => own.id != id)
+  claim not @drafts.has(id) and keeps_other_drafts(old self, self, id) and @next_id == old @next_id
+
+  @start_over(id)
+  @own_flights.retain(own => own.id != id)
+}
+
+pub fn Desk.record(edit self, id: Int, question: Question, answer: Answer) {
+  spec before = old @draft(id)
+  claim every asked: Question {
+    @draft(id).answers.get(asked)
+      == if asked == question { some(answer) } else { before.answers.get(asked) }
+  }
+
+  claim @draft(id).remarks == before.remarks and changes_one_draft(old self, self, id)
+
+  @drafts.get_or_insert(id, Draft {}).answers[question] = answer
+}
+
+pub fn Desk.set_remarks(edit self, id: Int, remarks: Str) {
+  claim @draft(id).remarks == remarks and @draft(id).answers == old @draft(id).answers
+  claim changes_one_draft(old self, self, id)
+
+  @drafts.get_or_insert(id, Draft {}).remarks = remarks
+}
+
+pub fn Desk.start_over(edit self, id: Int) {
+  claim not @drafts.has(id) and changes_one_draft(old self, self, id)
+
+  @drafts.retain((other, _) => other != id)
+}
+
+spec fn changes_one_draft(before: Desk, after: Desk, id: Int) -> Bool {
+  after.own_flights == before.own_flights
+    and after.next_id == before.next_id
+    and keeps_other_drafts(before, after, id)
+}
+
+spec fn keeps_other_drafts(before: Desk, after: Desk, id: Int) -> Bool {
+  every other: Int {
+    other == id or after.drafts.get(other) == before.drafts.get(other)
+  }
+}
