@@ -7,6 +7,10 @@ import ./desk
 import ./views/board { Board }
 import ./views/report { Report }
 
+// Nothing is erased without asking.
+claim before desk.remove_flight(_) { dialog.confirm returned true }
+claim before desk.start_over(_) { dialog.confirm returned true }
+
 // The flight is in the query and not the path, so that any static host can serve the page.
 view Page() {
   live open_id = router.query("flight")?.to_int()

@@ -13,7 +13,10 @@ pub view FlightHeading(flight: Flight, on.start_over) {
   action start_over() {
     skip if running
 
-    if await confirm_erasing("Start over?", flight) { await on.start_over() }
+    if await confirm_erasing("Start over?", flight) {
+      desk.start_over(flight)
+      await on.start_over()
+    }
   }
 
   <header>

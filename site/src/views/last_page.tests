@@ -79,3 +79,13 @@ test "starting over on the first question empties its field" {
   tab.click("Erase")
   expect tab.value("Time, 24-hour") == ""
 }
+
+test "starting over from an earlier question closes that question" {
+  tab = open_flight("TN 412 to Lisbon")
+  answer(tab, ["0022", "Boarding"])
+  tab.click("Back")
+  tab.click("Start over")
+  tab.click("Erase")
+  answer(test_tabs.open_tab("/?flight=1"), ["0022", "Boarding"])
+  expect asked(tab) == "When did boarding finish?"
+}

@@ -47,13 +47,8 @@ pub view Report(flight: Flight) {
     Window.scroll_into_view("question")
   }
 
-  fn start_over() {
-    desk.start_over(flight)
-    @revisited = none
-  }
-
   <title>"{flight.title()} · Late Departure Report"</title>
-  <FlightHeading flight={flight} on.start_over={start_over()}/>
+  <FlightHeading flight={flight} on.start_over={@revisited = none}/>
   <MinuteBar ledger={@report.ledger}/>
   <div class="report">
     <div class="main-column">
