@@ -24,8 +24,11 @@ pub fn time_at(offset: Int, scheduled: ClockTime) -> ClockTime {
 }
 
 // The minutes that really passed can be told from the clock, whether or not midnight came between.
-pub proof fn midnight_loses_nothing(passed: Offset, scheduled: ClockTime) {
+// The limits are README.md's, and are written out so that they don't move with the constants above.
+pub proof fn midnight_loses_nothing(passed: Int, scheduled: ClockTime) {
+  require -4 * 60 <= passed < 20 * 60
   claim offset_of(time_at(passed, scheduled), scheduled) == passed
+  claim scheduled + passed - time_at(passed, scheduled) is -1440 | 0 | 1440
 }
 
 // Reads a 24-hour time, as in "09:05", "9.05", "0905" or "905".

@@ -2,6 +2,7 @@
 // them can't leave anything stale behind.
 import ./flight { Flight }
 import ./inquiry { Inquiry, remaining }
+import ./ledger { Ledger }
 import ./questions { Answer, Answers, Question }
 
 // Goes as far as the answers allow, which is to the end or to the question that's to be asked next.
@@ -11,6 +12,9 @@ pub fn replay(flight: Flight, answers: Answers) -> Inquiry {
   claim if result.question() is some(next) and answers.get(next) is some(kept) {
     result.objection(kept) is not none
   }
+
+  // No saved answers can make it panic. That leaves out overflow in the ledger's 64-bit minutes.
+  claim never panics except ["deep recursion", Ledger.untraced_after, Ledger.rewind]
 
   follow(Inquiry(flight), answers)
 }
