@@ -21,8 +21,12 @@ pub fn replay(flight: Flight, answers: Answers) -> Inquiry {
 
 // Stops at a question even if it has been answered, so that it can be asked again.
 pub fn replay_until(flight: Flight, take answers: Answers, question: Question) -> Inquiry {
+  replay(flight, without(answers, question))
+}
+
+fn without(take answers: Answers, question: Question) -> Answers {
   _ = answers.swap_remove(question)
-  replay(flight, answers)
+  answers
 }
 
 pub fn follow(inquiry: Inquiry, answers: Answers) -> Inquiry {
@@ -65,5 +69,26 @@ proof fn same_path(inquiry: Inquiry, answers: Answers, others: Answers) {
 
   if usable_answer(inquiry, answers) is some(answer) {
     same_path(inquiry.after(answer), answers, others)
+  }
+}
+
+pub proof fn any_answer_can_be_reopened(flight: Flight, answers: Answers, question: Question) {
+  require replay(flight, answers).answer_to(question) is not none
+  claim replay_until(flight, answers, question).question() == question
+
+  stops_at_the_gap(Inquiry(flight), answers, without(answers, question), question)
+}
+
+proof fn stops_at_the_gap(inquiry: Inquiry, answers: Answers, others: Answers, gap: Question) {
+  require not others.has(gap)
+  require every asked: Question { asked == gap or others.get(asked) == answers.get(asked) }
+
+  spec report = follow(inquiry, others)
+  claim report.question() == gap or report == follow(inquiry, answers)
+
+  decreases remaining(inquiry.stage)
+
+  if usable_answer(inquiry, others) is some(answer) {
+    stops_at_the_gap(inquiry.after(answer), answers, others, gap)
   }
 }
