@@ -60,6 +60,9 @@ test "a time is compared with the plan as it's typed" {
   answer(tab, ["0022", "Boarding"])
   tab.type("Time, 24-hour", "2340")
   expect text_of(tab, "output") == "23:40 is exactly as planned."
+  answer(tab, ["0017"])
+  tab.type("Time, 24-hour", "2340")
+  expect text_of(tab, "output") == "23:40 is 20 minutes behind the plan."
 }
 
 test "a job that finished early doesn't make the pushback any later" {

@@ -23,6 +23,13 @@ test "the list says how far each report has got" {
   expect text_of(tab, ".flight .status") == "Statement ready, 37 of 37 min assigned"
 }
 
+test "the list doesn't count minutes with no known cause as assigned" {
+  tab = open_flight("TN 412 to Lisbon")
+  answer(tab, ["0022", "Boarding", "0013", "Not known", "2350", "Too many cabin bags"])
+  tab.click("All flights")
+  expect text_of(tab, ".flight .status") == "In progress, 3 of 37 min assigned"
+}
+
 test "a half-filled flight isn't saved" {
   tab = open_tab("/")
   add_flight(tab, " ", "2460")

@@ -67,6 +67,21 @@ test "Back and Continue walk through the answers, and a change that isn't sent i
   expect asked(tab) == "When did boarding start?"
 }
 
+test "Back from the last page opens the last question, and the bar keeps the whole report" {
+  tab = finished_report()
+  tab.click("Back")
+  expect asked(tab) == "Why did the inbound aircraft arrive late?"
+  expect figures(tab) == "0 unexplained + 37 assigned = 37 min late"
+}
+
+test "a time that's been rubbed out isn't confirmed" {
+  tab = finished_report()
+  revisit(tab, "Cleaning started")
+  tab.type("Time, 24-hour", "")
+  tab.click("Continue")
+  expect text_of(tab, ".problem") == "Enter a 24-hour time, such as 0935 or 21:05."
+}
+
 test "a time that wasn't known can be given later" {
   tab = open_flight("TN 412 to Lisbon")
   answer(tab, ["0022", "Boarding"])

@@ -51,3 +51,24 @@ test "nothing is said to have waited for a job that was done in time" {
     "2. Pushback began at 00:22. Late start cost 37 minutes: no tug at the stand (R7).",
   ]
 }
+
+test "a single minute that's passed back and then lost track of is still told" {
+  inquiry = after_changing([(:finished(:boarding), at("23:41")), (:started(:boarding), :unknown)])
+  expect write(inquiry, "").lines()[2..] == [
+    "1. Boarding finished at 23:41.",
+    "2. Pushback waited for boarding and began at 00:22. Late start cost 36 minutes: no tug at the stand (R7).",
+    "",
+    "It is not known when boarding started, so 1 minute could not be traced. Assigned: 36 minutes. Unexplained: 1 minute.",
+  ]
+}
+
+test "a job that started ahead of the plan is told with its real times" {
+  expect write(after_changing([(:started(:boarding), at("23:10"))]), "").lines()[2]
+    == "1. Boarding ran from 23:10 to 00:13. Overrun cost 33 minutes: too many cabin bags (P2)."
+}
+
+test "half of the delay isn't played down" {
+  expect finding(after_changing([
+    (:started(:pushback), at("00:21")), (:started(:boarding), at("23:35")),
+  ])) == "Boarding finished last, and accounts for 18 of the 36 minutes."
+}
