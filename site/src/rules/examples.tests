@@ -1,6 +1,8 @@
-// A turnaround that several files' tests share.
-import ./clock
+// Turnarounds that several files' tests share.
+import ./clock { ClockTime }
 import ./flight { Flight }
+import ./inquiry { Inquiry }
+import ./plan { Plan }
 import ./questions { Answer, Answers, Question }
 
 pub const lisbon = Flight {
@@ -35,3 +37,33 @@ pub const long_chain = changed(Map(), [
   (:finished(:inbound), at("23:14")),
   (:why_late(:inbound), :cause(:weather_en_route)),
 ])
+
+pub type Delay = Int where 1 <= it < 20 * 60
+
+// Any way through the form, for a test to generate.
+pub data Walk { scheduled: ClockTime, kind: Plan, delay: Delay, picks: [u8; 30] }
+
+// The report after each answer. Times mostly go backward, but some overlap or aren't known.
+pub fn Walk.reports(self) -> List<Inquiry> {
+  var moment: Int = @delay
+  var report = Inquiry(Flight { ..lisbon, scheduled: @scheduled, plan: @kind })
+    .after(:time(clock.time_at(moment, @scheduled)))
+  var all: List<Inquiry> = [report]
+  for pick in @picks {
+    choices = (report.question() else break).choices()
+    if choices.is_empty() { moment += 10 - Int(pick) % 60 }
+    answer = if not choices.is_empty() {
+      choices[Int(pick) % choices.size]
+    } else if pick % 16 == 9 {
+      Answer.unknown
+    } else {
+      Answer.time(clock.time_at(moment, @scheduled))
+    }
+
+    if report.objection(answer) is not none { continue }
+    report = report.after(answer)
+    all.push(report)
+  }
+
+  all
+}

@@ -1,4 +1,4 @@
-import ../rules/examples { at, lisbon }
+import ../rules/examples { Walk, at, lisbon }
 import ./statement
 
 test "every path through the form can be put into words" (picks: [u8; 30]) {
@@ -23,4 +23,23 @@ test "every path through the form can be put into words" (picks: [u8; 30]) {
   }
 
   expect listed + inquiry.ledger.untraced == 135
+}
+
+test "the statement accounts for the whole delay, with overlaps and unknown times too" (
+  walk: Walk,
+) {
+  for report in walk.reports() {
+    if report.stage != :done {
+      expect heading(report).ends_with("?") and background(report).ends_with(".")
+      continue
+    }
+
+    var listed = 0, previous = ""
+    for word in statement.write(report, "").words() {
+      if previous is "cost" | "so" { listed += word.to_int() else never }
+      previous = word
+    }
+
+    expect listed == walk.delay
+  }
 }

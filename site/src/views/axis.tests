@@ -1,0 +1,14 @@
+import ../rules/examples { Walk }
+
+test "everything on the timeline lies within its axis" (walk: Walk) {
+  report = walk.reports().last() else never
+  (links, kind) = (chain.links(report), report.flight.plan)
+  axis = Axis.around(links, report.flight)
+  expect 1 <= axis.ticks(report.flight).size <= 5
+  for link in links {
+    var moments: List<Int> = [kind.start(link.job), kind.finish(link.job)]
+    moments += [link.start, link.finish].filter_map(it => it)
+    for loss in link.losses { moments += [loss.from, loss.to] }
+    expect moments.all(moment => 0.0 < axis.position(moment) < 100.0)
+  }
+}
