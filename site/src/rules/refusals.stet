@@ -123,15 +123,10 @@ proof fn an_accepted_time_is_possible(
   spec moment = inquiry.flight.offset_of(time)
   claim is_possible(asked, moment, inquiry)
 
-  prove every step in inquiry.steps { not comes_first(step.question, asked, inquiry) } by {
-    cases inquiry.stage
-  }
+  prove every step in inquiry.steps { not comes_first(step.question, asked, inquiry) }
 
-  prove every step in inquiry.steps { inquiry.answer_to(step.question) == step.answer }
   prove every step in inquiry.steps {
     if comes_first(asked, step.question, inquiry) { inquiry.limits().has(step.question) }
-  } by {
-    cases inquiry.stage
   }
 }
 
