@@ -16,31 +16,50 @@ The form follows one chain of jobs. Each keeps the minutes by which it overran i
 The brief left these open, and the form settles them as follows.
 
 - Only minutes that held up the flight count. Slack in the plan is used up first, and a job stops being charged once the one waiting for it has started. If a job makes up time, that comes off the nearest losses before it.
+- Pushback needs 5 minutes after the last job. A job that waited for the aircraft itself is allowed all the time that the plan puts between the two, so bag loading isn't charged for unloading.
 - If a job waited for several others, the form asks for the one that was ready last.
-- Times have no dates. Each is read as lying from 4 hours before the scheduled departure to under 20 hours after it, so a longer delay can't be reported.
+- Times have no dates. Each is read as lying from 4 hours before the scheduled departure to under 20 hours after it, so a longer delay can't be reported. A true time from more than 4 hours before is read as a day later, and so is usually refused.
 - Anything but the pushback time may be "not known". An unknown cause leaves just its own minutes unexplained. An unknown time or job ends the trail.
 - An answer belongs to its job, and not to a branch. It comes back whenever the form reaches that question again, so a cause stays when the number of minutes under it changes. Remarks stay until they're edited or the report is started over.
-- A time is refused if it has a job finishing before it started, finishing after the job that waited for it, or starting before the aircraft arrived. So is a pushback that isn't late.
+- A time is refused if it has a job finishing before it started, finishing after the job that waited for it, or starting before the aircraft arrived. So is a pushback that isn't late. Only the times in the report are compared, and two may be the same minute.
 
 ## What's proved
 
-These hold for every flight and every set of answers. They're about the report that site/src/rules works out, and not about how it's drawn, and they assume that this code doesn't panic.
+These hold for every flight and every set of answers. They're about the report that site/src/rules works out, and not about how it's worded or drawn. They take the plan's numbers as given, and read every time within the 24 hours above.
 
-- **The minutes add up.** Once a late pushback is given, assigned and unexplained minutes equal the time from the scheduled departure to the pushback, whether or not midnight comes between (clock.stet, ledger.stet, fairness.stet).
+- **The minutes add up.** Once a late pushback is given, assigned and unexplained minutes equal the time from the scheduled departure to the pushback, whether or not midnight comes between (clock.stet, flight.stet, ledger.stet, fairness.stet).
 - **No minute is claimed twice.** No minute on the clock is in two losses, however the jobs overlap (ledger.stet).
+- **Each job keeps exactly its share.** Of the minutes that reach a job, all are its overrun but those by which it started too late. Of those, it passes back the ones by which the job that it waited for finished too late, and keeps the rest, or all if it waited for nothing. Too late means too late for the flight to leave on time, with the rest of the chain at its planned pace, so slack is used up first (shares.stet).
+- **A job is charged only for its own minutes.** An overrun lies after the job has had all its planned time, and before it finished. A late start lies between its planned and real start, and after the job that it was said to wait for was done (fairness.stet). Nothing is charged to it once the job waiting for it has started (shares.stet).
+- **Each loss has the cause that was given for it,** and has none only if that was answered as not known (fairness.stet). With each further answer the unexplained minutes stay the same, unless it names a cause, when they go down by the minutes at stake (inquiry.stet).
 - **An abandoned branch has no effect.** Adding, changing or deleting answers to questions that the report doesn't reach leaves it exactly as it was (tracing.stet).
-- **Answers that still apply are kept.** The report uses answers as they were given, and stops at an answered question only if it refuses that answer. Which answers it refuses is only tested (tracing.stet).
-- **A job is charged only for its own minutes.** An overrun lies after the job has had all its planned time, and before it finished. A late start lies between its planned and real start, and after the job that it was said to wait for was done (fairness.stet).
-- **The questions end,** and a finished report has unexplained minutes only if something was answered as not known (tracing.stet, fairness.stet).
+- **Answers that still apply are kept.** The report uses answers as they were given, can go back to any of them, and stops at an answered question only if it refuses that answer (tracing.stet).
+- **A time is refused for just the reasons above,** and every other time is accepted. So is every choice that a question offers, and "not known" for anything but the pushback time (refusals.stet).
+- **The questions end,** just when no minutes are left to trace or a time or job isn't known, and none is asked twice. A finished report has unexplained minutes only if something was answered as not known (tracing.stet, fairness.stet, trail.stet).
+- **The plan has the branches that the brief names.** A job that finishes on time holds nothing up, and one that waited for the aircraft is allowed time for the jobs in between (plan.stet).
+
+These are about what's kept in the browser.
+
+- **A change to one flight or answer leaves all the others alone,** and no two flights of one's own share an id (filing.stet). That the page makes the right change, and that the browser stores it, is only tested.
+- **Remove and Start over erase only after a yes** (app.stet). This relies on Stet's experimental model of a page.
+
+The proofs are about calls that return. Working out a report is also proved not to panic, leaving aside the depth of the stack and overflow in the ledger's 64-bit minutes.
+
+## What's checked at run time
+
+- Saved text is checked as it's read. If it's malformed, or two of its flights share an id, the page starts empty.
+- That overflow is guarded, and the wording panics if a time that it needs is missing.
 
 ## What's only tested
 
-- Reading typed times, and refusing impossible ones.
-- That tracing backward finds only the mishaps that were planted in a turnaround that was played forward, that nothing is asked twice, and that answering the next question never makes the bar grow.
-- The wording of the questions and the statement, and the figures in the bar, the timeline and the table.
-- Going back, copying, saving, two tabs at once, full or damaged storage, the keyboard, and fitting a phone.
+- The plan's times, leads and other branches, against a second copy in handbook.tests, and the causes that each question offers. A deliberate change has to be made in the tests too.
+- Reading typed times, and which earlier time a refusal names.
+- That tracing backward gives each job the minutes that were planted in a turnaround played forward from the handbook, with overlaps and time made up.
+- The wording of the questions and the statement, and the figures in the list, the bar, the timeline and the table.
+- That the samples have ids of their own.
+- The buttons for going back, copying, saving, two tabs at once, full or damaged storage, the keyboard, and fitting a phone.
 
-Printing isn't tested, and the page has been looked at only in Chromium.
+Printing and a browser's refusal to copy aren't tested, and the page has been looked at only in Chromium.
 
 ## The code
 
