@@ -1,4 +1,5 @@
-import ../rules/examples { Walk }
+import ../rules/examples { Walk, at, changed, lisbon, long_chain }
+import ../rules/tracing
 
 test "everything on the timeline lies within its axis" (walk: Walk) {
   report = walk.reports().last() else never
@@ -11,4 +12,9 @@ test "everything on the timeline lies within its axis" (walk: Walk) {
     for loss in link.losses { moments += [loss.from, loss.to] }
     expect moments.all(moment => 0.0 < axis.position(moment) < 100.0)
   }
+}
+
+test "the axis reaches back to a job that started before the aircraft was due" {
+  report = tracing.replay(lisbon, changed(long_chain, [(:started(:boarding), at("22:42"))]))
+  expect Axis.around(chain.links(report), lisbon) == Axis { from: -68, to: 42 }
 }

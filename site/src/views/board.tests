@@ -116,3 +116,10 @@ test "a saved report opens, and a correction changes only what was typed over" {
   expect tab.is_visible("Due out at 23:50 · 90-minute turnaround")
   expect figures(tab) == "35 unexplained + 5 assigned = 40 min late"
 }
+
+test "saved text that would give two flights one id isn't used" {
+  tab = open_tab("/")
+  tab.store(:local, "late-departure-reports", saved_desk.replace(`"next_id":101`, `"next_id":100`))
+  add_flight(tab, "Quito", "1100")
+  expect figures(tab) == "The delay is measured once you give the pushback time."
+}
