@@ -142,3 +142,16 @@ test "an address that names no flight shows the list" {
   tab = test_tabs.open_tab(each("/index.html", "/?flight=99", "/?flight=x"))
   expect tab.is_visible("Choose a late departure")
 }
+
+test "a repair that began the evening before gets its minutes" {
+  tab = open_flight("TN 655 to Naples")
+  answer(tab, ["0800", "Technical check", "0755"])
+  tab.type("Time, 24-hour", "2300")
+  tab.click("It was 23:00 the day before")
+  expect text_of(tab, "#background").starts_with("It took 535 minutes, and the plan allows 20.")
+  answer(tab, ["A defect had to be repaired"])
+  tab.reload()
+  expect steps.figures(tab) == "0 unexplained + 30 assigned = 30 min late"
+  expect text_of(tab, ".statement")
+    .contains("The technical check ran from 23:00 the day before to 07:55. Overrun cost 30 minutes")
+}
