@@ -1,4 +1,5 @@
-import test_tabs { BrowserTab, open_tab }
+import test_tabs { BrowserTab, css, open_tab }
+import ../rules/clock { ClockTime }
 import ../steps { answer, figures, lisbon_replies, open_flight, text_of }
 
 with test_tabs
@@ -122,4 +123,32 @@ test "saved text that would give two flights one id isn't used" {
   tab.store(:local, "late-departure-reports", saved_desk.replace(`"next_id":101`, `"next_id":100`))
   add_flight(tab, "Quito", "1100")
   expect figures(tab) == "The delay is measured once you give the pushback time."
+}
+
+type Ahead = Int where 50 <= it <= 20 * 60
+
+test "a start, a finish or an arrival can be as far before the departure as a delay can be after" (
+  scheduled: ClockTime,
+  ahead: Ahead,
+  event: u8,
+) {
+  [due, pushback, finish, start, early] =
+    [0, 30, 25, 5, -ahead].map(it => clock.show(clock.time_at(it, scheduled))) else never
+  tab = open_tab("/")
+  add_flight(tab, "Accra", due)
+  answer(tab, [pushback, "Technical check"])
+  if event % 3 > 0 { answer(tab, [finish]) }
+  if event % 3 > 1 { answer(tab, [start, "Inbound aircraft"]) }
+
+  tab.type("Time, 24-hour", early)
+  other_day = css("form button", showing: "It was {early}")
+  tab.click(if tab.count(other_day) > 0 { other_day } else { "Continue" })
+
+  background = text_of(tab, "#background")
+  expect background.ends_with("This accounts for 30 minutes.")
+  expect background.starts_with(match event % 3 {
+    0 => "The technical check finished at {early}"
+    1 => "It took {ahead + 25} minutes"
+    else => "The inbound aircraft arrived at {early}"
+  })
 }
