@@ -18,14 +18,14 @@ The brief left these open, and the form settles them as follows.
 - Only minutes that held up the flight count. Slack in the plan is used up first, and a job stops being charged once the one waiting for it has started. If a job makes up time, that comes off the nearest losses before it.
 - Pushback needs 5 minutes after the last job. A job that waited for the aircraft itself is allowed all the time that the plan puts between the two, so bag loading isn't charged for unloading.
 - If a job waited for several others, the form asks for the one that was ready last.
-- Times have no dates. Each is read as lying from 4 hours before the scheduled departure to under 20 hours after it, so a longer delay can't be reported. A true time from more than 4 hours before is read as a day later, and so is usually refused.
+- Times have no dates. Each is read as lying from 4 hours before the scheduled departure to under 20 hours after it, so a longer delay can't be reported. If a time reads as 4 hours late or more, the form offers to take it as 24 hours earlier, as for a repair that began the evening before.
 - Anything but the pushback time may be "not known". An unknown cause leaves just its own minutes unexplained. An unknown time or job ends the trail.
 - An answer belongs to its job, and not to a branch. It comes back whenever the form reaches that question again, so a cause stays when the number of minutes under it changes. Remarks stay until they're edited or the report is started over.
 - A time is refused if it has a job finishing before it started, finishing after the job that waited for it, or starting before the aircraft arrived. So is a pushback that isn't late. Only the times in the report are compared, and two may be the same minute.
 
 ## What's proved
 
-These hold for every flight and every set of answers. They're about the report that site/src/rules works out, and not about how it's worded or drawn. They take the plan's numbers as given, and read every time within the 24 hours above.
+These hold for every flight and every set of answers. They're about the report that site/src/rules works out, and not about how it's worded or drawn. They take the plan's numbers as given, and each time as being on the day that it was read or said to be. Any time from 20 hours before the scheduled departure to under 20 hours after it has a reading that's right (clock.stet).
 
 - **The minutes add up.** Once a late pushback is given, assigned and unexplained minutes equal the time from the scheduled departure to the pushback, whether or not midnight comes between (clock.stet, flight.stet, ledger.stet, fairness.stet).
 - **No minute is claimed twice.** No minute on the clock is in two losses, however the jobs overlap (ledger.stet).
@@ -53,7 +53,7 @@ The proofs are about calls that return. Working out a report is also proved not 
 ## What's only tested
 
 - The plan's times, leads and other branches, against a second copy in handbook.tests, and the causes that each question offers. A deliberate change has to be made in the tests too.
-- Reading typed times, and which earlier time a refusal names.
+- Reading typed times, offering the other day, and which earlier time a refusal names.
 - That tracing backward gives each job the minutes that were planted in a turnaround played forward from the handbook, with overlaps and time made up.
 - The wording of the questions and the statement, and the figures in the list, the bar, the timeline and the table.
 - That the samples have ids of their own.

@@ -2,7 +2,6 @@
 import ./inquiry { Inquiry }
 import ./ledger { Loss }
 import ./plan { Job }
-import ./questions { Question }
 
 // Times are in minutes from the scheduled departure. An arrival has no start, and the pushback has
 // no finish.
@@ -16,8 +15,8 @@ pub fn links(inquiry: Inquiry) -> List<Link> {
     inherited -= inquiry.ledger.lost_in(job)
     found.push(Link {
       job,
-      start: moment_of(inquiry, :started(job)),
-      finish: moment_of(inquiry, :finished(job)),
+      start: inquiry.moment_of(:started(job)),
+      finish: inquiry.moment_of(:finished(job)),
       held_up_by: if inherited > 0 { next } else { none },
       losses: inquiry.ledger.losses.filter(loss => loss.job == job).reversed(),
     })
@@ -28,8 +27,4 @@ pub fn links(inquiry: Inquiry) -> List<Link> {
 
 pub fn awaited_by(inquiry: Inquiry, job: Job) -> Job? {
   if inquiry.answer_to(:waited_for(job)) is some(:job(awaited)) { awaited } else { none }
-}
-
-pub fn moment_of(inquiry: Inquiry, question: Question) -> Int? {
-  inquiry.flight.offset_of(try inquiry.time_of(question))
 }

@@ -3,8 +3,8 @@
 
 const day = 24 * 60
 
-// A clock time is taken to be at most this long before the scheduled departure, and otherwise
-// after it.
+// Unless it's said to be early, a clock time is taken to be at most this long before the scheduled
+// departure, and otherwise after it.
 const look_back = 4 * 60
 
 // Minutes since midnight.
@@ -19,6 +19,16 @@ pub fn offset_of(time: ClockTime, scheduled: ClockTime) -> Offset {
   (time - scheduled + look_back).floor_mod(day) - look_back
 }
 
+// Reads a time as lying in the 24 hours before the scheduled departure.
+pub fn early_offset_of(time: ClockTime, scheduled: ClockTime) -> Int {
+  (time - scheduled).floor_mod(day) - day
+}
+
+// A time that reads as hours late may really be from the night before.
+pub fn could_be_early(time: ClockTime, scheduled: ClockTime) -> Bool {
+  offset_of(time, scheduled) >= look_back
+}
+
 pub fn time_at(offset: Int, scheduled: ClockTime) -> ClockTime {
   (scheduled + offset).floor_mod(day)
 }
@@ -29,6 +39,12 @@ pub proof fn midnight_loses_nothing(passed: Int, scheduled: ClockTime) {
   require -4 * 60 <= passed < 20 * 60
   claim offset_of(time_at(passed, scheduled), scheduled) == passed
   claim scheduled + passed - time_at(passed, scheduled) is -1440 | 0 | 1440
+}
+
+pub proof fn the_night_before_loses_nothing(passed: Int, scheduled: ClockTime) {
+  require -20 * 60 <= passed < -4 * 60
+  claim could_be_early(time_at(passed, scheduled), scheduled)
+  claim early_offset_of(time_at(passed, scheduled), scheduled) == passed
 }
 
 // Reads a 24-hour time, as in "09:05", "9.05", "0905" or "905".
@@ -47,11 +63,17 @@ pub fn parse(typed: Str) -> ClockTime? {
 pub fn show(time: ClockTime) -> Text { "{(time / 60).zero_pad(2)}:{(time % 60).zero_pad(2)}" }
 
 // Also says so if the time isn't on the day of the scheduled departure.
-pub fn show_with_day(time: ClockTime, scheduled: ClockTime) -> Text {
-  since_midnight = scheduled + offset_of(time, scheduled)
+pub fn show_with_day(offset: Int, scheduled: ClockTime) -> Text {
+  (time, since_midnight) = (time_at(offset, scheduled), scheduled + offset)
   if since_midnight < 0 { return "{show(time)} the day before" }
   if since_midnight >= day { return "{show(time)} the next day" }
   show(time)
+}
+
+// Gives the day only for a time so early that a reader would take it for a late one.
+pub fn show_in_sentence(offset: Int, scheduled: ClockTime) -> Text {
+  if offset < -look_back { return show_with_day(offset, scheduled) }
+  show(time_at(offset, scheduled))
 }
 
 // For a time that's written in the source.

@@ -43,7 +43,8 @@ pub type Delay = Int where 1 <= it < 20 * 60
 // Any way through the form, for a test to generate.
 pub data Walk { scheduled: ClockTime, kind: Plan, delay: Delay, picks: [u8; 30] }
 
-// The report after each answer. Times mostly go backward, but some overlap or aren't known.
+// The report after each answer. Times mostly go backward, but some overlap, are from the night
+// before or aren't known.
 pub fn Walk.reports(self) -> List<Inquiry> {
   var moment: Int = @delay
   var report = Inquiry(Flight { ..lisbon, scheduled: @scheduled, plan: @kind })
@@ -56,6 +57,8 @@ pub fn Walk.reports(self) -> List<Inquiry> {
       choices[Int(pick) % choices.size]
     } else if pick % 16 == 9 {
       Answer.unknown
+    } else if pick % 16 == 10 {
+      Answer.early_time(clock.time_at(-6 * Int(pick), @scheduled))
     } else {
       Answer.time(clock.time_at(moment, @scheduled))
     }

@@ -77,16 +77,15 @@ pub fn Inquiry.answer_to(self, question: Question) -> Answer? {
   @steps.first_where(step => step.question == question)?.answer
 }
 
-pub fn Inquiry.time_of(self, question: Question) -> ClockTime? {
-  if @answer_to(question) is some(:time(time)) { time } else { none }
+pub fn Inquiry.moment_of(self, question: Question) -> Int? {
+  @flight.moment_of(try @answer_to(question))
 }
 
 pub fn Inquiry.objection(self, answer: Answer) -> Objection? {
   question = @question() else return :not_allowed
   if not question.allows(answer) { return :not_allowed }
 
-  :time(time) = answer else return none
-  moment = @flight.offset_of(time)
+  moment = try @flight.moment_of(answer)
   if @stage == :departure and moment <= 0 { return :not_late }
   @conflict(moment)
 }
@@ -94,12 +93,13 @@ pub fn Inquiry.objection(self, answer: Answer) -> Objection? {
 // Of the times already given that this one can't come after, names the earliest that it does.
 fn Inquiry.conflict(self, moment: Int) -> Objection? {
   claim (result is none) == every limit in @limits() {
-    if @time_of(limit) is some(time) { moment <= @flight.offset_of(time) }
+    if @moment_of(limit) is some(latest) { moment <= latest }
   }
 
-  limits = @limits().filter_map(limit => (limit, try @time_of(limit)))
-  (question, time) = try limits.min_by(limit => @flight.offset_of(limit.1))
-  if moment > @flight.offset_of(time) { :later_than(question, time) } else { none }
+  limits = @limits().filter_map(limit => (limit, try @moment_of(limit)))
+  (question, latest) = try limits.min_by(limit => limit.1)
+  if moment <= latest { return none }
+  :later_than(question, clock.time_at(latest, @flight.scheduled))
 }
 
 // A job may begin before the one that it's waiting for has ended, but can't be over first. Nothing
@@ -127,7 +127,7 @@ pub fn Inquiry.after(self, answer: Answer) -> Inquiry {
   var next = self
   next.steps.push(Step { question: @question() else never, answer })
   match (@stage, answer) {
-    (_, :time(time)) => next.accept_time(@flight.offset_of(time))
+    (_, :time(_) | :early_time(_)) => next.accept_time(@flight.moment_of(answer) else never)
     (_, :cause(cause)) => next.accept_cause(cause)
     (:waiting(job), :job(awaited)) => next.stage = :finish(awaited, job)
     (:waiting(job), :nothing) => next.stage = :origin(job)

@@ -7,7 +7,15 @@ import ./plan { Job }
 // applies when a different branch leads to the same job.
 pub type Question = started(Job) | finished(Job) | waited_for(Job) | why_late(Job) | why_slow(Job)
 
-pub type Answer = time(ClockTime) | job(Job) | nothing | cause(Cause) | unknown
+// An early time is one that was said to come before the scheduled departure, as on the night
+// before.
+pub type Answer =
+  | time(ClockTime)
+  | early_time(ClockTime)
+  | job(Job)
+  | nothing
+  | cause(Cause)
+  | unknown
 
 // Everything that the form has been told, including on branches that were abandoned.
 pub type Answers = Map<Question, Answer>
@@ -28,7 +36,7 @@ pub fn Question.choices(self) -> List<Answer> {
 pub fn Question.allows(self, answer: Answer) -> Bool {
   match (self, answer) {
     (_, :unknown) => self != :started(:pushback)
-    (_, :time(_)) => @asks_for_time()
+    (_, :time(_) | :early_time(_)) => @asks_for_time()
     (:waited_for(_), :nothing) => true
     (:waited_for(job), :job(awaited)) => plan.can_wait_for(job).has(awaited)
     (:why_late(job), :cause(cause)) => causes.of_lateness(job).has(cause)

@@ -1,5 +1,4 @@
 // The form refuses what can't be true, and nothing else. These are proofs, so nothing here runs.
-import ./clock { ClockTime }
 import ./flight { Flight }
 import ./inquiry { Inquiry, Step, remaining }
 import ./questions { Answer, Answers, Question }
@@ -7,22 +6,21 @@ import ./tracing { follow, replay, usable_answer }
 import ./trail { given, has_time, is_in_order, one_answer_is_in_order, waited }
 import ./plan { Job }
 
-pub proof fn just_the_possible_times_are_accepted(
-  flight: Flight,
-  answers: Answers,
-  time: ClockTime,
-) {
+pub proof fn just_the_possible_times_are_accepted(flight: Flight, answers: Answers, time: Answer) {
   spec report = replay(flight, answers)
-  claim if report.question() is some(asked) and asked is :started(_) | :finished(_) {
-    (report.objection(:time(time)) is none) == is_possible(asked, flight.offset_of(time), report)
+  claim if report.question() is some(asked)
+      and asked is :started(_) | :finished(_)
+      and flight.moment_of(time) is some(moment) {
+    (report.objection(time) is none) == is_possible(asked, moment, report)
   }
 
   keeps_its_times(Inquiry(flight), answers)
   question = report.question() else return
-  if report.objection(:time(time)) is none {
-    an_accepted_time_is_possible(report, answers, question, time)
+  moment = flight.moment_of(time) else return
+  if report.objection(time) is none {
+    an_accepted_time_is_possible(report, answers, question, time, moment)
   } else if question.asks_for_time() {
-    a_refused_time_is_impossible(report, answers, question, time)
+    a_refused_time_is_impossible(report, answers, question, time, moment)
   }
 }
 
@@ -36,8 +34,7 @@ pub proof fn what_is_offered_is_accepted(inquiry: Inquiry, asked: Question) {
 // A time is set against every other in the report, in both directions.
 spec fn is_possible(event: Question, moment: Int, report: Inquiry) -> Bool {
   (event != :started(:pushback) or moment > 0) and every step in report.steps {
-    if step.answer is :time(time) {
-      other = report.flight.offset_of(time)
+    if report.flight.moment_of(step.answer) is some(other) {
       (moment <= other or not comes_first(event, step.question, report))
         and (other <= moment or not comes_first(step.question, event, report))
     }
@@ -66,7 +63,7 @@ spec fn has_its_times(inquiry: Inquiry, answers: Answers) -> Bool {
   })
     and (if inquiry.stage is :start(job) { job != :pushback and not job.is_arrival })
     and (every step in inquiry.steps {
-      if step.answer is :time(_) { step.question.asks_for_time() }
+      if step.answer is :time(_) | :early_time(_) { step.question.asks_for_time() }
     })
     and every step in inquiry.steps {
       if step.question is :finished(job) {
@@ -115,12 +112,12 @@ proof fn an_accepted_time_is_possible(
   inquiry: Inquiry,
   answers: Answers,
   asked: Question,
-  time: ClockTime,
+  time: Answer,
+  moment: Int,
 ) {
   require is_in_order(inquiry, answers) and has_its_times(inquiry, answers)
-  require inquiry.question() == asked and inquiry.objection(:time(time)) is none
-
-  spec moment = inquiry.flight.offset_of(time)
+  require inquiry.question() == asked and inquiry.objection(time) is none
+  require inquiry.flight.moment_of(time) == moment
   claim is_possible(asked, moment, inquiry)
 
   prove every step in inquiry.steps { not comes_first(step.question, asked, inquiry) }
@@ -134,24 +131,24 @@ proof fn a_refused_time_is_impossible(
   inquiry: Inquiry,
   answers: Answers,
   asked: Question,
-  time: ClockTime,
+  time: Answer,
+  moment: Int,
 ) {
   require is_in_order(inquiry, answers) and has_its_times(inquiry, answers)
   require inquiry.question() == asked and asked.asks_for_time()
-  require inquiry.objection(:time(time)) is not none
-
-  spec moment = inquiry.flight.offset_of(time)
+  require inquiry.objection(time) is not none
+  require inquiry.flight.moment_of(time) == moment
   claim not is_possible(asked, moment, inquiry)
 
   if not is_possible(asked, moment, inquiry) { return }
   prove every limit in inquiry.limits() {
-    if inquiry.time_of(limit) is some(other) {
-      inquiry.steps.has(Step { question: limit, answer: :time(other) })
+    if inquiry.answer_to(limit) is some(other) {
+      inquiry.steps.has(Step { question: limit, answer: other })
     }
   }
 
   prove every limit in inquiry.limits() {
-    if inquiry.time_of(limit) is some(other) { moment <= inquiry.flight.offset_of(other) }
+    if inquiry.moment_of(limit) is some(other) { moment <= other }
   } by {
     cases inquiry.stage
   }

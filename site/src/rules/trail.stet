@@ -14,12 +14,13 @@ pub proof fn nothing_is_asked_twice(flight: Flight, answers: Answers) {
 
 // The time that answers a question, in minutes from the scheduled departure.
 pub spec fn given(flight: Flight, answers: Answers, question: Question) -> Int? {
-  if answers.get(question) is some(:time(time)) { flight.offset_of(time) } else { none }
+  flight.moment_of(try answers.get(question))
 }
 
 pub spec fn has_time(question: Question, inquiry: Inquiry, answers: Answers) -> Bool {
-  answers.get(question) is some(:time(time))
-    and inquiry.steps.has(Step { question, answer: :time(time) })
+  answers.get(question) is some(answer)
+    and inquiry.flight.moment_of(answer) is not none
+    and inquiry.steps.has(Step { question, answer })
 }
 
 pub spec fn waited(waiter: Job, job: Job, report: Inquiry) -> Bool {

@@ -23,7 +23,7 @@ pub fn Axis.width(self, from: Int, to: Int) -> F64 { 100.0 * F64(to - from) / F6
 
 // A few moments at which the clock shows a round time.
 pub fn Axis.ticks(self, flight: Flight) -> List<Int> {
-  spacing = [15, 30, 60, 120].first_where(it => @to - @from < 5 * it) else 360
+  spacing = [15, 30, 60, 120, 360].first_where(it => @to - @from < 5 * it) else 720
   var ticks = List<Int>()
   for moment in @from..=@to {
     if (flight.scheduled + moment) % spacing == 0 { ticks.push(moment) }

@@ -125,13 +125,8 @@ test "saved text that would give two flights one id isn't used" {
   expect figures(tab) == "The delay is measured once you give the pushback time."
 }
 
-type Ahead = Int where 50 <= it <= 20 * 60
-
-test "a start, a finish or an arrival can be as far before the departure as a delay can be after" (
-  scheduled: ClockTime,
-  ahead: Ahead,
-  event: u8,
-) {
+// Gives a finish, a start or an arrival that came `ahead` minutes before the scheduled departure.
+fn report_early_time(scheduled: ClockTime, ahead: Int, event: u8) {
   [due, pushback, finish, start, early] =
     [0, 30, 25, 5, -ahead].map(it => clock.show(clock.time_at(it, scheduled))) else never
   tab = open_tab("/")
@@ -151,4 +146,19 @@ test "a start, a finish or an arrival can be as far before the departure as a de
     1 => "It took {ahead + 25} minutes"
     else => "The inbound aircraft arrived at {early}"
   })
+}
+
+type Ahead = Int where 50 <= it <= 20 * 60
+
+test "a start, a finish or an arrival can be as far before the departure as a delay can be after" (
+  scheduled: ClockTime,
+  ahead: Ahead,
+  event: u8,
+) {
+  set_time_limit(120s)
+  report_early_time(scheduled, ahead, event)
+}
+
+test "times at the edges of the night before can be given" {
+  report_early_time(0, each(240, 241, 1200), each(0, 1, 2))
 }

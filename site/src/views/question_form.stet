@@ -13,15 +13,17 @@ pub view QuestionForm(
   on.answer: Answer,
   on.revisit: Question,
 ) {
-  var typed = if kept is some(:time(time)) { clock.show(time) } else { "" }
+  var typed = if kept is some(:time(time) | :early_time(time)) { clock.show(time) } else { "" }
   var chosen = kept
 
   // A kept time that no longer fits is explained at once, and a new one only when it's sent.
-  var shows_problem = kept is some(:time(_))
+  var shows_problem = kept is some(:time(_) | :early_time(_))
 
   live answer: Answer? = if not question.asks_for_time() {
     @chosen
   } else if @typed.is_blank() and kept == :unknown {
+    kept
+  } else if kept is some(:early_time(time)) and clock.parse(@typed) == time {
     kept
   } else {
     clock.parse(@typed).map(time => Answer.time(time))
@@ -50,8 +52,16 @@ pub view QuestionForm(
           is_wrong={@shows_problem and @problem is not none}
           on.typing={@shows_problem = false}
         >
-          if @answer is some(:time(time)) { {prompts.comparison(inquiry, question, time)} }
+          if @answer is some(answer) and inquiry.flight.moment_of(answer) is some(moment) {
+            {prompts.comparison(inquiry.flight, question, moment)}
+          }
         </TimeField>
+        if on_another_day(@answer, inquiry) is some(other)
+            and inquiry.flight.moment_of(other) is some(moment) {
+          <button type="button" class="link" on.click={on.answer(other)}>
+            {prompts.other_day(inquiry.flight, moment)}
+          </button>
+        }
       } else {
         <Choices question={question} chosen={edit @chosen}/>
       }
@@ -77,6 +87,18 @@ pub view QuestionForm(
       </div>
     </div>
   </form>
+}
+
+// The other way to read a time, if its day is in doubt and the form would accept that.
+fn on_another_day(answer: Answer?, inquiry: Inquiry) -> Answer? {
+  (time, other) = match try answer {
+    :time(time) => (time, Answer.early_time(time))
+    :early_time(time) => (time, Answer.time(time))
+    else => return none
+  }
+
+  is_in_doubt = clock.could_be_early(time, inquiry.flight.scheduled)
+  if is_in_doubt and inquiry.objection(other) is none { other } else { none }
 }
 
 fn problem_with(answer: Answer?, question: Question, inquiry: Inquiry) -> Text? {

@@ -92,6 +92,31 @@ test "a time that wasn't known can be given later" {
   expect asked(tab) == "Why didn't pushback start sooner?"
 }
 
+test "a time keeps its day when it's confirmed, and can be moved to the other one" {
+  tab = open_flight("TN 655 to Naples")
+  answer(tab, ["1530", "Technical check", "1525", "1505", "Inbound aircraft"])
+  tab.type("Time, 24-hour", "1500")
+  tab.click("It was 15:00 the day before")
+  tab.click("Back")
+  expect text_of(tab, "output") == "15:00 the day before is 940 minutes ahead of the plan."
+  tab.click("Continue")
+  expect asked(tab) == "Why didn't the technical check start sooner?"
+
+  tab.click("Back")
+  tab.click("It was 15:00 the same day")
+  expect asked(tab) == "Why did the inbound aircraft arrive late?"
+}
+
+test "another day isn't offered for a pushback, or for a time that's only a little out" {
+  tab = open_flight("TN 655 to Naples")
+  tab.type("Time, 24-hour", "0315")
+  expect text_of(tab, "form .link") == ""
+  answer(tab, ["0800", "Technical check", "0801"])
+  expect text_of(tab, "form .link") == ""
+  answer(tab, ["0315"])
+  expect text_of(tab, "form .link") == "It was 03:15 the same day"
+}
+
 test "a question closes when another tab abandons its branch" {
   tab = finished_report()
   revisit(tab, "Cleaning started")

@@ -1,7 +1,13 @@
+import ../rules/clock
+import ../rules/flight { Flight }
 import ../rules/questions { Question }
 
 pub fn minutes(count: Int) -> Text {
   if count == 1 { "1 minute" } else { "{count} minutes" }
+}
+
+pub fn time_of_day(moment: Int, flight: Flight) -> Text {
+  clock.show_in_sentence(moment, flight.scheduled)
 }
 
 pub fn capitalized(text: Str) -> Text { text[..1].upper_ascii() + text[1..] }

@@ -1,10 +1,10 @@
 // The wording of each question and its answers.
-import ../rules/chain
 import ../rules/clock
+import ../rules/flight { Flight }
 import ../rules/inquiry { Inquiry, Objection }
 import ../rules/plan { Job }
 import ../rules/questions { Answer, Question }
-import ./phrases { capitalized, minutes, topic }
+import ./phrases { capitalized, minutes, time_of_day, topic }
 
 pub const time_format = "Enter a 24-hour time, such as 0935 or 21:05."
 
@@ -80,16 +80,16 @@ fn overrun(inquiry: Inquiry, job: Job) -> Text {
 }
 
 fn fact(inquiry: Inquiry, question: Question) -> Text {
-  "{capitalized(topic(question))} at {inquiry.flight.clock_at(known(inquiry, question))}"
+  "{capitalized(topic(question))} at {time_of_day(known(inquiry, question), inquiry.flight)}"
 }
 
 fn known(inquiry: Inquiry, question: Question) -> Int {
-  chain.moment_of(inquiry, question) else panic("an earlier step should have asked for that time")
+  inquiry.moment_of(question) else panic("an earlier step should have asked for that time")
 }
 
 pub fn answer_text(question: Question, answer: Answer) -> Text {
   match answer {
-    :time(time) => clock.show(time)
+    :time(time) | :early_time(time) => clock.show(time)
     :job(job) => job.title
     :nothing if question == :waited_for(:pushback) => "Everything was ready in time"
     :nothing => "None of these"
@@ -107,22 +107,27 @@ pub fn objection_text(objection: Objection) -> Text {
 }
 
 // Compares a time with the plan while it's being typed.
-pub fn comparison(inquiry: Inquiry, question: Question, time: clock.ClockTime) -> Text {
-  flight = inquiry.flight
+pub fn comparison(flight: Flight, question: Question, moment: Int) -> Text {
   planned = match question {
     :started(job) => flight.plan.start(job)
     :finished(job) => flight.plan.finish(job)
     else => panic("no time was asked for")
   }
 
-  late = flight.offset_of(time) - planned
+  late = moment - planned
   verdict = if late == 0 {
     "exactly as planned"
   } else {
     "{minutes(late.abs())} {if late > 0 { "behind" } else { "ahead of" }} the plan"
   }
 
-  "{clock.show_with_day(time, flight.scheduled)} is {verdict}."
+  "{clock.show_with_day(moment, flight.scheduled)} is {verdict}."
+}
+
+// Offers to read a typed time as being on another day.
+pub fn other_day(flight: Flight, moment: Int) -> Text {
+  shown = clock.show_with_day(moment, flight.scheduled)
+  if shown == flight.clock_at(moment) { "It was {shown} the same day" } else { "It was {shown}" }
 }
 
 // Says what a new answer did to the others, if it did anything.

@@ -5,7 +5,7 @@ import ../rules/clock
 import ../rules/flight { Flight }
 import ../rules/inquiry { Inquiry }
 import ../rules/ledger { Loss }
-import ./phrases { capitalized, minutes, topic, uncapitalized }
+import ./phrases { capitalized, minutes, time_of_day, topic, uncapitalized }
 
 // As plain text, with a blank line between paragraphs.
 pub fn write(inquiry: Inquiry, remarks: Str) -> Text {
@@ -21,7 +21,7 @@ pub fn write(inquiry: Inquiry, remarks: Str) -> Text {
 
 fn opening(inquiry: Inquiry) -> Text {
   (flight, delay) = (inquiry.flight, inquiry.ledger.delay)
-  pushback = clock.show_with_day(clock.time_at(delay, flight.scheduled), flight.scheduled)
+  pushback = clock.show_with_day(delay, flight.scheduled)
   "{flight.title()} was due out at {clock.show(flight.scheduled)} and pushed back at {pushback}, "
     + "{minutes(delay)} late."
 }
@@ -29,10 +29,11 @@ fn opening(inquiry: Inquiry) -> Text {
 // Gives none for a job whose times aren't known.
 fn describe(link: Link, flight: Flight) -> Text? {
   timing = match (link.start, link.finish) {
-    (some(start), some(end)) => "ran from {flight.clock_at(start)} to {flight.clock_at(end)}"
-    (some(start), none) => "began at {flight.clock_at(start)}"
-    (none, some(end)) if link.job.is_arrival => "arrived at {flight.clock_at(end)}"
-    (none, some(end)) => "finished at {flight.clock_at(end)}"
+    (some(start), some(end)) =>
+      "ran from {time_of_day(start, flight)} to {time_of_day(end, flight)}"
+    (some(start), none) => "began at {time_of_day(start, flight)}"
+    (none, some(end)) if link.job.is_arrival => "arrived at {time_of_day(end, flight)}"
+    (none, some(end)) => "finished at {time_of_day(end, flight)}"
     (none, none) => return none
   }
 
@@ -83,7 +84,7 @@ pub fn finding(inquiry: Inquiry) -> Text? {
   last = try chain.awaited_by(inquiry, :pushback)
   if inquiry.ledger.untraced > 0 {
     awaited = try chain.awaited_by(inquiry, last)
-    if inquiry.time_of(:finished(awaited)) is none { return none }
+    if inquiry.moment_of(:finished(awaited)) is none { return none }
   }
 
   (own, delay) = (inquiry.ledger.lost_in(last), inquiry.ledger.delay)
