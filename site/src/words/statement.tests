@@ -72,3 +72,13 @@ test "half of the delay isn't played down" {
     (:started(:pushback), at("00:21")), (:started(:boarding), at("23:35")),
   ])) == "Boarding finished last, and accounts for 18 of the 36 minutes."
 }
+
+test "the job that finished last isn't blamed for a delay that nobody can explain" {
+  inquiry = after_changing([
+    (:finished(:boarding), at("00:17")),
+    (:started(:boarding), at("23:57")),
+    (:finished(:cleaning), at("23:20")),
+    (:why_late(:boarding), :unknown),
+  ])
+  expect closing(inquiry) == "Assigned: 0 minutes. Unexplained: 37 minutes."
+}
