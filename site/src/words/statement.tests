@@ -1,4 +1,4 @@
-import ../rules/examples { at, changed, lisbon, long_chain }
+import ../rules/examples { Walk, at, changed, lisbon, long_chain }
 import ../rules/questions { Answer, Question }
 import ../rules/tracing
 
@@ -81,4 +81,25 @@ test "the job that finished last isn't blamed for a delay that nobody can explai
     (:why_late(:boarding), :unknown),
   ])
   expect closing(inquiry) == "Assigned: 0 minutes. Unexplained: 37 minutes."
+}
+
+test "the share in a finding is just what was assigned to the last job" (walk: Walk) {
+  report = walk.reports().last() else never
+  sentence = finding(report) else return
+  last = chain.awaited_by(report, :pushback) else never
+  own = report.ledger.losses.filter(loss => loss.job == last)
+  assigned = own.filter(loss => loss.cause is not none).sum(loss => loss.minutes())
+
+  expect sentence.ends_with(
+    if assigned == 0 {
+      " none of the delay."
+    } else if assigned == walk.delay {
+      " all of the delay."
+    } else {
+      " {assigned} of the {walk.delay} minutes."
+    }
+  )
+
+  // Nor is the job cleared of minutes that could be its own.
+  expect own.sum(loss => loss.minutes()) == assigned
 }
