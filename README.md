@@ -19,7 +19,7 @@ The brief left these open, and the form settles them as follows.
 - Pushback needs 5 minutes after the last job. A job that waited for the aircraft itself is allowed all the time that the plan puts between the two, so bag loading isn't charged for unloading.
 - If a job waited for several others, the form asks for the one that was ready last.
 - Times have no dates. Each is read as lying from 4 hours before the scheduled departure to under 20 hours after it, so a longer delay can't be reported. If a time reads as 4 hours late or more, the form offers to take it as 24 hours earlier, as for a repair that began the evening before.
-- Anything but the pushback time may be "not known". An unknown cause leaves just its own minutes unexplained. An unknown time or job ends the trail.
+- Anything but the pushback time may be "not known". An unknown cause leaves just its own minutes unexplained. An unknown time or job ends the trail. The statement sums up the last job's share only if no unexplained minute could be that job's.
 - An answer belongs to its job, and not to a branch. It comes back whenever the form reaches that question again, so a cause stays when the number of minutes under it changes. Remarks stay until they're edited or the report is started over.
 - A time is refused if it has a job finishing before it started, finishing after the job that waited for it, or starting before the aircraft arrived. So is a pushback that isn't late. Only the times in the report are compared, and two may be the same minute.
 

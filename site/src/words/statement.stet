@@ -79,9 +79,10 @@ fn closing(inquiry: Inquiry) -> Text {
 }
 
 // Says how much of the delay belongs to the job that would otherwise get the blame. Gives none if
-// the trail went cold while the untraced minutes could still be that job's.
+// any unexplained minutes could be that job's, since it can then be neither blamed nor cleared.
 pub fn finding(inquiry: Inquiry) -> Text? {
   last = try chain.awaited_by(inquiry, :pushback)
+  if inquiry.ledger.losses.any(loss => loss.job == last and loss.cause is none) { return none }
   if inquiry.ledger.untraced > 0 {
     awaited = try chain.awaited_by(inquiry, last)
     if inquiry.moment_of(:finished(awaited)) is none { return none }
