@@ -162,3 +162,12 @@ test "a start, a finish or an arrival can be as far before the departure as a de
 test "times at the edges of the night before can be given" {
   report_early_time(0, each(240, 241, 1200), each(0, 1, 2))
 }
+
+test "a new flight doesn't get the answers of one that was lost with the browser's data" {
+  tab = open_tab("/")
+  add_flight(tab, "Accra", "1000")
+  tab.store(:local, "late-departure-reports", none, is_heard: false)
+  answer(tab, ["1030"])
+  add_flight(tab, "Quito", "0900")
+  expect figures(tab) == "The delay is measured once you give the pushback time."
+}
