@@ -32,6 +32,7 @@ pub fn Desk.add_flight(edit self, flight: Flight) -> Int {
   claim result == old @next_id and @next_id > result
   claim @own_flights == old @own_flights + [Flight { ..flight, id: result }]
   claim identical(@drafts, old @drafts)
+  claim not @drafts.has(result)
 
   id = @next_id
   @next_id += 1
