@@ -40,7 +40,7 @@ These hold for every flight and every set of answers. They're about the report t
 
 These are about what's kept in the browser.
 
-- **A change to one flight or answer leaves all the others alone,** and no two flights of one's own share an id (filing.stet). That the page makes the right change, and that the browser stores it, is only tested.
+- **A change to one flight or answer leaves all the others alone,** no two flights of one's own share an id, and a new one starts with nothing answered (filing.stet). That the page makes the right change, and that the browser stores it, is only tested.
 - **Remove and Start over erase only after a yes** (app.stet). This relies on Stet's experimental model of a page.
 
 The proofs are about calls that return. Working out a report is also proved not to panic, leaving aside the depth of the stack and overflow in the ledger's 64-bit minutes.

@@ -31,10 +31,11 @@ pub fn Desk.draft(self, id: Int) -> Draft { @drafts.get(id) else Draft {} }
 pub fn Desk.add_flight(edit self, flight: Flight) -> Int {
   claim result == old @next_id and @next_id > result
   claim @own_flights == old @own_flights + [Flight { ..flight, id: result }]
-  claim identical(@drafts, old @drafts)
-  claim not @drafts.has(result)
+  claim not @drafts.has(result) and keeps_other_drafts(old self, self, result)
 
+  // A tab that outlived the browser's data may have saved answers under this id.
   id = @next_id
+  @start_over(id)
   @next_id += 1
   @own_flights.push(Flight { ..flight, id })
   id
