@@ -171,3 +171,13 @@ test "a new flight doesn't get the answers of one that was lost with the browser
   add_flight(tab, "Quito", "0900")
   expect figures(tab) == "The delay is measured once you give the pushback time."
 }
+
+test "reports that can't be read don't vanish without a word" {
+  tab = open_tab("/")
+  tab.store(:local, "late-departure-reports", saved_desk.replace("no_tug", "deicing"))
+  tab.reload()
+  expect text_of(tab, "[role=alert]").contains("couldn't be read")
+
+  add_flight(tab, "Quito", "1100")
+  expect (tab.stored(:local, "late-departure-reports.unread") else "").contains("Accra")
+}
