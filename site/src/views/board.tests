@@ -181,3 +181,17 @@ test "reports that can't be read don't vanish without a word" {
   add_flight(tab, "Quito", "1100")
   expect (tab.stored(:local, "late-departure-reports.unread") else "").contains("Accra")
 }
+
+test "every screen has the saved flight or says why not, however its text is cut" (
+  at: u16,
+  count: u8,
+) {
+  from = Int(at) % saved_desk.size
+  damaged = saved_desk[..from] + saved_desk[min(from + Int(count) % 8, saved_desk.size)..]
+  tab = open_tab("/")
+  tab.store(:local, "late-departure-reports", damaged)
+  is_listed = tab.count(css(".flight")) == samples.all.size + 1
+  expect text_of(tab, "[role=alert]").contains("couldn't be read") == not is_listed
+  tab.click("TN 412 to Lisbon")
+  expect text_of(tab, "[role=alert]").contains("couldn't be read") == not is_listed
+}
