@@ -47,7 +47,7 @@ The proofs are about calls that return. Working out a report is also proved not 
 
 ## What's checked at run time
 
-- Saved text is checked as it's read. If it's malformed, or two of its flights share an id, the page starts empty.
+- Saved text is checked as it's read. If it's malformed, has a field that this version doesn't know, or gives two flights one id, the page says so and starts empty. At the next save, the old text is kept in the browser's local storage, under `late-departure-reports.unread`.
 - That overflow is guarded, and the wording panics if a time that it needs is missing.
 
 ## What's only tested

@@ -20,6 +20,11 @@ view Page() {
     <span class="wide-only">"Northmere Airport · Form LD-1"</span>
   </header>
   <main>
+    if desk.is_unreadable {
+      <p class="problem" role="alert">
+        "The reports saved in this browser couldn't be read. Try reloading the page. If you go on, the form starts afresh, and the browser keeps a copy of the old data."
+      </p>
+    }
     if desk.flights.first_where(it => it.id == @open_id) is some(chosen) {
       <Report key={chosen.id} flight={chosen}/>
     } else {

@@ -1,11 +1,19 @@
 // What the page remembers, in this browser only.
+import json
 import storage
 import ./rules/filing { Desk, Draft }
 import ./rules/flight { Flight }
 import ./rules/questions { Answer, Question }
 import ./samples
 
-live saved = storage.slot("late-departure-reports", Desk())
+live saved = storage.slot("late-departure-reports", Desk(), from_text: read_desk)
+
+// A lenient reader would skip a field whose name is damaged, and everything in it.
+fn read_desk(text: Str) -> Desk? {
+  json.decode_strict<Desk>(text) catch _ { return none }
+}
+
+pub live is_unreadable = @saved.is_unreadable
 
 pub live flights = @saved.value.own_flights.reversed() + samples.all.map(sample => sample.flight)
 

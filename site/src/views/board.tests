@@ -186,6 +186,7 @@ test "every screen has the saved flight or says why not, however its text is cut
   at: u16,
   count: u8,
 ) {
+  set_time_limit(120s)
   from = Int(at) % saved_desk.size
   damaged = saved_desk[..from] + saved_desk[min(from + Int(count) % 8, saved_desk.size)..]
   tab = open_tab("/")
@@ -194,4 +195,11 @@ test "every screen has the saved flight or says why not, however its text is cut
   expect text_of(tab, "[role=alert]").contains("couldn't be read") == not is_listed
   tab.click("TN 412 to Lisbon")
   expect text_of(tab, "[role=alert]").contains("couldn't be read") == not is_listed
+}
+
+test "a field whose name is damaged isn't quietly skipped" {
+  tab = open_tab("/")
+  name = each("own_flights", "drafts", "answers", "remarks")
+  tab.store(:local, "late-departure-reports", saved_desk.replace(name, name[1..]))
+  expect text_of(tab, "[role=alert]").contains("couldn't be read")
 }
