@@ -1,5 +1,9 @@
 // The steps that the page tests share.
-import test_tabs { BrowserTab, css, open_tab }
+import json
+import test_tabs { BrowserTab, css, open_blank_tab, open_tab }
+import ./rules/filing { Desk }
+import ./rules/flight { Flight }
+import ./rules/questions { Answer, Question }
 
 // What the Lisbon flight's log says, in the order that the form asks.
 pub const lisbon_replies: [Str] = [
@@ -21,6 +25,18 @@ pub const lisbon_replies: [Str] = [
 pub fn open_flight(title: Str) -> BrowserTab {
   tab = open_tab("/")
   tab.click(title)
+  tab
+}
+
+// Opens a report whose answers are saved already, which is quicker than typing them.
+pub fn open_answered(flight: Flight, answers: [(Question, Answer)]) -> BrowserTab {
+  var desk = Desk()
+  id = desk.add_flight(flight)
+  for (question, given) in answers { desk.record(id, question, given) }
+
+  tab = open_blank_tab()
+  tab.store(:local, "late-departure-reports", json.encode(desk))
+  tab.visit("/?flight={id}")
   tab
 }
 

@@ -1,6 +1,8 @@
 import test_tabs { BrowserTab, css, open_tab }
 import ../rules/clock { ClockTime }
-import ../steps { answer, figures, lisbon_replies, open_flight, text_of }
+import ../rules/examples { lisbon }
+import ../rules/questions { Answer, Question }
+import ../steps { answer, figures, lisbon_replies, open_answered, open_flight, text_of }
 
 with test_tabs
 
@@ -127,14 +129,16 @@ test "saved text that would give two flights one id isn't used" {
 
 // Gives a finish, a start or an arrival that came `ahead` minutes before the scheduled departure.
 fn report_early_time(scheduled: ClockTime, ahead: Int, event: u8) {
-  [due, pushback, finish, start, early] =
-    [0, 30, 25, 5, -ahead].map(it => clock.show(clock.time_at(it, scheduled))) else never
-  tab = open_tab("/")
-  add_flight(tab, "Accra", due)
-  answer(tab, [pushback, "Technical check"])
-  if event % 3 > 0 { answer(tab, [finish]) }
-  if event % 3 > 1 { answer(tab, [start, "Inbound aircraft"]) }
+  before: List<(Question, Answer)> = [
+    (:started(:pushback), :time(clock.time_at(30, scheduled))),
+    (:waited_for(:pushback), :job(:inspection)),
+    (:finished(:inspection), :time(clock.time_at(25, scheduled))),
+    (:started(:inspection), :time(clock.time_at(5, scheduled))),
+    (:waited_for(:inspection), :job(:inbound)),
+  ]
+  tab = open_answered(Flight { ..lisbon, scheduled }, before[..[2, 3, 5][event % 3]])
 
+  early = clock.show(clock.time_at(-ahead, scheduled))
   tab.type("Time, 24-hour", early)
   other_day = css("form button", showing: "It was {early}")
   tab.click(if tab.count(other_day) > 0 { other_day } else { "Continue" })
