@@ -207,3 +207,16 @@ test "a field whose name is damaged isn't quietly skipped" {
   tab.store(:local, "late-departure-reports", saved_desk.replace(name, name[1..]))
   expect text_of(tab, "[role=alert]").contains("couldn't be read")
 }
+
+test "a stray click beside the dialog doesn't throw away what was typed" {
+  set_time_limit(120s)
+  tab = open_tab("/")
+  tab.click("Report another flight")
+  tab.type("Flight number", "ZX 9")
+  tab.point_at(css("dialog"), -100.0, 20.0)
+  tab.pointer_down()
+  tab.pointer_up()
+  expect tab.value("Flight number") == "ZX 9"
+  tab.press("escape")
+  expect tab.count(css("dialog")) == 0
+}
