@@ -29,7 +29,8 @@ pub view FlightDialog(existing: Flight?, on.save: Flight, on.close) {
     }
   }
 
-  <dialog.Dialog aria-label="Flight details" on.close={on.close()}>
+  // A plain Dialog would close at a click outside it, and lose what was typed.
+  <dialog.AlertDialog aria-label="Flight details" on.close={on.close()}>
     <form on.submit={submit()} on.input={@problem = none}>
       <h2>"Flight details"</h2>
       <label>"Flight number" <input autocomplete="off" value={edit @number}/></label>
@@ -52,5 +53,5 @@ pub view FlightDialog(existing: Flight?, on.save: Flight, on.close) {
         <button class="primary">"Save flight"</button>
       </footer>
     </form>
-  </dialog.Dialog>
+  </dialog.AlertDialog>
 }
