@@ -155,3 +155,10 @@ test "a repair that began the evening before gets its minutes" {
   expect text_of(tab, ".statement")
     .contains("The technical check ran from 23:00 the day before to 07:55. Overrun cost 30 minutes")
 }
+
+test "the form doesn't say that the aircraft could come 20 minutes late and delay nothing" {
+  tab = open_flight("TN 655 to Naples")
+  answer(tab, ["0800", "Technical check", "0755", "0735", "Inbound aircraft"])
+  expect text_of(tab, "#background")
+    == "The plan says 06:40. For the technical check, 07:00 was soon enough."
+}
