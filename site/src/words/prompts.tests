@@ -1,4 +1,6 @@
 import ../rules/examples { Walk, at, lisbon }
+import ../rules/handbook
+import ../rules/plan { Plan }
 import ./statement
 
 test "every path through the form can be put into words" (picks: [u8; 30]) {
@@ -41,5 +43,30 @@ test "the statement accounts for the whole delay, with overlaps and unknown time
     }
 
     expect listed == walk.delay
+  }
+}
+
+// The latest that a job can finish with every job that waits for it still in time.
+fn latest_for_all(kind: Plan, job: Job) -> Int {
+  var latest = 0
+  for waiter in Job.all {
+    entry = handbook.entry(kind, waiter)
+    for (awaited, lead) in entry.waits {
+      if awaited == job {
+        latest = min(latest, latest_for_all(kind, waiter) - entry.takes - lead)
+      }
+    }
+  }
+
+  latest
+}
+
+test "a deadline is safe for the whole flight, or says which job it's safe for" (walk: Walk) {
+  for report in walk.reports() {
+    :finish(job, waiter) = report.stage else continue
+    text = background(report)
+    last_time = text.words().list().filter_map(word => clock.parse(word.first_bytes(5))).last()
+    quoted = clock.offset_of(last_time else never, walk.scheduled)
+    expect quoted <= latest_for_all(walk.kind, job) or text.contains(waiter.noun)
   }
 }
