@@ -14,7 +14,7 @@ test "each question compares what it has been told with the plan" {
     ),
     (
       "When did bag loading finish?",
-      "The plan says 12:58, and it could slip to 13:05 without delaying the flight.",
+      "The plan says 12:58. For pushback, 13:05 was soon enough.",
       "1333",
     ),
     ("When did bag loading start?", "The plan gives it 40 minutes, from 12:18.", "1244"),
@@ -30,7 +30,7 @@ test "each question compares what it has been told with the plan" {
     ),
     (
       "When did the connecting luggage arrive?",
-      "The plan says 12:18, and it could slip to 12:25 without delaying the flight.",
+      "The plan says 12:18. For bag loading, 12:25 was soon enough.",
       "1241",
     ),
     (

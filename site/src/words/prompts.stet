@@ -34,7 +34,7 @@ pub fn background(inquiry: Inquiry) -> Text {
       "The flight left {minutes(ledger.delay)} late. Naming a job here doesn't blame it."
     :waiting(job) =>
       "{late_start(inquiry, job)} If it waited for several things, choose the last to be ready."
-    :finish(job, waiter) => deadline(inquiry, job, ledger.due - flight.plan.lead(job, waiter))
+    :finish(job, waiter) => deadline(inquiry, job, waiter)
     :handover(job, waiter, ready) => handover(inquiry, job, waiter, ready)
     :start(job) => "The plan gives it {minutes(flight.plan.duration(job))}, from {flight.clock_at(flight.plan.start(job))}."
     :overrun(job, _) => overrun(inquiry, job)
@@ -45,16 +45,18 @@ pub fn background(inquiry: Inquiry) -> Text {
   }
 }
 
-fn deadline(inquiry: Inquiry, job: Job, needed: Int) -> Text {
+// The slack is only this waiter's. A job on another branch may have needed it sooner.
+fn deadline(inquiry: Inquiry, job: Job, waiter: Job) -> Text {
   flight = inquiry.flight
+  needed = inquiry.ledger.due - flight.plan.lead(job, waiter)
   planned = flight.plan.finish(job)
   slack = if needed > planned {
-    ", and it could slip to {flight.clock_at(needed)} without delaying the flight"
+    " For {waiter.noun}, {flight.clock_at(needed)} was soon enough."
   } else {
     ""
   }
 
-  "The plan says {flight.clock_at(planned)}{slack}."
+  "The plan says {flight.clock_at(planned)}.{slack}"
 }
 
 fn late_start(inquiry: Inquiry, job: Job) -> Text {
