@@ -157,3 +157,10 @@ test "on a phone, nothing spills sideways and a reopened question comes into vie
   tab.click("All flights")
   expect not tab.overflows_horizontally(css("html"))
 }
+
+test "a job that can only wait for the aircraft isn't offered another to wait for" {
+  tab = open_flight("TN 655 to Naples")
+  answer(tab, ["0800", "Technical check", "0755", "0735", "Inbound aircraft", "0700"])
+  expect asked(tab) == "Why didn't the technical check start sooner?"
+  expect not tab.is_visible("It was still waiting for another job")
+}
