@@ -1,5 +1,8 @@
 import test_tabs { BrowserTab, css, open_tab, wait }
-import ../steps { answer, asked, figures, lisbon_replies, open_flight, revisit, text_of }
+import ../rules/examples { Walk }
+import ../steps {
+  answer, asked, figures, lisbon_replies, open_answered, open_flight, revisit, text_of,
+}
 
 with test_tabs
 
@@ -163,4 +166,13 @@ test "a job that can only wait for the aircraft isn't offered another to wait fo
   answer(tab, ["0800", "Technical check", "0755", "0735", "Inbound aircraft", "0700"])
   expect asked(tab) == "Why didn't the technical check start sooner?"
   expect not tab.is_visible("It was still waiting for another job")
+}
+
+test "a gap offers another job to wait for just when there is one" (walk: Walk) {
+  set_time_limit(120s)
+  report = walk.reports().last_where(it => it.stage is :handover(_, _, _)) else return
+  :handover(named, waiter, _) = report.stage else never
+  tab = open_answered(report.flight, report.steps.map(step => (step.question, step.answer)))
+  expect tab.is_visible("It was still waiting for another job")
+    == Question.waited_for(waiter).choices().any(it => it is :job(other) and other != named)
 }
