@@ -1,6 +1,7 @@
 // One step of the form.
 import ../rules/clock
 import ../rules/inquiry { Inquiry }
+import ../rules/plan
 import ../rules/questions { Answer, Question }
 import ../words/phrases { minutes }
 import ../words/prompts
@@ -66,7 +67,7 @@ pub view QuestionForm(
         <Choices question={question} chosen={edit @chosen}/>
       }
       // A gap often means that a second job was late too, and the waiter shouldn't pay for that.
-      if inquiry.stage is :handover(_, waiter, _) {
+      if inquiry.stage is :handover(_, waiter, _) and plan.can_wait_for(waiter).size > 1 {
         <button type="button" class="link" on.click={on.revisit(:waited_for(waiter))}>
           "It was still waiting for another job"
         </button>
