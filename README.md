@@ -9,6 +9,18 @@ Choose a sample flight and answer from its ramp log, or enter a flight of your o
     stet prove      # proves the claims
     stet release    # writes the site to site/dist
 
+## Open questions for the owner
+
+The rules and their proofs permit each of these, and the brief doesn't settle them.
+
+1. **Should a kept cause be confirmed when its minutes grow?** On the Lisbon flight, "No tug" is given for 4 minutes. Change what finished last to "Everything was ready in time", and it gets all 37 without a question. Asking again would cost one more press after such a change.
+2. **Should remarks be set aside with their branch?** "Cleaners were slow" stays in the statement after cleaning has left the report. The form could ask whether to keep them.
+3. **Can a job give up waiting?** If the loaders wait for connecting luggage and close the hold without it, its true arrival time is refused, so the minutes stay unexplained or go to bag loading. Accepting such times would let more typing mistakes through.
+4. **Should jobs that are late side by side share the delay?** A technical check that's 30 minutes late gets all 30, even if boarding would have cost 20 by itself. Sharing would mean tracing every late job.
+5. **Should the trail go on past an unknown start?** If nobody noted when boarding began, the minutes can't be put down to an aircraft that's known to have been late. The form would have to assume a start.
+6. **Are dates needed?** A delay of 20 to 24 hours is refused, and one of 25 hours is reported as 1 hour.
+7. **Is the browser's storage enough?** A killed browser can lose the last minute of answers, one unreadable answer sets every report aside, and there's no export. If two tabs correct one flight at once, the later save wins.
+
 ## How the minutes are shared out
 
 The form follows one chain of jobs. Each keeps the minutes by which it overran its plan, and those in which it could have started and didn't. The rest go back to whatever it was waiting for. The questions stop when no minutes are left.
@@ -32,7 +44,7 @@ These hold for every flight and every set of answers. They're about the report t
 - **Each job keeps exactly its share.** Of the minutes that reach a job, all are its overrun but those by which it started too late. Of those, it passes back the ones by which the job that it waited for finished too late, and keeps the rest, or all if it waited for nothing. Too late means too late for the flight to leave on time, with the rest of the chain at its planned pace, so slack is used up first (shares.stet).
 - **A job is charged only for its own minutes.** An overrun lies after the job has had all its planned time, and before it finished. A late start lies between its planned and real start, and after the job that it was said to wait for was done (fairness.stet). Nothing is charged to it once the job waiting for it has started (shares.stet).
 - **Each loss has the cause that was given for it,** and has none only if that was answered as not known (fairness.stet). With each further answer the unexplained minutes stay the same, unless it names a cause, when they go down by the minutes at stake (inquiry.stet).
-- **An abandoned branch has no effect.** Adding, changing or deleting answers to questions that the report doesn't reach leaves it exactly as it was (tracing.stet).
+- **An abandoned branch has no effect.** Adding, changing or deleting answers to questions that the report doesn't reach leaves it exactly as it was (tracing.stet). That doesn't cover remarks.
 - **Answers that still apply are kept.** The report uses answers as they were given, can go back to any of them, and stops at an answered question only if it refuses that answer (tracing.stet).
 - **A time is refused for just the reasons above,** and every other time is accepted. So is every choice that a question offers, and "not known" for anything but the pushback time (refusals.stet).
 - **The questions end,** just when no minutes are left to trace or a time or job isn't known, and none is asked twice. A finished report has unexplained minutes only if something was answered as not known (tracing.stet, fairness.stet, trail.stet).

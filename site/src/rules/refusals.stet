@@ -1,4 +1,4 @@
-// The form refuses what can't be true, and nothing else. These are proofs, so nothing here runs.
+// The form refuses a time for just README.md's reasons. These are proofs, so nothing here runs.
 import ./flight { Flight }
 import ./inquiry { Inquiry, Step, remaining }
 import ./questions { Answer, Answers, Question }
