@@ -28,6 +28,12 @@ pub fn open_flight(title: Str) -> BrowserTab {
   tab
 }
 
+pub fn finished_report() -> BrowserTab {
+  tab = open_flight("TN 412 to Lisbon")
+  answer(tab, lisbon_replies)
+  tab
+}
+
 // Opens a report whose answers are saved already, which is quicker than typing them.
 pub fn open_answered(flight: Flight, answers: [(Question, Answer)]) -> BrowserTab {
   var desk = Desk()
@@ -55,3 +61,9 @@ pub fn asked(tab: BrowserTab) -> Text { text_of(tab, "#question") }
 pub fn figures(tab: BrowserTab) -> Text { text_of(tab, ".figures") }
 
 pub fn revisit(tab: BrowserTab, topic: Str) { tab.click(css(".answers span", text: topic)) }
+
+// Changes an earlier answer, and then answers any questions that follow.
+pub fn change(tab: BrowserTab, topic: Str, replies: [Str]) {
+  revisit(tab, topic)
+  answer(tab, replies)
+}

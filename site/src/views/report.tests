@@ -1,16 +1,10 @@
 import test_tabs { BrowserTab, css, open_tab, wait }
 import ../rules/examples { Walk }
 import ../steps {
-  answer, asked, figures, lisbon_replies, open_answered, open_flight, revisit, text_of,
+  answer, asked, figures, finished_report, lisbon_replies, open_answered, open_flight, revisit, text_of,
 }
 
 with test_tabs
-
-fn finished_report() -> BrowserTab {
-  tab = open_flight("TN 412 to Lisbon")
-  answer(tab, lisbon_replies)
-  tab
-}
 
 test "another branch removes the old one, and going back to that restores it" {
   tab = finished_report()
