@@ -1,0 +1,132 @@
+// Corrects a report at random, and compares the page with a plain record of what it was told.
+import test_tabs { BrowserTab, css }
+import ./rules/clock
+import ./rules/examples { lisbon, long_chain }
+import ./rules/flight { Flight }
+import ./rules/inquiry { Inquiry }
+import ./rules/plan { Plan }
+import ./rules/questions { Answer, Question }
+import ./steps { asked, figures, open_answered, text_of }
+import ./words/prompts
+
+with test_tabs
+
+type Shift = Int where -8 <= it <= 8
+
+type Move =
+  | change(step: u8, pick: u8)
+  | confirm(step: u8)
+  | finish(pick: u8)
+  | correct_flight(Shift, Plan)
+  | reload
+
+// Each answer comes with the minutes that its question showed.
+type Model { flight: Flight, told: Map<Question, (Answer, Int)> = Map() }
+
+// The report before each question, as far as the form should have got.
+fn Model.reports(self) -> List<Inquiry> {
+  var report = Inquiry(@flight), all = List<Inquiry>()
+  loop {
+    all.push(report)
+    (answer, minutes) = @told.get(report.question() else break) else break
+    if report.objection(answer) is not none { break }
+    if answer is :cause(_) and report.at_stake() > minutes { break }
+    report = report.after(answer)
+  }
+
+  all
+}
+
+fn Model.report(self) -> Inquiry { @reports().last() else never }
+
+fn Model.give(edit self, tab: BrowserTab, at: Inquiry, answer: Answer) {
+  question = at.question() else never
+  @told[question] = (answer, at.at_stake())
+  if answer == :unknown and question.asks_for_time() {
+    tab.click("Time not known")
+  } else {
+    steps.answer(tab, [prompts.answer_text(question, answer)])
+  }
+
+  if tab.is_visible("Leave it as it was") { tab.click("Leave it as it was") }
+  @check(tab)
+}
+
+fn Model.check(self, tab: BrowserTab) {
+  report = @report()
+  (delay, assigned) = (report.ledger.delay, report.ledger.assigned())
+  expect asked(tab) == prompts.heading(report)
+  expect figures(tab) == "{delay - assigned} unexplained + {assigned} assigned = {delay} min late"
+
+  background = text_of(tab, "#background")
+  if report.question() is some(open) and @told.get(open) is some((:cause(cause), minutes)) {
+    expect tab.is_checked(cause.title)
+    expect background.contains("You gave this cause for {minutes} minute")
+  } else {
+    expect not background.contains("this cause")
+  }
+}
+
+// An answer that the form accepts. A time is close to the untraced minutes, so the trail goes on.
+fn invent(at: Inquiry, pick: u8) -> Answer {
+  choices = (at.question() else never).choices()
+  if not choices.is_empty() { return choices[Int(pick) % choices.size] }
+
+  near = if at.stage == :departure { 40 } else { at.ledger.due + at.ledger.untraced }
+  planned = match at.stage {
+    :start(job) => at.flight.plan.duration(job)
+    :finish(job, waiter) => at.flight.plan.lead(job, waiter)
+    else => 0
+  }
+
+  time = Answer.time(clock.time_at(near - planned - Int(pick) % 8, at.flight.scheduled))
+  if at.objection(time) is none { time } else { :unknown }
+}
+
+fn Model.reopen(self, tab: BrowserTab, step: u8) -> Inquiry {
+  index = Int(step) % @report().steps.size
+  tab.click(css(".answers li:nth-child({index + 1}) button"))
+  @reports()[index]
+}
+
+// Answers the open questions, and stands by any cause that's asked for again.
+fn Model.finish(edit self, tab: BrowserTab, pick: u8) {
+  while @report().question() is some(open) {
+    at = @report()
+    kept = @told.get(open)?.0
+    @give(tab, at, if kept is some(:cause(cause)) { :cause(cause) } else { invent(at, pick) })
+  }
+}
+
+fn Model.make(edit self, tab: BrowserTab, move: Move) {
+  match move {
+    :change(step, pick) => {
+      at = @reopen(tab, step)
+      @give(tab, at, invent(at, pick))
+    }
+    :confirm(step) => {
+      at = @reopen(tab, step)
+      @give(tab, at, @report().steps[at.steps.size].answer)
+    }
+    :finish(pick) => @finish(tab, pick)
+    :correct_flight(shift, kind) => {
+      @flight = Flight { ..lisbon, scheduled: clock.time_at(shift, lisbon.scheduled), plan: kind }
+      tab.click("Edit")
+      tab.type("Scheduled departure", clock.show(@flight.scheduled))
+      tab.type("Turnaround plan", "{kind.title}, {kind.turnaround()} minutes")
+      tab.click("Save flight")
+    }
+    :reload => tab.reload()
+  }
+
+  @check(tab)
+}
+
+test "whatever is corrected, the report holds just what still fits" (moves: [Move; 8]) {
+  set_time_limit(120s)
+  var model = Model { flight: lisbon }
+  for question, answer in long_chain { model.told[question] = (answer, model.report().at_stake()) }
+
+  tab = open_answered(lisbon, model.report().steps.map(step => (step.question, step.answer)))
+  for move in moves { model.make(tab, move) }
+}
