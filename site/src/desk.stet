@@ -1,7 +1,8 @@
 // What the page remembers, in this browser only.
 import json
 import storage
-import ./rules/filing { Desk, Draft }
+import ./rules/draft { Draft }
+import ./rules/filing { Desk }
 import ./rules/flight { Flight }
 import ./rules/questions { Answer, Question }
 import ./samples
@@ -10,7 +11,9 @@ live saved = storage.slot("late-departure-reports", Desk(), from_text: read_desk
 
 // A lenient reader would skip a field whose name is damaged, and everything in it.
 fn read_desk(text: Str) -> Desk? {
-  json.decode_strict<Desk>(text) catch _ { return none }
+  var desk = json.decode_strict<Desk>(text) catch _ { return none }
+  desk.measure_old_drafts(samples.all.map(sample => sample.flight))
+  desk
 }
 
 pub live is_unreadable = @saved.is_unreadable
@@ -26,8 +29,8 @@ pub fn remove_flight(flight: Flight) { @saved.change(desk => desk.remove_flight(
 
 pub fn draft_for(flight: Flight) -> Draft { @saved.value.draft(flight.id) }
 
-pub fn record(flight: Flight, question: Question, answer: Answer) {
-  @saved.change(desk => desk.record(flight.id, question, answer))
+pub fn record(flight: Flight, question: Question, answer: Answer, minutes_shown: Int) {
+  @saved.change(desk => desk.record(flight.id, question, answer, minutes_shown))
 }
 
 pub fn set_remarks(flight: Flight, remarks: Str) {

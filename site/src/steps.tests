@@ -3,6 +3,7 @@ import json
 import test_tabs { BrowserTab, css, open_blank_tab, open_tab }
 import ./rules/filing { Desk }
 import ./rules/flight { Flight }
+import ./rules/inquiry { Inquiry }
 import ./rules/questions { Answer, Question }
 
 // What the Lisbon flight's log says, in the order that the form asks.
@@ -38,7 +39,11 @@ pub fn finished_report() -> BrowserTab {
 pub fn open_answered(flight: Flight, answers: [(Question, Answer)]) -> BrowserTab {
   var desk = Desk()
   id = desk.add_flight(flight)
-  for (question, given) in answers { desk.record(id, question, given) }
+  var report = Inquiry(flight)
+  for (question, given) in answers {
+    desk.record(id, question, given, report.at_stake())
+    report = report.after(given)
+  }
 
   tab = open_blank_tab()
   tab.store(:local, "late-departure-reports", json.encode(desk))

@@ -15,14 +15,15 @@ pub const lisbon = Flight {
 
 pub fn at(time: Str) -> Answer { :time(clock.at(time)) }
 
+// Each cause is given for a whole day, so that no change of times makes the form ask for it again.
 pub fn changed(take answers: Answers, changes: [(Question, Answer)]) -> Answers {
-  for (question, answer) in changes { answers[question] = answer }
+  for (question, answer) in changes { answers.record(question, answer, 24 * 60) }
   answers
 }
 
 // The flight left 37 minutes late. The aircraft came in 19 late, cleaning overran by 11 and
 // boarding by 3, and the tug took 4 more.
-pub const long_chain = changed(Map(), [
+pub const long_chain_steps: List<(Question, Answer)> = [
   (:started(:pushback), at("00:22")),
   (:waited_for(:pushback), :job(:boarding)),
   (:finished(:boarding), at("00:13")),
@@ -36,7 +37,9 @@ pub const long_chain = changed(Map(), [
   (:waited_for(:cleaning), :job(:inbound)),
   (:finished(:inbound), at("23:14")),
   (:why_late(:inbound), :cause(:weather_en_route)),
-])
+]
+
+pub const long_chain = changed(Answers(), long_chain_steps)
 
 pub type Delay = Int where 1 <= it < 20 * 60
 

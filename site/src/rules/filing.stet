@@ -1,10 +1,9 @@
 // The flights and answers that are kept. Each change says what it does, and that it leaves the rest
 // alone.
 import json { Json }
+import ./draft { Draft }
 import ./flight { Flight }
-import ./questions { Answer, Answers, Question }
-
-pub data Draft { answers: Answers = Map(), remarks: Text = "" }
+import ./questions { Answer, Question }
 
 // The ids below this are left for the samples.
 pub const first_own_id = 100
@@ -22,7 +21,7 @@ pub type Desk {
     every i in 0..j { @own_flights[i].id != @own_flights[j].id }
   }
 
-pub Desk is Json
+pub Desk is Json { is_saved = true }
 
 pub fn Desk.new() -> Desk { Desk {} }
 
@@ -62,16 +61,25 @@ pub fn Desk.remove_flight(edit self, id: Int) {
   @own_flights.retain(own => own.id != id)
 }
 
-pub fn Desk.record(edit self, id: Int, question: Question, answer: Answer) {
+pub fn Desk.record(edit self, id: Int, question: Question, answer: Answer, minutes_shown: Int) {
   spec before = old @draft(id)
   claim every asked: Question {
     @draft(id).answers.get(asked)
       == if asked == question { some(answer) } else { before.answers.get(asked) }
   }
 
+  claim every asked: Question {
+    @draft(id).answers.given_for(asked)
+      == if asked == question and answer is :cause(_) {
+        some(minutes_shown)
+      } else {
+        before.answers.given_for(asked)
+      }
+  }
+
   claim @draft(id).remarks == before.remarks and changes_one_draft(old self, self, id)
 
-  @drafts.get_or_insert(id, Draft {}).answers[question] = answer
+  @drafts.get_or_insert(id, Draft {}).answers.record(question, answer, minutes_shown)
 }
 
 pub fn Desk.set_remarks(edit self, id: Int, remarks: Str) {
@@ -85,6 +93,16 @@ pub fn Desk.start_over(edit self, id: Int) {
   claim not @drafts.has(id) and changes_one_draft(old self, self, id)
 
   @drafts.retain((other, _) => other != id)
+}
+
+// This has to come before any other change, while the reports still stand as they were saved.
+pub fn Desk.measure_old_drafts(edit self, samples: [Flight]) {
+  claim @own_flights == old @own_flights and @next_id == old @next_id
+  claim every id, before in old @drafts { before.is_unmeasured or @drafts.get(id) == before }
+
+  for flight in @own_flights + samples {
+    if edit @drafts.get(flight.id) is some(found) { found.measure(flight) }
+  }
 }
 
 spec fn changes_one_draft(before: Desk, after: Desk, id: Int) -> Bool {

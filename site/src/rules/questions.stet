@@ -1,4 +1,5 @@
 // What the form can ask, and what it can be told.
+import json { Json }
 import ./causes { Cause }
 import ./clock { ClockTime }
 import ./plan { Job }
@@ -18,7 +19,29 @@ pub type Answer =
   | unknown
 
 // Everything that the form has been told, including on branches that were abandoned.
-pub type Answers = Map<Question, Answer>
+pub type Answers { given: Map<Question, Answer> = Map(), cause_minutes: Map<Question, Int> = Map() }
+
+pub Answers is Json
+
+pub fn Answers.new(take given: Map<Question, Answer> = Map()) -> Answers { Answers { given } }
+
+pub fn Answers.is_empty(self) -> Bool { @given.is_empty() }
+
+pub fn Answers.get(self, question: Question) -> Answer? { @given.get(question) }
+
+// The minutes that a question showed when a cause was last given for it. Gives none for a cause
+// that an earlier version of the page had set aside.
+pub fn Answers.given_for(self, question: Question) -> Int? { @cause_minutes.get(question) }
+
+pub fn Answers.record(edit self, question: Question, answer: Answer, minutes_shown: Int) {
+  @given[question] = answer
+  if answer is :cause(_) { @cause_minutes[question] = minutes_shown }
+}
+
+pub fn Answers.without(take self, question: Question) -> Answers {
+  _ = @given.swap_remove(question)
+  self
+}
 
 pub fn Question.asks_for_time(self) -> Bool { self is :started(_) | :finished(_) }
 

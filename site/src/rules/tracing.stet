@@ -21,12 +21,7 @@ pub fn replay(flight: Flight, answers: Answers) -> Inquiry {
 
 // Stops at a question even if it has been answered, so that it can be asked again.
 pub fn replay_until(flight: Flight, take answers: Answers, question: Question) -> Inquiry {
-  replay(flight, without(answers, question))
-}
-
-fn without(take answers: Answers, question: Question) -> Answers {
-  _ = answers.swap_remove(question)
-  answers
+  replay(flight, answers.without(question))
 }
 
 pub fn follow(inquiry: Inquiry, answers: Answers) -> Inquiry {
@@ -76,11 +71,11 @@ pub proof fn any_answer_can_be_reopened(flight: Flight, answers: Answers, questi
   require replay(flight, answers).answer_to(question) is not none
   claim replay_until(flight, answers, question).question() == question
 
-  stops_at_the_gap(Inquiry(flight), answers, without(answers, question), question)
+  stops_at_the_gap(Inquiry(flight), answers, answers.without(question), question)
 }
 
 proof fn stops_at_the_gap(inquiry: Inquiry, answers: Answers, others: Answers, gap: Question) {
-  require not others.has(gap)
+  require others.get(gap) is none
   require every asked: Question { asked == gap or others.get(asked) == answers.get(asked) }
 
   spec report = follow(inquiry, others)

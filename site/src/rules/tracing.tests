@@ -15,7 +15,7 @@ fn losses(inquiry: Inquiry) -> List<Text> {
 
 test "a chain across midnight is traced back to the inbound aircraft" {
   inquiry = replay(lisbon, long_chain)
-  expect inquiry.steps.map(step => step.question) == long_chain.keys()
+  expect inquiry.steps.map(step => step.question) == examples.long_chain_steps.map(step => step.0)
   expect losses(inquiry) == [
     "pushback R7 00:18 +4",
     "boarding P2 00:10 +3",

@@ -29,13 +29,16 @@ pub view Report(flight: Flight) {
 
   // Confirming an answer moves on by one step. A new one skips to the first question that's open.
   fn accept(question: Question, answer: Answer) {
-    if @report.answer_to(question) == answer {
-      @revisited = @on_screen.after(answer).question()
+    before = copy @report
+    next = @on_screen.after(answer).question()
+
+    // An answer is saved even if it's the same, since a cause may be for other minutes by now.
+    desk.record(flight, question, answer, @on_screen.at_stake())
+    if before.answer_to(question) == answer {
+      @revisited = next
       return
     }
 
-    before = copy @report
-    desk.record(flight, question, answer)
     @revisited = none
     if prompts.change_notice(before, @report, question) is some(notice) { toasts.show(notice) }
   }

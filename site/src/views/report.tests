@@ -1,7 +1,8 @@
 import test_tabs { BrowserTab, css, open_tab, wait }
 import ../rules/examples { Walk }
 import ../steps {
-  answer, asked, figures, finished_report, lisbon_replies, open_answered, open_flight, revisit, text_of,
+  answer, asked, figures, finished_report, lisbon_replies, open_answered, open_flight, revisit,
+  text_of,
 }
 
 with test_tabs

@@ -1,0 +1,44 @@
+import test_tabs { BrowserTab, css, open_blank_tab }
+import ./steps { answer, asked, change, figures, text_of }
+
+with test_tabs
+
+// The Lisbon answers on a flight of one's own, as saved before causes had their minutes.
+const old_desk = `{"own_flights":[{"id":100,"number":"ZX 9","destination":"Accra",`
+  + `"scheduled":1425,"plan":"short_haul"}],"next_id":101,"drafts":[[100,{"answers":[`
+  + `[{"started":"pushback"},{"time":22}],[{"waited_for":"pushback"},{"job":"boarding"}],`
+  + `[{"finished":"boarding"},{"time":13}],[{"why_late":"pushback"},{"cause":"no_tug"}],`
+  + `[{"started":"boarding"},{"time":1430}],[{"why_slow":"boarding"},{"cause":"cabin_bags"}],`
+  + `[{"waited_for":"boarding"},{"job":"cleaning"}],[{"finished":"cleaning"},{"time":1430}],`
+  + `[{"started":"cleaning"},{"time":1406}],[{"why_slow":"cleaning"},{"cause":"deep_clean"}],`
+  + `[{"waited_for":"cleaning"},{"job":"inbound"}],[{"finished":"inbound"},{"time":1394}],`
+  + `[{"why_late":"inbound"},{"cause":"weather_en_route"}]],"remarks":"Cleaners were slow"}]]}`
+
+fn open_saved(text: Str, id: Int = 100) -> BrowserTab {
+  tab = open_blank_tab()
+  tab.store(:local, "late-departure-reports", text.replace("[[100,", "[[{id},"))
+  tab.visit("/?flight={id}")
+  tab
+}
+
+test "an old report opens with the statement that it had, on a sample flight too" {
+  tab = open_saved(old_desk, id: each(100, 1))
+  expect tab.texts(css(".statement p"))[2..] == [
+    "1. The inbound aircraft arrived at 23:14. Late arrival cost 19 minutes: weather on the way in (I2).",
+    "2. Cleaning waited for the inbound aircraft and ran from 23:26 to 23:50. Overrun cost 11 minutes: cabin needed a deep clean (C2).",
+    "3. Boarding waited for cleaning and ran from 23:50 to 00:13. Overrun cost 3 minutes: too many cabin bags (P2).",
+    "4. Pushback waited for boarding and began at 00:22. Late start cost 4 minutes: no tug at the stand (R7).",
+    "",
+    "Boarding finished last, but accounts for only 3 of the 37 minutes. Assigned: 37 minutes. Unexplained: 0 minutes.",
+    "",
+    "Remarks: Cleaners were slow",
+  ]
+}
+
+test "an old report's causes are read as given for the minutes that they had" {
+  answers = (read_desk(old_desk) else never).draft(100).answers
+  causes: List<Question> = [
+    :why_late(:pushback), :why_slow(:boarding), :why_slow(:cleaning), :why_late(:inbound),
+  ]
+  expect causes.filter_map(question => answers.given_for(question)) == [4, 3, 11, 19]
+}

@@ -1,0 +1,37 @@
+// What's saved for one flight, and how a draft from an earlier version of the page is taken over.
+import json { Json }
+import ./flight { Flight }
+import ./inquiry { Inquiry }
+import ./questions { Answer, Answers, Question }
+
+pub data Draft {
+  answers: Answers = Answers(),
+  remarks: Text = "",
+  // An upgrade can't see the draft's flight, so it leaves the rest of its work to `measure`.
+  is_unmeasured: Bool = false,
+}
+
+pub Draft is Json {
+  version = 2
+  fn upgrade(take old: DraftV1) -> Draft {
+    Draft { answers: Answers(given: old.answers), remarks: old.remarks, is_unmeasured: true }
+  }
+}
+
+data DraftV1 { answers: Map<Question, Answer> = Map(), remarks: Text = "" }
+pub DraftV1 is Json
+
+// Counts an old draft's causes as given for its report as it stood.
+pub fn Draft.measure(edit self, flight: Flight) {
+  if not @is_unmeasured { return }
+
+  var report = Inquiry(flight)
+  while report.question() is some(question) {
+    answer = @answers.get(question) else break
+    if report.objection(answer) is not none { break }
+    @answers.record(question, answer, report.at_stake())
+    report = report.after(answer)
+  }
+
+  @is_unmeasured = false
+}
