@@ -1,5 +1,4 @@
 import test_tabs { BrowserTab, css, open_blank_tab }
-import ./steps { answer, asked, change, figures, text_of }
 
 with test_tabs
 

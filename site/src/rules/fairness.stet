@@ -4,7 +4,7 @@ import ./flight { Flight }
 import ./inquiry { Inquiry, remaining }
 import ./ledger { Loss }
 import ./plan { Job }
-import ./questions { Answer, Answers }
+import ./questions { Answer, Answers, Question }
 import ./tracing { follow, replay, usable_answer }
 import ./trail { given }
 
@@ -51,12 +51,17 @@ spec fn is_free(job: Job, moment: Int, flight: Flight, answers: Answers) -> Bool
     and end + flight.plan.lead(awaited, job) <= moment
 }
 
-// No cause is made up, dropped, or moved to another job.
+// No cause is made up, dropped, moved to another job, or charged with more than it was given for.
 spec fn has_the_given_causes(inquiry: Inquiry, answers: Answers) -> Bool {
   every loss in inquiry.ledger.losses {
-    told =
-      answers.get(if loss.fault == :overrun { :why_slow(loss.job) } else { :why_late(loss.job) })
-    if loss.cause is some(cause) { told == :cause(cause) } else { told == :unknown }
+    why: Question = if loss.fault == :overrun { :why_slow(loss.job) } else { :why_late(loss.job) }
+    if loss.cause is some(cause) {
+      answers.get(why) == :cause(cause)
+        and answers.given_for(why) is some(most)
+        and loss.to - loss.from <= most
+    } else {
+      answers.get(why) == :unknown
+    }
   }
 }
 
