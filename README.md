@@ -13,7 +13,6 @@ Choose a sample flight and answer from its ramp log, or enter a flight of your o
 
 The rules and their proofs permit each of these, and the brief doesn't settle them.
 
-1. **Should a kept cause be confirmed when its minutes grow?** On the Lisbon flight, "No tug" is given for 4 minutes. Change what finished last to "Everything was ready in time", and it gets all 37 without a question. Asking again would cost one more press after such a change.
 2. **Should remarks be set aside with their branch?** "Cleaners were slow" stays in the statement after cleaning has left the report. The form could ask whether to keep them.
 3. **Can a job give up waiting?** If the loaders wait for connecting luggage and close the hold without it, its true arrival time is refused, so the minutes stay unexplained or go to bag loading. Accepting such times would let more typing mistakes through.
 4. **Should jobs that are late side by side share the delay?** A technical check that's 30 minutes late gets all 30, even if boarding would have cost 20 by itself. Sharing would mean tracing every late job.
@@ -32,7 +31,10 @@ The brief left these open, and the form settles them as follows.
 - If a job waited for several others, the form asks for the one that was ready last.
 - Times have no dates. Each is read as lying from 4 hours before the scheduled departure to under 20 hours after it, so a longer delay can't be reported. If a time reads as 4 hours late or more, the form offers to take it as 24 hours earlier, as for a repair that began the evening before.
 - Anything but the pushback time may be "not known". An unknown cause leaves just its own minutes unexplained. An unknown time or job ends the trail. The statement sums up the last job's share only if no unexplained minute could be that job's.
-- An answer belongs to its job, and not to a branch. It comes back whenever the form reaches that question again, so a cause stays when the number of minutes under it changes. Remarks stay until they're edited or the report is started over.
+- An answer belongs to its job, and not to a branch. It comes back whenever the form reaches that question again.
+- A cause is good for the minutes that its question showed when it was last given or confirmed, or fewer. If a change to an answer or to the flight puts more under it, the form stops there and says how many it was given for. It's unanswered until Continue is pressed, or the minutes fit again. Continue confirms a cause on the way through earlier answers too, even for fewer minutes. "Not known" is kept at any size.
+- Remarks stay until they're edited or the report is started over.
+- In a report that was saved before causes had their minutes, they count as given for the report as it stood. A cause that it had set aside has to be confirmed when it comes back, with no number quoted.
 - A time is refused if it has a job finishing before it started, finishing after the job that waited for it, or starting before the aircraft arrived. So is a pushback that isn't late. Only the times in the report are compared, and two may be the same minute.
 
 ## What's proved

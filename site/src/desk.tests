@@ -1,4 +1,5 @@
 import test_tabs { BrowserTab, css, open_blank_tab }
+import ./steps { asked, change, figures, text_of }
 
 with test_tabs
 
@@ -40,4 +41,31 @@ test "an old report's causes are read as given for the minutes that they had" {
     :why_late(:pushback), :why_slow(:boarding), :why_slow(:cleaning), :why_late(:inbound),
   ]
   expect causes.filter_map(question => answers.given_for(question)) == [4, 3, 11, 19]
+}
+
+test "correcting an old report's flight asks about just the cause that has grown" {
+  tab = open_saved(old_desk)
+  tab.click("Edit")
+  tab.type("Scheduled departure", "2335")
+  tab.click("Save flight")
+  if each(false, true) { tab.reload() }
+  expect asked(tab) == "Why did the inbound aircraft arrive late?"
+  expect text_of(tab, "#background")
+    .ends_with("This accounts for 29 minutes. You gave this cause for 19 minutes.")
+  expect figures(tab) == "29 unexplained + 18 assigned = 47 min late"
+  tab.click("Continue")
+  expect text_of(tab, ".statement").ends_with("Remarks: Cleaners were slow")
+}
+
+test "a cause that an old report had set aside is confirmed, with no number quoted" {
+  // With the pushback at 00:18, the tug had no minutes.
+  tab = open_saved(old_desk.replace(`{"time":22}`, `{"time":18}`))
+  expect figures(tab) == "0 unexplained + 33 assigned = 33 min late"
+  change(tab, "The aircraft pushed back", ["0019"])
+  if each(false, true) { tab.reload() }
+  expect tab.is_checked("No tug at the stand")
+  expect text_of(tab, "#background")
+    .ends_with("This accounts for 1 minute. Check that this cause still applies.")
+  tab.click("Continue")
+  expect figures(tab) == "0 unexplained + 34 assigned = 34 min late"
 }

@@ -30,7 +30,7 @@ pub fn Draft.measure(edit self, flight: Flight) {
     answer = @answers.get(question) else break
     if report.objection(answer) is not none { break }
     @answers.record(question, answer, report.at_stake())
-    report = report.after(answer)
+    report = (copy report).after(answer)
   }
 
   @is_unmeasured = false

@@ -33,6 +33,13 @@ pub fn Answers.get(self, question: Question) -> Answer? { @given.get(question) }
 // that an earlier version of the page had set aside.
 pub fn Answers.given_for(self, question: Question) -> Int? { @cause_minutes.get(question) }
 
+// Whether the question has a cause that isn't good for so many minutes.
+pub fn Answers.is_outgrown(self, question: Question, minutes: Int) -> Bool {
+  if @get(question) is not some(:cause(_)) { return false }
+  most = @given_for(question) else return true
+  minutes > most
+}
+
 pub fn Answers.record(edit self, question: Question, answer: Answer, minutes_shown: Int) {
   @given[question] = answer
   if answer is :cause(_) { @cause_minutes[question] = minutes_shown }

@@ -10,7 +10,8 @@ pub fn replay(flight: Flight, answers: Answers) -> Inquiry {
   // The report has the answers as they were given, and none that still applies is asked for again.
   claim every step in result.steps { answers.get(step.question) == step.answer }
   claim if result.question() is some(next) and answers.get(next) is some(kept) {
-    result.objection(kept) is not none
+    is_covered = answers.given_for(next) is some(most) and result.at_stake() <= most
+    result.objection(kept) is not none or (kept is :cause(_) and not is_covered)
   }
 
   // No saved answers can make it panic. That leaves out overflow in the ledger's 64-bit minutes.
@@ -39,7 +40,9 @@ pub fn follow(inquiry: Inquiry, answers: Answers) -> Inquiry {
 }
 
 pub fn usable_answer(inquiry: Inquiry, answers: Answers) -> Answer? {
-  answer = try answers.get(try inquiry.question())
+  question = try inquiry.question()
+  answer = try answers.get(question)
+  if answers.is_outgrown(question, inquiry.at_stake()) { return none }
   if inquiry.objection(answer) is none { answer } else { none }
 }
 
@@ -53,8 +56,15 @@ pub proof fn abandoned_answers_have_no_effect(flight: Flight, answers: Answers, 
 }
 
 spec fn agree_on(report: Inquiry, answers: Answers, others: Answers) -> Bool {
-  (every step in report.steps { others.get(step.question) == answers.get(step.question) })
-    and (if report.question() is some(next) { others.get(next) == answers.get(next) } else { true })
+  (every step in report.steps { agree_at(step.question, answers, others) })
+    and (if report.question() is some(next) { agree_at(next, answers, others) } else { true })
+}
+
+spec fn agree_at(question: Question, answers: Answers, others: Answers) -> Bool {
+  others.get(question) == answers.get(question)
+    and (if answers.get(question) is some(:cause(_)) {
+      others.given_for(question) == answers.given_for(question)
+    })
 }
 
 proof fn same_path(inquiry: Inquiry, answers: Answers, others: Answers) {
@@ -76,7 +86,7 @@ pub proof fn any_answer_can_be_reopened(flight: Flight, answers: Answers, questi
 
 proof fn stops_at_the_gap(inquiry: Inquiry, answers: Answers, others: Answers, gap: Question) {
   require others.get(gap) is none
-  require every asked: Question { asked == gap or others.get(asked) == answers.get(asked) }
+  require every asked: Question { asked == gap or agree_at(asked, answers, others) }
 
   spec report = follow(inquiry, others)
   claim report.question() == gap or report == follow(inquiry, answers)

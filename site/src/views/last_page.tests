@@ -50,6 +50,7 @@ test "the statement says nothing of an abandoned branch" {
   expect text_of(tab, ".statement").contains("Boarding")
   revisit(tab, "What finished last")
   answer(tab, ["Everything was ready in time"])
+  tab.click("Continue")
   expect tab.texts(css(".statement p"))[2..] == [
     "1. Pushback began at 00:22. Late start cost 37 minutes: no tug at the stand (R7).",
     "",

@@ -2,30 +2,32 @@
 import ../rules/clock
 import ../rules/inquiry { Inquiry }
 import ../rules/plan
-import ../rules/questions { Answer, Question }
+import ../rules/questions { Answer, Answers, Question }
 import ../words/phrases { minutes }
 import ../words/prompts
 
-// `kept` is what was answered before, if anything.
 pub view QuestionForm(
   inquiry: Inquiry,
   question: Question,
-  kept: Answer?,
+  answers: Answers,
   on.answer: Answer,
   on.revisit: Question,
 ) {
-  var typed = if kept is some(:time(time) | :early_time(time)) { clock.show(time) } else { "" }
-  var chosen = kept
+  // What was answered before, if anything.
+  live kept = answers.get(question)
+
+  var typed = if @kept is some(:time(time) | :early_time(time)) { clock.show(time) } else { "" }
+  var chosen = @kept
 
   // A kept time that no longer fits is explained at once, and a new one only when it's sent.
-  var shows_problem = kept is some(:time(_) | :early_time(_))
+  var shows_problem = @kept is some(:time(_) | :early_time(_))
 
   live answer: Answer? = if not question.asks_for_time() {
     @chosen
-  } else if @typed.is_blank() and kept == :unknown {
-    kept
-  } else if kept is some(:early_time(time)) and clock.parse(@typed) == time {
-    kept
+  } else if @typed.is_blank() and @kept == :unknown {
+    @kept
+  } else if @kept is some(:early_time(time)) and clock.parse(@typed) == time {
+    @kept
   } else {
     clock.parse(@typed).map(time => Answer.time(time))
   }
@@ -45,6 +47,9 @@ pub view QuestionForm(
         {prompts.background(inquiry)}
         if inquiry.at_stake() > 0 {
           " " <mark>"This accounts for {minutes(inquiry.at_stake())}."</mark>
+        }
+        if @chosen == @kept and answers.is_outgrown(question, inquiry.at_stake()) {
+          " " <b>{prompts.outgrown_cause(answers.given_for(question))}</b>
         }
       </p>
       if question.asks_for_time() {

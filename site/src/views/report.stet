@@ -66,7 +66,7 @@ pub view Report(flight: Flight) {
           key={(question, @answers.get(question))}
           inquiry={@on_screen}
           question={question}
-          kept={@answers.get(question)}
+          answers={@answers}
           on.answer={accept(question, value)}
           on.revisit={@revisited = value}
         />

@@ -108,6 +108,12 @@ pub fn objection_text(objection: Objection) -> Text {
   }
 }
 
+// Says why a cause has to be confirmed.
+pub fn outgrown_cause(given_for: Int?) -> Text {
+  count = given_for else return "Check that this cause still applies."
+  "You gave this cause for {minutes(count)}."
+}
+
 // Compares a time with the plan while it's being typed.
 pub fn comparison(flight: Flight, question: Question, moment: Int) -> Text {
   planned = match question {
