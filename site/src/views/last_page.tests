@@ -1,5 +1,7 @@
-import test_tabs { css }
-import ../steps { answer, asked, figures, lisbon_replies, open_flight, revisit, text_of }
+import test_tabs { BrowserTab, css }
+import ../steps {
+  answer, asked, change, figures, finished_report, lisbon_replies, open_flight, revisit, text_of,
+}
 
 with test_tabs
 
@@ -89,4 +91,34 @@ test "starting over from an earlier question closes that question" {
   tab.click("Erase")
   answer(test_tabs.open_tab("/?flight=1"), ["0022", "Boarding"])
   expect asked(tab) == "When did boarding finish?"
+}
+
+fn with_remarks_set_aside() -> BrowserTab {
+  tab = finished_report()
+  tab.type("Remarks (optional)", "Cleaners were slow")
+  change(tab, "What boarding waited for", ["Fueling"])
+  answer(tab, ["2338", "Gate staff were not ready", "2326", "Inbound aircraft"])
+  tab
+}
+
+test "remarks leave the statement with their branch, and come back with it or when they're kept" {
+  tab = with_remarks_set_aside()
+  expect text_of(tab, ".segment") == "4 Pushback | 3 Boarding | 12 Boarding | 18 Inbound aircraft"
+  expect text_of(tab, ".statement").ends_with("Unexplained: 0 minutes.")
+  tab.click("Copy statement")
+  expect tab.copied() == tab.texts(css(".statement p")).join("\n")
+  expect tab.value("Remarks (optional)") == "Cleaners were slow"
+  expect text_of(tab, ".set-aside p")
+    == "These remarks are left out of the statement, because the report no longer includes cleaning."
+
+  change(tab, "What boarding waited for", ["Cleaning"])
+  expect text_of(tab, ".statement").ends_with("Remarks: Cleaners were slow")
+  expect tab.count(css(".set-aside")) == 0
+
+  change(tab, "What boarding waited for", ["Fueling"])
+  tab.click("Keep these remarks")
+  expect tab.is_focused("Remarks (optional)")
+  if each(false, true) { tab.reload() }
+  expect text_of(tab, ".statement").ends_with("Remarks: Cleaners were slow")
+  expect tab.count(css(".set-aside")) == 0
 }
