@@ -4,7 +4,7 @@ import ./rules/clock
 import ./rules/examples { lisbon, long_chain_steps }
 import ./rules/flight { Flight }
 import ./rules/inquiry { Inquiry }
-import ./rules/plan { Plan }
+import ./rules/plan { Job, Plan }
 import ./rules/questions { Answer, Question }
 import ./steps { asked, figures, open_answered, text_of }
 import ./words/prompts
@@ -18,10 +18,17 @@ type Move =
   | confirm(step: u8)
   | finish(pick: u8)
   | correct_flight(Shift, Plan)
+  | edit_remarks(pick: u8)
+  | keep_remarks(pick: u8)
   | reload
 
-// Each answer comes with the minutes that its question showed.
-type Model { flight: Flight, told: Map<Question, (Answer, Int)> = Map() }
+type Model {
+  flight: Flight,
+  // Each answer comes with the minutes that its question showed.
+  told: Map<Question, (Answer, Int)> = Map(),
+  remarks: Text = "",
+  remarked_jobs: List<Job> = [],
+}
 
 // The report before each question, as far as the form should have got.
 fn Model.reports(self) -> List<Inquiry> {
@@ -38,6 +45,21 @@ fn Model.reports(self) -> List<Inquiry> {
 }
 
 fn Model.report(self) -> Inquiry { @reports().last() else never }
+
+fn Model.jobs(self) -> List<Job> {
+  @report().steps.filter_map(step => if step.answer is :job(job) { some(job) } else { none })
+}
+
+fn Model.has_remarks_aside(self) -> Bool {
+  @remarks != "" and @remarked_jobs.any(job => not @jobs().has(job))
+}
+
+fn Model.remark(edit self, tab: BrowserTab, text: Str) {
+  if text == @remarks { return }
+  tab.type("Remarks (optional)", text)
+  @remarks = text
+  @remarked_jobs = @jobs()
+}
 
 fn Model.give(edit self, tab: BrowserTab, at: Inquiry, answer: Answer) {
   question = at.question() else never
@@ -64,6 +86,14 @@ fn Model.check(self, tab: BrowserTab) {
     expect background.contains("You gave this cause for {minutes} minute")
   } else {
     expect not background.contains("this cause")
+  }
+
+  if report.stage == :done {
+    shown = tab.texts(css(".statement p")).filter(line => line.starts_with("Remarks"))
+    is_in = @remarks != "" and not @has_remarks_aside()
+    expect shown.join("") == if is_in { "Remarks: {@remarks}" } else { "" }
+    expect tab.value("Remarks (optional)") == @remarks
+    expect tab.is_visible("Keep these remarks") == @has_remarks_aside()
   }
 }
 
@@ -116,6 +146,17 @@ fn Model.make(edit self, tab: BrowserTab, move: Move) {
       tab.type("Turnaround plan", "{kind.title}, {kind.turnaround()} minutes")
       tab.click("Save flight")
     }
+    :edit_remarks(pick) => {
+      @finish(tab, pick)
+      @remark(tab, if pick % 4 == 3 { "" } else { "Note {pick}" })
+    }
+    :keep_remarks(pick) => {
+      @finish(tab, pick)
+      if @has_remarks_aside() {
+        tab.click("Keep these remarks")
+        @remarked_jobs = @jobs()
+      }
+    }
     :reload => tab.reload()
   }
 
@@ -130,5 +171,6 @@ test "whatever is corrected, the report holds just what still fits" (moves: [Mov
   }
 
   tab = open_answered(lisbon, long_chain_steps)
+  model.remark(tab, "Cleaners were slow")
   for move in moves { model.make(tab, move) }
 }
