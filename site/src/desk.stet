@@ -5,6 +5,7 @@ import ./rules/draft { Draft }
 import ./rules/filing { Desk }
 import ./rules/flight { Flight }
 import ./rules/questions { Answer, Question }
+import ./rules/remarks { Remarks }
 import ./samples
 
 live saved = storage.slot("late-departure-reports", Desk(), from_text: read_desk)
@@ -33,7 +34,7 @@ pub fn record(flight: Flight, question: Question, answer: Answer, minutes_shown:
   @saved.change(desk => desk.record(flight.id, question, answer, minutes_shown))
 }
 
-pub fn set_remarks(flight: Flight, remarks: Str) {
+pub fn set_remarks(flight: Flight, remarks: Remarks) {
   @saved.change(desk => desk.set_remarks(flight.id, remarks))
 }
 

@@ -69,3 +69,10 @@ test "a cause that an old report had set aside is confirmed, with no number quot
   tab.click("Continue")
   expect figures(tab) == "0 unexplained + 34 assigned = 34 min late"
 }
+
+test "an old report's remarks belong to the jobs that it had" {
+  tab = open_saved(old_desk)
+  change(tab, "What boarding waited for", ["None of these", "Gate staff were not ready"])
+  expect text_of(tab, ".statement").ends_with("Unexplained: 0 minutes.")
+  expect text_of(tab, ".set-aside p").ends_with("includes cleaning or the inbound aircraft.")
+}

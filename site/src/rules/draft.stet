@@ -3,10 +3,11 @@ import json { Json }
 import ./flight { Flight }
 import ./inquiry { Inquiry }
 import ./questions { Answer, Answers, Question }
+import ./remarks { Remarks }
 
 pub data Draft {
   answers: Answers = Answers(),
-  remarks: Text = "",
+  remarks: Remarks = Remarks {},
   // An upgrade can't see the draft's flight, so it leaves the rest of its work to `measure`.
   is_unmeasured: Bool = false,
 }
@@ -14,14 +15,18 @@ pub data Draft {
 pub Draft is Json {
   version = 2
   fn upgrade(take old: DraftV1) -> Draft {
-    Draft { answers: Answers(given: old.answers), remarks: old.remarks, is_unmeasured: true }
+    Draft {
+      answers: Answers(given: old.answers),
+      remarks: Remarks { text: old.remarks },
+      is_unmeasured: true,
+    }
   }
 }
 
 data DraftV1 { answers: Map<Question, Answer> = Map(), remarks: Text = "" }
 pub DraftV1 is Json
 
-// Counts an old draft's causes as given for its report as it stood.
+// Counts an old draft's causes and remarks as given for its report as it stood.
 pub fn Draft.measure(edit self, flight: Flight) {
   if not @is_unmeasured { return }
 
@@ -33,5 +38,6 @@ pub fn Draft.measure(edit self, flight: Flight) {
     report = (copy report).after(answer)
   }
 
+  @remarks = Remarks.about(report, @remarks.text)
   @is_unmeasured = false
 }

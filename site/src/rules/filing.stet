@@ -4,6 +4,7 @@ import json { Json }
 import ./draft { Draft }
 import ./flight { Flight }
 import ./questions { Answer, Question }
+import ./remarks { Remarks }
 
 // The ids below this are left for the samples.
 pub const first_own_id = 100
@@ -82,7 +83,7 @@ pub fn Desk.record(edit self, id: Int, question: Question, answer: Answer, minut
   @drafts.get_or_insert(id, Draft {}).answers.record(question, answer, minutes_shown)
 }
 
-pub fn Desk.set_remarks(edit self, id: Int, remarks: Str) {
+pub fn Desk.set_remarks(edit self, id: Int, remarks: Remarks) {
   claim @draft(id).remarks == remarks and @draft(id).answers == old @draft(id).answers
   claim changes_one_draft(old self, self, id)
 

@@ -14,3 +14,6 @@ h2:focus { outline: none }
 
 .statement { display: grid; gap: 0.4rem; padding: 1rem; border: 1px solid var(--rule); font: 0.88rem/1.45 var(--font-time); overflow-wrap: anywhere }
 textarea { min-height: 2.6rem }
+
+.set-aside { padding: 0.6rem 1rem; border-left: 4px solid var(--signal); background: var(--highlight) }
+.set-aside p { flex: 1 1 16rem }

@@ -2,12 +2,20 @@
 import icons { Icon }
 import widgets/toasts
 import ../rules/inquiry { Inquiry }
+import ../rules/remarks { Remarks }
 import ../words/phrases { minutes }
 import ../words/prompts
 import ../words/statement
 
-pub view LastPage(report: Inquiry, remarks: Text, on.remarks: Text, on.back) {
-  live text = statement.write(report, remarks)
+pub view LastPage(report: Inquiry, remarks: Remarks, on.remarks: Remarks, on.back) {
+  live text = statement.write(report, remarks.for_statement(report))
+
+  fn keep_remarks() {
+    on.remarks(Remarks.about(report, remarks.text))
+
+    // The button that has the focus is about to go.
+    Window.focus("remarks")
+  }
 
   <section class="sheet">
     <p class="caption">"Last page"</p>
@@ -21,8 +29,19 @@ pub view LastPage(report: Inquiry, remarks: Text, on.remarks: Text, on.back) {
       </div>
       <label class="screen-only">
         "Remarks (optional)"
-        <textarea rows="1" value={remarks} on.input={on.remarks(value)}></textarea>
+        <textarea
+          id="remarks"
+          rows="1"
+          value={remarks.text}
+          on.input={on.remarks(Remarks.about(report, value))}
+        ></textarea>
       </label>
+      if remarks.are_set_aside(report) {
+        <div class="set-aside row screen-only" role="status">
+          <p>{prompts.remarks_notice(remarks.missing_jobs(report))}</p>
+          <button on.click={keep_remarks()}>"Keep these remarks"</button>
+        </div>
+      }
       <div class="row screen-only">
         <button class="primary" on.click={copy_statement(@text)}>
           <Icon name={icons.clipboard_copy}/>"Copy statement"

@@ -122,3 +122,29 @@ test "remarks leave the statement with their branch, and come back with it or wh
   expect text_of(tab, ".statement").ends_with("Remarks: Cleaners were slow")
   expect tab.count(css(".set-aside")) == 0
 }
+
+test "editing remarks puts them back, and ties them to the jobs that are there now" {
+  tab = with_remarks_set_aside()
+  tab.reload()
+  expect tab.value("Remarks (optional)") == "Cleaners were slow"
+  tab.type("Remarks (optional)", "Fuelers were slow")
+  expect text_of(tab, ".statement").ends_with("Remarks: Fuelers were slow")
+
+  change(tab, "What finished last", ["Fueling"])
+  tab.click("Continue")
+  expect text_of(tab, ".set-aside p").ends_with("includes boarding or the inbound aircraft.")
+}
+
+test "blank remarks get no notice" {
+  tab = with_remarks_set_aside()
+  tab.type("Remarks (optional)", each("", " "))
+  change(tab, "What boarding waited for", ["Cleaning"])
+  expect asked(tab) == "Statement of delay" and tab.count(css(".set-aside")) == 0
+}
+
+test "remarks stay when a job joins the report" {
+  tab = finished_report()
+  tab.type("Remarks (optional)", "Cleaners were slow")
+  change(tab, "What cleaning waited for", ["Deboarding", "2326", "2316", "Inbound aircraft"])
+  expect text_of(tab, ".statement").ends_with("Remarks: Cleaners were slow")
+}

@@ -157,3 +157,9 @@ pub fn change_notice(before: Inquiry, after: Inquiry, changed: Question) -> Text
 
   if sentences.is_empty() { none } else { sentences.join(" ") }
 }
+
+// Says why the remarks are set aside.
+pub fn remarks_notice(missing: [Job]) -> Text {
+  jobs = missing.map(job => job.noun).join(" or ")
+  "These remarks are left out of the statement, because the report no longer includes {jobs}."
+}
