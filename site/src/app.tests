@@ -1,5 +1,6 @@
 import test_tabs
-import ./steps { answer, asked, open_flight, text_of }
+import ./rules/examples { noon }
+import ./steps { answer, asked, change, open_answered, open_flight, text_of }
 
 with test_tabs
 
@@ -161,4 +162,27 @@ test "the form doesn't say that the aircraft could come 20 minutes late and dela
   answer(tab, ["0800", "Technical check", "0755", "0735", "Inbound aircraft"])
   expect text_of(tab, "#background")
     == "The plan says 06:40. For the technical check, 07:00 was soon enough."
+}
+
+test "luggage that missed the flight can be reported, but loaders who did can't" {
+  tab = open_answered(noon, [])
+  answer(tab, ["1230", "Bag loading", "1225", "1155", "Too few loaders"])
+  answer(tab, ["Connecting luggage", "1240"])
+  expect text_of(tab, ".problem") == ""
+  answer(tab, ["Connecting flight was late"])
+  expect text_of(tab, ".segment") == "10 Bag loading | 20 Connecting luggage"
+  expect text_of(tab, ".statement p:nth-child(3)")
+    == "1. The connecting luggage arrived at 12:40. It came too late to be loaded. Late arrival cost 20 minutes: connecting flight was late (I4)."
+  expect text_of(tab, ".lane-connecting_luggage p") == "Connecting luggage 12:40"
+
+  // The axis runs for 100 minutes from 11:05.
+  expect tab.attribute(test_tabs.css(".lane-connecting_luggage .actual"), "style")
+    == "left: 95%; width: 0%;"
+
+  change(tab, "The connecting luggage arrived", ["1225"])
+  expect text_of(tab, ".segment") == "10 Bag loading | 20 Connecting luggage"
+  expect text_of(tab, ".statement").contains("arrived at 12:25. Late arrival cost 20 minutes")
+
+  change(tab, "What bag loading waited for", ["Loaders", "1240"])
+  expect text_of(tab, ".problem").starts_with("That can't be after bag loading finished, at 12:25.")
 }

@@ -13,6 +13,8 @@ pub const lisbon = Flight {
   plan: :short_haul,
 }
 
+pub const noon = Flight { ..lisbon, scheduled: clock.at("12:00") }
+
 pub fn at(time: Str) -> Answer { :time(clock.at(time)) }
 
 // Each cause is given for a whole day, so that no change of times makes the form ask for it again.
