@@ -1,3 +1,4 @@
+import ../rules/clock { ClockTime }
 import ../rules/examples { Walk, at, changed, lisbon, long_chain }
 import ../rules/questions { Answer, Question }
 import ../rules/tracing
@@ -102,4 +103,28 @@ test "the share in a finding is just what was assigned to the last job" (walk: W
 
   // Nor is the job cleared of minutes that could be its own.
   expect own.sum(loss => loss.minutes()) == assigned
+}
+
+type Arrival = Int where -5 <= it < 20 * 60
+
+// Loading runs from 5 minutes before the scheduled departure, and the pushback is 30 after it.
+test "luggage is charged until loading starts, and is too late just if it comes after the end" (
+  scheduled: ClockTime,
+  arrival: Arrival,
+) {
+  flight = Flight { ..lisbon, scheduled }
+  report = tracing.replay(flight, changed(long_chain, [
+    (:started(:pushback), at(flight.clock_at(30))),
+    (:waited_for(:pushback), :job(:bags)),
+    (:finished(:bags), at(flight.clock_at(25))),
+    (:started(:bags), at(flight.clock_at(-5))),
+    (:why_slow(:bags), :cause(:too_few_loaders)),
+    (:waited_for(:bags), :job(:connecting_luggage)),
+    (:finished(:connecting_luggage), at(flight.clock_at(arrival))),
+    (:why_late(:connecting_luggage), :cause(:sorter)),
+  ]))
+
+  missed = if arrival > 25 { " It came too late to be loaded." } else { "" }
+  expect write(report, "").lines()[2]
+    == "1. The connecting luggage arrived at {flight.clock_at(arrival)}.{missed} Late arrival cost 20 minutes: baggage sorter jammed (R6)."
 }
