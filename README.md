@@ -13,7 +13,6 @@ Choose a sample flight and answer from its ramp log, or enter a flight of your o
 
 The rules and their proofs permit each of these, and the brief doesn't settle them.
 
-3. **Can a job give up waiting?** If the loaders wait for connecting luggage and close the hold without it, its true arrival time is refused, so the minutes stay unexplained or go to bag loading. Accepting such times would let more typing mistakes through.
 4. **Should jobs that are late side by side share the delay?** A technical check that's 30 minutes late gets all 30, even if boarding would have cost 20 by itself. Sharing would mean tracing every late job.
 5. **Should the trail go on past an unknown start?** If nobody noted when boarding began, the minutes can't be put down to an aircraft that's known to have been late. The form would have to assume a start.
 6. **Are dates needed?** A delay of 20 to 24 hours is refused, and one of 25 hours is reported as 1 hour.
@@ -35,6 +34,7 @@ The brief left these open, and the form settles them as follows.
 - Remarks belong to the jobs that were in the report when they were last edited or kept. While any of those is out of it, they're left out of the statement, whether it's shown, copied or printed. They stay in their box, with a notice, and editing them or pressing "Keep these remarks" puts them back. A job is in the report once it's named, even if it has no minutes.
 - In a report that was saved before causes had their minutes, the causes and remarks count as given for the report as it stood. A cause that it had set aside has to be confirmed when it comes back, with no number quoted.
 - A time is refused if it has a job finishing before it started, finishing after the job that waited for it, or starting before the aircraft arrived. So is a pushback that isn't late. Only the times in the report are compared, and two may be the same minute.
+- The one exception is the connecting luggage, which may arrive after bag loading finished, or even after the pushback. It's still charged only until loading started, and the statement says that it came too late to be loaded.
 
 ## What's proved
 

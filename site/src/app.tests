@@ -186,3 +186,14 @@ test "luggage that missed the flight can be reported, but loaders who did can't"
   change(tab, "What bag loading waited for", ["Loaders", "1240"])
   expect text_of(tab, ".problem").starts_with("That can't be after bag loading finished, at 12:25.")
 }
+
+test "luggage that came the evening before can still be given that day" {
+  tab = open_flight("TN 655 to Naples")
+  answer(tab, ["0742", "Bag loading", "0737", "0717", "Connecting luggage"])
+  tab.type("Time, 24-hour", "2300")
+  tab.click("It was 23:00 the day before")
+  expect asked(tab) == "Why didn't bag loading start sooner?"
+  answer(tab, ["Belt loader broke down"])
+  expect text_of(tab, ".statement p:nth-child(3)")
+    == "1. The connecting luggage arrived at 23:00 the day before."
+}

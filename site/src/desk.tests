@@ -76,3 +76,17 @@ test "an old report's remarks belong to the jobs that it had" {
   expect text_of(tab, ".statement").ends_with("Unexplained: 0 minutes.")
   expect text_of(tab, ".set-aside p").ends_with("includes cleaning or the inbound aircraft.")
 }
+
+test "a cause that waited behind a refused arrival in an old report has to be confirmed" {
+  tab = open_saved(
+    `{"drafts":[[100,{"answers":[`
+      + `[{"started":"pushback"},{"time":15}],[{"waited_for":"pushback"},{"job":"bags"}],`
+      + `[{"finished":"bags"},{"time":10}],[{"started":"bags"},{"time":1430}],`
+      + `[{"waited_for":"bags"},{"job":"connecting_luggage"}],`
+      + `[{"finished":"connecting_luggage"},{"time":12}],`
+      + `[{"why_late":"connecting_luggage"},{"cause":"sorter"}]]}]]}`,
+    id: 1,
+  )
+  expect tab.is_checked("Baggage sorter jammed")
+  expect text_of(tab, "#background").ends_with("Check that this cause still applies.")
+}

@@ -28,3 +28,9 @@ pub fn links(inquiry: Inquiry) -> List<Link> {
 pub fn awaited_by(inquiry: Inquiry, job: Job) -> Job? {
   if inquiry.answer_to(:waited_for(job)) is some(:job(awaited)) { awaited } else { none }
 }
+
+pub fn luggage_missed_loading(inquiry: Inquiry) -> Bool {
+  inquiry.moment_of(:finished(:connecting_luggage)) is some(arrival)
+    and inquiry.moment_of(:finished(:bags)) is some(end)
+    and arrival > end
+}

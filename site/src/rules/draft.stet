@@ -1,5 +1,6 @@
 // What's saved for one flight, and how a draft from an earlier version of the page is taken over.
 import json { Json }
+import ./chain
 import ./flight { Flight }
 import ./inquiry { Inquiry }
 import ./questions { Answer, Answers, Question }
@@ -36,6 +37,9 @@ pub fn Draft.measure(edit self, flight: Flight) {
     if report.objection(answer) is not none { break }
     @answers.record(question, answer, report.at_stake())
     report = (copy report).after(answer)
+
+    // The old page refused this arrival, so the luggage's cause was set aside.
+    if chain.luggage_missed_loading(report) { break }
   }
 
   @remarks = Remarks.about(report, @remarks.text)

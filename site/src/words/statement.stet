@@ -11,7 +11,7 @@ import ./phrases { capitalized, minutes, time_of_day, topic, uncapitalized }
 pub fn write(inquiry: Inquiry, remarks: Str) -> Text {
   var events = List<Text>()
   for link in chain.links(inquiry) {
-    if describe(link, inquiry.flight) is some(event) { events.push("{events.size + 1}. {event}") }
+    if describe(link, inquiry) is some(event) { events.push("{events.size + 1}. {event}") }
   }
 
   var paragraphs: List<Text> = [opening(inquiry), events.join("\n"), closing(inquiry)]
@@ -27,7 +27,8 @@ fn opening(inquiry: Inquiry) -> Text {
 }
 
 // Gives none for a job whose times aren't known.
-fn describe(link: Link, flight: Flight) -> Text? {
+fn describe(link: Link, inquiry: Inquiry) -> Text? {
+  flight = inquiry.flight
   timing = match (link.start, link.finish) {
     (some(start), some(end)) =>
       "ran from {time_of_day(start, flight)} to {time_of_day(end, flight)}"
@@ -38,7 +39,9 @@ fn describe(link: Link, flight: Flight) -> Text? {
   }
 
   wait = if link.held_up_by is some(job) { "waited for {job.noun} and " } else { "" }
-  "{capitalized(link.job.noun)} {wait}{timing}.{link.losses.map(describe_loss).join("")}"
+  is_missed = link.job == :connecting_luggage and chain.luggage_missed_loading(inquiry)
+  missed = if is_missed { " It came too late to be loaded." } else { "" }
+  "{capitalized(link.job.noun)} {wait}{timing}.{missed}{link.losses.map(describe_loss).join("")}"
 }
 
 fn describe_loss(loss: Loss) -> Text {
