@@ -197,3 +197,13 @@ test "luggage that came the evening before can still be given that day" {
   expect text_of(tab, ".statement p:nth-child(3)")
     == "1. The connecting luggage arrived at 23:00 the day before."
 }
+
+test "a job that was ready with time to spare is said to have been in time" {
+  tab = open_answered(noon, [])
+  answer(tab, ["1230", "Fueling", "1225", "1213", "Deboarding", "1122"])
+  expect text_of(tab, "#background")
+    == "Deboarding finished at 11:22, in time for fueling, which had to start by 11:43. It started at 12:13. This accounts for 30 minutes."
+  change(tab, "Deboarding finished", ["1150"])
+  expect text_of(tab, "#background")
+    == "Deboarding finished at 11:50, so fueling could have started at 11:50. It started at 12:13. This accounts for 23 minutes."
+}
