@@ -70,3 +70,40 @@ test "a deadline is safe for the whole flight, or says which job it's safe for" 
     expect quoted <= latest_for_all(walk.kind, job) or text.contains(waiter.noun)
   }
 }
+
+fn lead_in_handbook(kind: Plan, job: Job, waiter: Job) -> Int {
+  (handbook.entry(kind, waiter).waits.first_where(wait => wait.0 == job) else never).1
+}
+
+// The latest that a job in the report could start, with the rest of its chain at the planned pace.
+fn latest_start(report: Inquiry, job: Job) -> Int {
+  step = report.steps.first_where(it => it.answer == :job(job)) else return 0
+  :waited_for(waiter) = step.question else never
+  kind = report.flight.plan
+  latest_start(report, waiter)
+    - lead_in_handbook(kind, job, waiter)
+    - handbook.entry(kind, job).takes
+}
+
+fn check_gap(report: Inquiry) {
+  :handover(job, waiter, _) = report.stage else return
+  flight = report.flight
+  ready = (report.moment_of(:finished(job)) else never) + lead_in_handbook(flight.plan, job, waiter)
+  needed = latest_start(report, waiter)
+  expect background(report).contains(
+    if ready < needed {
+      ", in time for {waiter.noun}, which had to start by {flight.clock_at(needed)}. It started"
+    } else {
+      ", so {waiter.noun} could have started at {flight.clock_at(ready)}. It started"
+    }
+  )
+}
+
+test "a gap says truly when a job could have started, or when it had to" (walk: Walk) {
+  for report in walk.reports() { check_gap(report) }
+}
+
+test "a job that's ready on the minute has no time to spare" {
+  waiting = Inquiry(lisbon).after(at("00:22")).after(:job(:boarding))
+  check_gap(waiting.after(at(each("23:39", "23:40", "23:41"))))
+}
