@@ -70,7 +70,7 @@ test "a job that finished early doesn't make the pushback any later" {
   tab = open_flight("TN 412 to Lisbon")
   answer(tab, ["0022", "Fueling", "2319"])
   expect text_of(tab, "#background")
-    == "Fueling finished at 23:19, so pushback could have started at 23:45. It started at 00:22. This accounts for 37 minutes."
+    == "Fueling finished at 23:19, in time for pushback, which had to start by 23:45. It started at 00:22. This accounts for 37 minutes."
 }
 
 test "a missing or impossible answer is explained, and the form stays where it is" {

@@ -64,9 +64,15 @@ fn late_start(inquiry: Inquiry, job: Job) -> Text {
 }
 
 fn handover(inquiry: Inquiry, job: Job, waiter: Job, ready: Int) -> Text {
-  earliest = inquiry.flight.clock_at(max(ready, inquiry.ledger.due))
-  actual = inquiry.flight.clock_at(known(inquiry, :started(waiter)))
-  "{fact(inquiry, :finished(job))}, so {waiter.noun} could have started at {earliest}. It started at {actual}."
+  (flight, due) = (inquiry.flight, inquiry.ledger.due)
+  effect = if ready < due {
+    "in time for {waiter.noun}, which had to start by {flight.clock_at(due)}"
+  } else {
+    "so {waiter.noun} could have started at {flight.clock_at(ready)}"
+  }
+
+  actual = flight.clock_at(known(inquiry, :started(waiter)))
+  "{fact(inquiry, :finished(job))}, {effect}. It started at {actual}."
 }
 
 fn overrun(inquiry: Inquiry, job: Job) -> Text {
