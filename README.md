@@ -70,9 +70,9 @@ The proofs are about calls that return. Working out a report is also proved not 
 - That tracing backward gives each job the minutes that were planted in a turnaround played forward from the handbook, with overlaps and time made up.
 - The wording of the questions and the statement, and the figures in the list, the bar, the timeline and the table.
 - That the samples have ids of their own.
-- The buttons for going back, copying, saving, two tabs at once, full or damaged storage, the keyboard, and fitting a phone.
+- The buttons for going back, copying, saving, what's left off a printed report, two tabs at once, full or damaged storage, the keyboard, and fitting a phone.
 
-Printing and a browser's refusal to copy aren't tested, and the page has been looked at only in Chromium.
+How a printout is split into sheets and a browser's refusal to copy aren't tested, and the page has been looked at only in Chromium.
 
 ## The code
 

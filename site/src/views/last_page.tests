@@ -148,3 +148,27 @@ test "remarks stay when a job joins the report" {
   change(tab, "What cleaning waited for", ["Deboarding", "2326", "2316", "Inbound aircraft"])
   expect text_of(tab, ".statement").ends_with("Remarks: Cleaners were slow")
 }
+
+test "a printed report has its statement, and no buttons, remarks box or remarks set aside" {
+  set_time_limit(120s)
+  tab = with_remarks_set_aside()
+  statement = text_of(tab, ".statement")
+  screen_only = [
+    "Copy statement", "Print", "Back", "Start over", "Keep these remarks", css("textarea"),
+    css(".set-aside p"),
+  ]
+  for target in screen_only { expect tab.is_visible(target) }
+
+  tab.set_printing(true)
+  expect tab.is_visible(css(".statement")) and text_of(tab, ".statement") == statement
+  for target in screen_only { expect not tab.is_visible(target) }
+  expect not tab.screen().contains("Cleaners were slow")
+
+  // The table's headings are buttons that sort it, but they print as headings.
+  expect text_of(tab, "button") == text_of(tab, "th button")
+
+  tab.set_printing(false)
+  tab.click("Keep these remarks")
+  tab.set_printing(true)
+  expect tab.screen().contains("Remarks: Cleaners were slow")
+}
