@@ -29,6 +29,10 @@ pub DraftV1 is Json
 
 // Counts an old draft's causes and remarks as given for its report as it stood.
 pub fn Draft.measure(edit self, flight: Flight) {
+  claim every asked: Question { @answers.get(asked) == old @answers.get(asked) }
+  claim @remarks.text == old @remarks.text and not @is_unmeasured
+  claim old @is_unmeasured or identical(self, old self)
+
   if not @is_unmeasured { return }
 
   var report = Inquiry(flight)

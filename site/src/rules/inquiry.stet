@@ -103,11 +103,12 @@ fn Inquiry.conflict(self, moment: Int) -> Objection? {
 }
 
 // A job may begin before the one that it's waiting for has ended, but can't be over first. Nothing
-// can begin before the aircraft is there. Loaders can give up on luggage, so it may come at any time.
+// can begin before the aircraft is there. Loaders can give up on luggage, so it may come at any
+// time.
 pub fn Inquiry.limits(self) -> List<Question> {
   match @stage {
     :finish(:inbound, _) => @steps.map(step => step.question)
-    :finish(:connecting_luggage, _) => []
+    :finish(:connecting_luggage, :bags) => []
     :finish(_, :pushback) => [:started(:pushback)]
     :finish(_, job) | :start(job) => [:finished(job)]
     else => []

@@ -42,12 +42,14 @@ spec fn is_possible(event: Question, moment: Int, report: Inquiry) -> Bool {
 }
 
 // A job starts before it finishes, and not before the aircraft is there. It finishes no later than
-// the job that waited for it, and the pushback is over as it starts. Only luggage can be given up on.
+// the job that waited for it, and the pushback is over as it starts. Only luggage can be given up
+// on.
 spec fn comes_first(earlier: Question, later: Question, report: Inquiry) -> Bool {
   match (earlier, later) {
     (:started(job), :finished(same)) => job == same
     (:finished(:inbound), :started(_)) => true
-    (:finished(job), :finished(waiter)) => job != :connecting_luggage and waited(waiter, job, report)
+    (:finished(job), :finished(waiter)) =>
+      waited(waiter, job, report) and not (waiter == :bags and job == :connecting_luggage)
     (:finished(job), :started(:pushback)) => waited(:pushback, job, report)
     else => false
   }

@@ -9,15 +9,20 @@ import ./questions { Answer, Answers, Question }
 pub fn replay(flight: Flight, answers: Answers) -> Inquiry {
   // The report has the answers as they were given, and none that still applies is asked for again.
   claim every step in result.steps { answers.get(step.question) == step.answer }
-  claim if result.question() is some(next) and answers.get(next) is some(kept) {
-    is_covered = answers.given_for(next) is some(most) and result.at_stake() <= most
-    result.objection(kept) is not none or (kept is :cause(_) and not is_covered)
-  }
+  claim has_to_ask(result, answers)
 
   // No saved answers can make it panic. That leaves out overflow in the ledger's 64-bit minutes.
   claim never panics except ["deep recursion", Ledger.untraced_after, Ledger.rewind]
 
   follow(Inquiry(flight), answers)
+}
+
+// The question has no answer, or one that's refused, or a cause that wasn't given for so long.
+spec fn has_to_ask(inquiry: Inquiry, answers: Answers) -> Bool {
+  next = inquiry.question() else return true
+  kept = answers.get(next) else return true
+  is_covered = answers.given_for(next) is some(most) and inquiry.at_stake() <= most
+  (kept is :cause(_) and not is_covered) or inquiry.objection(kept) is not none
 }
 
 // Stops at a question even if it has been answered, so that it can be asked again.
@@ -27,6 +32,7 @@ pub fn replay_until(flight: Flight, take answers: Answers, question: Question) -
 
 pub fn follow(inquiry: Inquiry, answers: Answers) -> Inquiry {
   claim usable_answer(result, answers) is none
+  claim has_to_ask(result, answers)
   claim every step in inquiry.steps { result.steps.has(step) }
   claim every step in result.steps {
     inquiry.steps.has(step) or answers.get(step.question) == step.answer
