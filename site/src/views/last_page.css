@@ -17,3 +17,4 @@ textarea { min-height: 2.6rem }
 
 .set-aside { padding: 0.6rem 1rem; border-left: 4px solid var(--signal); background: var(--highlight) }
 .set-aside p { flex: 1 1 16rem }
+.set-aside button { border: 1px solid var(--muted-foreground) }
