@@ -1,4 +1,7 @@
+import json
 import test_tabs { BrowserTab, css, open_blank_tab }
+import ./rules/examples { Walk }
+import ./rules/tracing
 import ./steps { asked, change, figures, text_of }
 
 with test_tabs
@@ -89,4 +92,26 @@ test "a cause that waited behind a refused arrival in an old report has to be co
   )
   expect tab.is_checked("Baggage sorter jammed")
   expect text_of(tab, "#background").ends_with("Check that this cause still applies.")
+}
+
+data OldDraft { answers: Map<Question, Answer> }
+data OldDesk { own_flights: List<Flight>, next_id: Int, drafts: Map<Int, OldDraft> }
+OldDesk is json.Json
+
+test "any old report opens as it stood, whether or not it was finished" (walk: Walk) {
+  for report in walk.reports() {
+    flight = Flight { ..report.flight, id: 100 }
+    answers = Map.of(report.steps, step => (step.question, step.answer))
+    drafts = Map.of([flight], it => (it.id, OldDraft { answers }))
+    text = json.encode(OldDesk { own_flights: [flight], next_id: 101, drafts })
+    expect tracing.replay(report.flight, (read_desk(text) else never).draft(100).answers) == report
+  }
+}
+
+test "an upgraded report reads back, but not if a field's name is damaged" {
+  upgraded = read_desk(old_desk) else never
+  text = json.encode(upgraded)
+  expect read_desk(text) == upgraded
+  name = each("stet_version", "given", "cause_minutes", "text", "jobs", "is_unmeasured")
+  expect read_desk(text.replace(name, name[1..])) is none
 }
