@@ -9,15 +9,6 @@ Choose a sample flight and answer from its ramp log, or enter a flight of your o
     stet prove      # proves the claims
     stet release    # writes the site to site/dist
 
-## Open questions for the owner
-
-The rules and their proofs permit each of these, and the brief doesn't settle them.
-
-4. **Should jobs that are late side by side share the delay?** A technical check that's 30 minutes late gets all 30, even if boarding would have cost 20 by itself. Sharing would mean tracing every late job.
-5. **Should the trail go on past an unknown start?** If nobody noted when boarding began, the minutes can't be put down to an aircraft that's known to have been late. The form would have to assume a start.
-6. **Are dates needed?** A delay of 20 to 24 hours is refused, and one of 25 hours is reported as 1 hour.
-7. **Is the browser's storage enough?** A killed browser can lose the last minute of answers, one unreadable answer sets every report aside, and there's no export. If two tabs correct one flight at once, the later save wins.
-
 ## How the minutes are shared out
 
 The form follows one chain of jobs. Each keeps the minutes by which it overran its plan, and those in which it could have started and didn't. The rest go back to whatever it was waiting for. The questions stop when no minutes are left.
@@ -34,7 +25,14 @@ The brief left these open, and the form settles them as follows.
 - Remarks belong to the jobs that were in the report when they were last edited or kept. While any of those is out of it, they're left out of the statement, whether it's shown, copied or printed. They stay in their box, with a notice, and editing them or pressing "Keep these remarks" puts them back. A job is in the report once it's named, even if it has no minutes.
 - In a report that was saved before causes had their minutes, the causes and remarks count as given for the report as it stood. A cause that it had set aside has to be confirmed when it comes back, with no number quoted.
 - A time is refused if it has a job finishing before it started, finishing after the job that waited for it, or starting before the aircraft arrived. So is a pushback that isn't late. Only the times in the report are compared, and two may be the same minute.
-- The one exception is the connecting luggage, which may arrive after bag loading finished, or even after the pushback. It's still charged only until loading started, and the statement says that it came too late to be loaded.
+- The one exception is the connecting luggage, which may arrive after bag loading finished, or even after the pushback. It's still charged only until loading started, and the statement says that it came too late to be loaded. Since no time is refused for it, one from the evening before reads as late unless the offer of the other day is taken.
+
+## Limits
+
+- **Jobs that are late side by side don't share the delay.** A technical check that's 30 minutes late gets all 30, even if boarding would have cost 20 by itself.
+- **The trail ends at an unknown start.** If nobody noted when boarding began, the minutes can't be put down to an aircraft that's known to have been late.
+- **There are no dates.** A delay of 20 to 24 hours is refused, and one of 25 hours is reported as 1 hour.
+- **Reports are kept only in the browser.** A killed browser can lose the last minute of answers, one unreadable answer sets every report aside, and there's no export. If two tabs correct one flight at once, the later save wins.
 
 ## What's proved
 
@@ -45,8 +43,10 @@ These hold for every flight and every set of answers. They're about the report t
 - **Each job keeps exactly its share.** Of the minutes that reach a job, all are its overrun but those by which it started too late. Of those, it passes back the ones by which the job that it waited for finished too late, and keeps the rest, or all if it waited for nothing. Too late means too late for the flight to leave on time, with the rest of the chain at its planned pace, so slack is used up first (shares.stet).
 - **A job is charged only for its own minutes.** An overrun lies after the job has had all its planned time, and before it finished. A late start lies between its planned and real start, and after the job that it was said to wait for was done (fairness.stet). Nothing is charged to it once the job waiting for it has started (shares.stet).
 - **Each loss has the cause that was given for it,** and has none only if that was answered as not known (fairness.stet). With each further answer the unexplained minutes stay the same, unless it names a cause, when they go down by the minutes at stake (inquiry.stet).
-- **An abandoned branch has no effect.** Adding, changing or deleting answers to questions that the report doesn't reach leaves it exactly as it was (tracing.stet). That doesn't cover remarks.
-- **Answers that still apply are kept.** The report uses answers as they were given, can go back to any of them, and stops at an answered question only if it refuses that answer (tracing.stet).
+- **No cause has more minutes than are saved with it** (fairness.stet). That the page saves the minutes that its question showed is only tested.
+- **An abandoned branch has no effect.** Adding, changing or deleting answers to questions that the report doesn't reach leaves it exactly as it was (tracing.stet).
+- **Remarks go with their jobs.** Remarks that aren't blank are given to the statement just while the report names every job that it named when they were written or kept (remarks.stet). That the page shows, copies and prints that statement is only tested.
+- **Answers that still apply are kept.** The report uses answers as they were given, can go back to any of them, and stops at an answered question only if it refuses that answer, or it's a cause that was saved with fewer minutes than are now at stake, or with none (tracing.stet).
 - **A time is refused for just the reasons above,** and every other time is accepted. So is every choice that a question offers, and "not known" for anything but the pushback time (refusals.stet).
 - **The questions end,** just when no minutes are left to trace or a time or job isn't known, and none is asked twice. A finished report has unexplained minutes only if something was answered as not known (tracing.stet, fairness.stet, trail.stet).
 - **The plan has the branches that the brief names.** A job that finishes on time holds nothing up, and one that waited for the aircraft is allowed time for the jobs in between (plan.stet).
@@ -54,6 +54,7 @@ These hold for every flight and every set of answers. They're about the report t
 These are about what's kept in the browser.
 
 - **A change to one flight or answer leaves all the others alone,** no two flights of one's own share an id, and a new one starts with nothing answered (filing.stet). That the page makes the right change, and that the browser stores it, is only tested.
+- **Working out the minutes and jobs of an old report changes no answer and no remark's text,** and a newer report is left alone (draft.stet, filing.stet). That it then opens as it stood is only tested.
 - **Remove and Start over erase only after a yes** (app.stet). This relies on Stet's experimental model of a page.
 
 The proofs are about calls that return. Working out a report is also proved not to panic, leaving aside the depth of the stack and overflow in the ledger's 64-bit minutes.
@@ -68,7 +69,8 @@ The proofs are about calls that return. Working out a report is also proved not 
 - The plan's times, leads and other branches, against a second copy in handbook.tests, and the causes that each question offers. A deliberate change has to be made in the tests too.
 - Reading typed times, offering the other day, and which earlier time a refusal names.
 - That tracing backward gives each job the minutes that were planted in a turnaround played forward from the handbook, with overlaps and time made up.
-- The wording of the questions and the statement, and the figures in the list, the bar, the timeline and the table.
+- That the page asks again for a cause, and sets remarks aside, just when it should, under random corrections to the answers and the flight (corrections.tests).
+- The wording of the questions and the statement, including when luggage came too late, and the figures in the list, the bar, the timeline and the table.
 - That the samples have ids of their own.
 - The buttons for going back, copying, saving, what's left off a printed report, two tabs at once, full or damaged storage, the keyboard, and fitting a phone.
 
