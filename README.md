@@ -17,9 +17,9 @@ The brief left these open, and the form settles them as follows.
 
 - Only minutes that held up the flight count. Slack in the plan is used up first, and a job stops being charged once the one waiting for it has started. If a job makes up time, that comes off the nearest losses before it.
 - Pushback needs 5 minutes after the last job. A job that waited for the aircraft itself is allowed all the time that the plan puts between the two, so bag loading isn't charged for unloading.
-- If a job waited for several others, the form asks for the one that was ready last.
+- If a job waited for several others, the form asks for the one that was ready last. Boarding's start can wait for the technical check, which is traced like any other job.
 - Times have no dates. Each is read as lying from 4 hours before the scheduled departure to under 20 hours after it, so a longer delay can't be reported. If a time reads as 4 hours late or more, the form offers to take it as 24 hours earlier, as for a repair that began the evening before.
-- Anything but the pushback time may be "not known". An unknown cause leaves just its own minutes unexplained. An unknown time or job ends the trail. The statement sums up the last job's share only if no unexplained minute could be that job's.
+- Anything but the pushback time may be "not known". An unknown cause leaves just its own minutes unexplained. An unknown time or job ends the trail, unless it's a stop's. The statement sums up the last job's share only if no unexplained minute could be that job's.
 - An answer belongs to its job, and not to a branch. It comes back whenever the form reaches that question again.
 - A cause is good for the minutes that its question showed when it was last given or confirmed, or fewer. If a change to an answer or to the flight puts more under it, the form stops there and says how many it was given for. It's unanswered until Continue is pressed, or the minutes fit again. Continue confirms a cause on the way through earlier answers too, even for fewer minutes. "Not known" is kept at any size.
 - Remarks belong to the jobs that were in the report when they were last edited or kept. While any of those is out of it, they're left out of the statement, whether it's shown, copied or printed. They stay in their box, with a notice, and editing them or pressing "Keep these remarks" puts them back. A job is in the report once it's named, even if it has no minutes.
@@ -27,8 +27,21 @@ The brief left these open, and the form settles them as follows.
 - A time is refused if it has a job finishing before it started, finishing after the job that waited for it, or starting before the aircraft arrived. So is a pushback that isn't late. Only the times in the report are compared, and two may be the same minute.
 - The one exception is the connecting luggage, which may arrive after bag loading finished, or even after the pushback. It's still charged only until loading started, and the statement says that it came too late to be loaded. Since no time is refused for it, one from the evening before reads as late unless the offer of the other day is taken.
 
+### A job that stopped partway
+
+The question on why bag loading or boarding took so long has a button, "It stopped to wait for something". It leads to what the job stopped for, when it stopped and when it could go on. The form then asks why it was kept waiting and why it took so long, each only if it has minutes, and goes on to the job's start.
+
+- Bag loading can stop for the loaders or the connecting luggage. Boarding can stop for cleaning, fueling, catering, the technical check or the crew. The wait is offered every cause that the form has for that thing being late or slow.
+- A stop only divides the job's overrun, and every other share stays as it was. The job uses its planned time on its first working minutes. Any work beyond that, before or after the stop, is its own overrun, with one cause and one figure. The stopped minutes go to what it waited for, in the bar, the table and the statement's summing up. Slack and time made up come off as above, so a stop may cost less than it lasted, or nothing.
+- Start, stop, going on and finish come in that order, though they may share a minute. Any other time for the stop is refused, naming the one that it clashes with.
+- If what it stopped for or either time isn't known, the whole overrun is unexplained and could be the job's own. The trail still goes on to its start.
+- The stop's answers are set aside while the job has no overrun. Its times belong to the job, and its cause to that job's wait for that one thing. For remarks, the awaited thing is a job in the report.
+- "It didn't stop" sets the stop's times and cause aside, and stays in the list of answers so that it can be changed back. Pressing the button saves nothing, so Back or a reload leaves the report as it was.
+
 ## Limits
 
+- **A job has one stop at most.** The minutes of a second one count as work. The button isn't offered while the job has a stop.
+- **What a job stopped for isn't traced further.** It gets all the stop's minutes, even if it was held up itself, and the stop's times aren't compared with any that it has elsewhere in the chain.
 - **Jobs that are late side by side don't share the delay.** A technical check that's 30 minutes late gets all 30, even if boarding would have cost 20 by itself.
 - **The trail ends at an unknown start.** If nobody noted when boarding began, the minutes can't be put down to an aircraft that's known to have been late.
 - **There are no dates.** A delay of 20 to 24 hours is refused, and one of 25 hours is reported as 1 hour.
