@@ -207,3 +207,16 @@ test "a job that was ready with time to spare is said to have been in time" {
   expect text_of(tab, "#background")
     == "Deboarding finished at 11:50, so fueling could have started at 11:50. It started at 12:13. This accounts for 23 minutes."
 }
+
+test "boarding's start can wait for the technical check" {
+  tab = open_answered(noon, [])
+  answer(tab, ["1500", "Boarding", "1455", "1435", "Technical check", "1435", "1115"])
+  answer(tab, ["Wait for a spare part"])
+  expect tab.texts(test_tabs.css(".statement p"))[2..] == [
+    "1. The technical check ran from 11:15 to 14:35. Overrun cost 180 minutes: wait for a spare part (T3).",
+    "2. Boarding waited for the technical check and ran from 14:35 to 14:55.",
+    "3. Pushback waited for boarding and began at 15:00.",
+    "",
+    "Boarding finished last, but accounts for none of the delay. Assigned: 180 minutes. Unexplained: 0 minutes.",
+  ]
+}

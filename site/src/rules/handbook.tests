@@ -23,8 +23,11 @@ fn short_haul(job: Job) -> (Int, Int, List<(Job, Int)>) {
   match job {
     :pushback => (0, 0, before_doors_close)
     :loadsheet => (10, 5, [(:bags, 0), (:fueling, 0)])
-    :boarding =>
-      (25, 20, [(:cleaning, 0), (:fueling, 0), (:catering, 0), (:crew, 0), (:inbound, 25)])
+    :boarding => (
+      25,
+      20,
+      [(:cleaning, 0), (:fueling, 0), (:catering, 0), (:inspection, 0), (:crew, 0), (:inbound, 25)],
+    )
     :bags => (30, 20, [(:loaders, 0), (:connecting_luggage, 0), (:unloading, 0), (:inbound, 20)])
     :inspection => (45, 20, [(:inbound, 5)])
     :cleaning => (38, 13, [(:deboarding, 0), (:inbound, 12)])
@@ -43,8 +46,11 @@ fn long_haul(job: Job) -> (Int, Int, List<(Job, Int)>) {
   match job {
     :pushback => (0, 0, before_doors_close)
     :loadsheet => (12, 7, [(:bags, 0), (:fueling, 0)])
-    :boarding =>
-      (40, 35, [(:cleaning, 0), (:fueling, 0), (:catering, 0), (:crew, 0), (:inbound, 50)])
+    :boarding => (
+      40,
+      35,
+      [(:cleaning, 0), (:fueling, 0), (:catering, 0), (:inspection, 0), (:crew, 0), (:inbound, 50)],
+    )
     :bags => (52, 40, [(:loaders, 0), (:connecting_luggage, 0), (:unloading, 0), (:inbound, 38)])
     :inspection => (85, 40, [(:inbound, 5)])
     :cleaning => (70, 30, [(:deboarding, 0), (:inbound, 20)])

@@ -26,7 +26,7 @@ pub fn can_wait_for(job: Job) -> List<Job> {
   match job {
     :pushback => [:boarding, :bags, :fueling, :catering, :inspection, :loadsheet]
     :loadsheet => [:bags, :fueling]
-    :boarding => [:cleaning, :fueling, :catering, :crew, :inbound]
+    :boarding => [:cleaning, :fueling, :catering, :inspection, :crew, :inbound]
     :bags => [:loaders, :connecting_luggage, :unloading, :inbound]
     :cleaning | :catering | :fueling => [:deboarding, :inbound]
     :inspection | :unloading | :deboarding => [:inbound]
