@@ -17,6 +17,17 @@ const old_desk = `{"own_flights":[{"id":100,"number":"ZX 9","destination":"Accra
   + `[{"waited_for":"cleaning"},{"job":"inbound"}],[{"finished":"inbound"},{"time":1394}],`
   + `[{"why_late":"inbound"},{"cause":"weather_en_route"}]],"remarks":"Cleaners were slow"}]]}`
 
+// The same, as saved by the next version, which had no stops.
+const desk_before_stops = old_desk
+  .replace(`"answers":`, `"stet_version":2,"answers":{"given":`)
+  .replace(
+    `"remarks":"Cleaners were slow"`,
+    `"cause_minutes":[[{"why_late":"pushback"},4],[{"why_slow":"boarding"},3],`
+      + `[{"why_slow":"cleaning"},11],[{"why_late":"inbound"},19]]},`
+      + `"remarks":{"text":"Cleaners were slow","jobs":["boarding","cleaning","inbound"]},`
+      + `"is_unmeasured":false`,
+  )
+
 fn open_saved(text: Str, id: Int = 100) -> BrowserTab {
   tab = open_blank_tab()
   tab.store(:local, "late-departure-reports", text.replace("[[100,", "[[{id},"))
@@ -25,7 +36,7 @@ fn open_saved(text: Str, id: Int = 100) -> BrowserTab {
 }
 
 test "an old report opens with the statement that it had, on a sample flight too" {
-  tab = open_saved(old_desk, id: each(100, 1))
+  tab = open_saved(each(old_desk, desk_before_stops), id: each(100, 1))
   expect tab.texts(css(".statement p"))[2..] == [
     "1. The inbound aircraft arrived at 23:14. Late arrival cost 19 minutes: weather on the way in (I2).",
     "2. Cleaning waited for the inbound aircraft and ran from 23:26 to 23:50. Overrun cost 11 minutes: cabin needed a deep clean (C2).",
