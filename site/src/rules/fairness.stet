@@ -41,6 +41,7 @@ spec fn is_deserved(loss: Loss, flight: Flight, answers: Answers) -> Bool {
     :lateness => flight.plan.start(job) <= loss.from
       and loss.to <= start
       and is_free(job, loss.from, flight, answers)
+    :stop(_) => false
   }
 }
 

@@ -3,8 +3,11 @@
 import ./causes { Cause }
 import ./plan { Job }
 
-// A job loses time by starting or arriving late, or by taking too long.
-pub type Fault = lateness | overrun
+// A job loses time by starting or arriving late, by taking too long, or by stopping to wait.
+pub type Fault = lateness | overrun | stop(awaited: Job)
+
+// The minutes `from..to`, in which a job stood waiting partway through.
+pub data Stop { awaited: Job, from: Int, to: Int }
 
 // The minutes `from..to`, counted from the scheduled departure, which were lost in one job.
 pub data Loss { job: Job, fault: Fault, from: Int, to: Int, cause: Cause? }
@@ -50,6 +53,10 @@ pub fn Ledger.lost_in(self, job: Job) -> Int {
   @losses.sum(loss => if loss.job == job { loss.minutes() } else { 0 })
 }
 
+pub fn Ledger.unexplained_in(self, job: Job, fault: Fault) -> Int {
+  @losses.sum(loss => if loss.job == job and loss.fault == fault { without_cause(loss) } else { 0 })
+}
+
 pub fn Ledger.untraced_after(self, moment: Int) -> Int {
   (@due + @untraced - moment).clamp(0, @untraced)
 }
@@ -69,6 +76,30 @@ pub fn Ledger.rewind(edit self, minutes: Int) {
   require minutes >= 0
 
   @due -= minutes
+}
+
+// Steps back from a job's finish to its start, and divides its overrun between its own work and its
+// stop. The job uses its planned minutes first, so it may have some left when it goes on. Its own
+// overrun can lie on both sides of the stop, so the causes are left for `explain`.
+pub fn Ledger.divide(edit self, job: Job, planned: Int, start: Int, stop: Stop) {
+  require planned >= 0 and start <= stop.from <= stop.to
+
+  used = min(stop.from - start, planned)
+  @charge(job, :overrun, after: stop.to + planned - used, cause: none)
+  @rewind(planned - used)
+  @charge(job, :stop(stop.awaited), after: stop.from, cause: none)
+  @charge(job, :overrun, after: start + used, cause: none)
+  @rewind(used)
+}
+
+// Gives a cause to the minutes that a job lost in one way, if they have none.
+pub fn Ledger.explain(edit self, job: Job, fault: Fault, cause: Cause?) {
+  @losses = @losses.map(loss => explained(loss, job, fault, cause))
+}
+
+fn explained(loss: Loss, job: Job, fault: Fault, cause: Cause?) -> Loss {
+  is_open = loss.job == job and loss.fault == fault and loss.cause is none
+  Loss { ..loss, cause: if is_open { cause } else { loss.cause } }
 }
 
 pub proof fn every_minute_is_counted(ledger: Ledger) {

@@ -58,6 +58,7 @@ pub fn fault_of(loss: Loss) -> Text {
   match loss.fault {
     :lateness => if loss.job.is_arrival { "Late arrival" } else { "Late start" }
     :overrun => "Overrun"
+    :stop(awaited) => "Wait for {awaited.noun}"
   }
 }
 
