@@ -1,6 +1,8 @@
 import fields
 import extra/data_table
+import ../rules/charges
 import ../rules/ledger { Ledger }
+import ../words/statement
 
 pub data Line { id: Text, cause: Text, code: Text, category: Text, job: Text, minutes: Int }
 pub Line is fields.Fields
@@ -23,13 +25,13 @@ pub view CauseTable(ledger: Ledger) {
 
 // The unexplained minutes have lines too, so that the column adds up to the delay.
 fn lines(ledger: Ledger) -> List<Line> {
-  var all = ledger.losses.map(loss => Line {
-    id: "{loss.from}",
-    cause: loss.cause?.title else "Not known",
-    code: loss.cause?.code else "–",
-    category: loss.cause?.category.title else "Unexplained",
-    job: loss.job.title,
-    minutes: loss.minutes(),
+  var all = charges.of(ledger.losses).map(charge => Line {
+    id: "{charge.job.name} {statement.fault_of(charge.job, charge.fault)}",
+    cause: charge.cause?.title else "Not known",
+    code: charge.cause?.code else "–",
+    category: charge.cause?.category.title else "Unexplained",
+    job: charge.owner().title,
+    minutes: charge.minutes,
   })
 
   if ledger.untraced > 0 {

@@ -1,4 +1,5 @@
 // The whole delay as one bar, whose striped part shrinks to uncover the causes.
+import ../rules/charges
 import ../rules/ledger { Ledger }
 import ../words/phrases { minutes }
 
@@ -22,15 +23,15 @@ pub view MinuteBar(ledger: Ledger) {
 }
 
 view Segments(ledger: Ledger) {
-  for i, loss in ledger.losses key i {
-    cause = loss.cause else continue
+  for i, charge in charges.of(ledger.losses) key i {
+    cause = charge.cause else continue
     <div
       class="segment category-{cause.category.name}"
-      style.width="{percent(loss.minutes(), ledger)}%"
-      data-tip="{loss.job.title}, {minutes(loss.minutes())}: {cause.title}"
+      style.width="{percent(charge.minutes, ledger)}%"
+      data-tip="{charge.owner().title}, {minutes(charge.minutes)}: {cause.title}"
     >
-      <b>"{loss.minutes()}"</b>
-      <span>" {loss.job.title}"</span>
+      <b>"{charge.minutes}"</b>
+      <span>" {charge.owner().title}"</span>
     </div>
   }
   <div class="remainder unexplained" style.width="{percent(ledger.unexplained(), ledger)}%"></div>

@@ -67,7 +67,7 @@ view LostMinutes(loss: Loss, scale: Axis) {
     class.unexplained={loss.cause is none}
     style.left="{scale.position(loss.from)}%"
     style.width="{scale.width(loss.from, loss.to)}%"
-    data-tip="{statement.fault_of(loss)}: {loss.cause?.title else "Unexplained"}"
+    data-tip="{statement.fault_of(loss.job, loss.fault)}: {loss.cause?.title else "Unexplained"}"
   >
     "{loss.minutes()}"
   </span>

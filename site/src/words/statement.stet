@@ -1,10 +1,12 @@
 // The statement on the last page. It's written from the inquiry and not from the saved answers, so
 // it can't mention an abandoned branch.
 import ../rules/chain { Link }
+import ../rules/charges { Charge }
 import ../rules/clock
 import ../rules/flight { Flight }
 import ../rules/inquiry { Inquiry }
-import ../rules/ledger { Loss }
+import ../rules/ledger { Fault }
+import ../rules/plan { Job }
 import ./phrases { capitalized, minutes, time_of_day, topic, uncapitalized }
 
 // As plain text, with a blank line between paragraphs.
@@ -41,22 +43,23 @@ fn describe(link: Link, inquiry: Inquiry) -> Text? {
   wait = if link.held_up_by is some(job) { "waited for {job.noun} and " } else { "" }
   is_missed = link.job == :connecting_luggage and chain.luggage_missed_loading(inquiry)
   missed = if is_missed { " It came too late to be loaded." } else { "" }
-  "{capitalized(link.job.noun)} {wait}{timing}.{missed}{link.losses.map(describe_loss).join("")}"
+  costs = charges.of(link.losses).map(describe_charge).join("")
+  "{capitalized(link.job.noun)} {wait}{timing}.{missed}{costs}"
 }
 
-fn describe_loss(loss: Loss) -> Text {
-  reason = if loss.cause is some(cause) {
+fn describe_charge(charge: Charge) -> Text {
+  reason = if charge.cause is some(cause) {
     "{uncapitalized(cause.title)} ({cause.code})"
   } else {
     "cause not known"
   }
 
-  " {fault_of(loss)} cost {minutes(loss.minutes())}: {reason}."
+  " {fault_of(charge.job, charge.fault)} cost {minutes(charge.minutes)}: {reason}."
 }
 
-pub fn fault_of(loss: Loss) -> Text {
-  match loss.fault {
-    :lateness => if loss.job.is_arrival { "Late arrival" } else { "Late start" }
+pub fn fault_of(job: Job, fault: Fault) -> Text {
+  match fault {
+    :lateness => if job.is_arrival { "Late arrival" } else { "Late start" }
     :overrun => "Overrun"
     :stop(awaited) => "Wait for {awaited.noun}"
   }
@@ -86,13 +89,14 @@ fn closing(inquiry: Inquiry) -> Text {
 // any unexplained minutes could be that job's, since it can then be neither blamed nor cleared.
 pub fn finding(inquiry: Inquiry) -> Text? {
   last = try chain.awaited_by(inquiry, :pushback)
-  if inquiry.ledger.losses.any(loss => loss.job == last and loss.cause is none) { return none }
+  its_charges = charges.of(inquiry.ledger.losses).filter(charge => charge.owner() == last)
+  if its_charges.any(charge => charge.cause is none) { return none }
   if inquiry.ledger.untraced > 0 {
     awaited = try chain.awaited_by(inquiry, last)
     if inquiry.moment_of(:finished(awaited)) is none { return none }
   }
 
-  (own, delay) = (inquiry.ledger.lost_in(last), inquiry.ledger.delay)
+  (own, delay) = (its_charges.sum(charge => charge.minutes), inquiry.ledger.delay)
   share = if own == 0 {
     "but accounts for none of the delay"
   } else if own == delay {
