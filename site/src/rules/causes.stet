@@ -87,6 +87,12 @@ pub fn of_overrun(job: Job) -> List<Cause> {
   }
 }
 
+// Why a job that has stopped might be kept waiting for this one.
+pub fn of_wait(awaited: Job) -> List<Cause> {
+  slow = of_overrun(awaited)
+  of_lateness(awaited).filter(cause => not slow.has(cause)) + slow
+}
+
 expect Set.of(Cause.all.map(cause => cause.code)).size == Cause.all.size
 
 test "every cause is offered somewhere" {

@@ -38,3 +38,15 @@ test offered {
   :crew               => "D1 D2 I4 A5 X1 /"
   :inbound            => "I1 I2 I3 A2 X1 /"
 }
+
+fn offered_for_a_wait(awaited: Job) -> Text { of_wait(awaited).map(it => it.code).join(" ") }
+
+test offered_for_a_wait {
+  :inspection         => "T1 A4 T2 T3 X1"
+  :cleaning           => "C1 A5 C2 C3 X1"
+  :catering           => "C4 A5 C5 A4 X1"
+  :fueling            => "F1 F2 F3 A4 X1"
+  :loaders            => "R1 R2 A4 X1"
+  :connecting_luggage => "I4 R6 A5 X1"
+  :crew               => "D1 D2 I4 A5 X1"
+}

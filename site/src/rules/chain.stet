@@ -1,6 +1,6 @@
 // The jobs that a report has traced, for the timeline and the statement to describe.
 import ./inquiry { Inquiry }
-import ./ledger { Loss }
+import ./ledger { Loss, Stop }
 import ./plan { Job }
 
 // Times are in minutes from the scheduled departure. An arrival has no start, and the pushback has
@@ -27,6 +27,16 @@ pub fn links(inquiry: Inquiry) -> List<Link> {
 
 pub fn awaited_by(inquiry: Inquiry, job: Job) -> Job? {
   if inquiry.answer_to(:waited_for(job)) is some(:job(awaited)) { awaited } else { none }
+}
+
+// Gives none unless it's known what the job stopped for, and both times.
+pub fn stop_of(inquiry: Inquiry, job: Job) -> Stop? {
+  some(:job(awaited)) = inquiry.answer_to(:stopped_for(job)) else return none
+  Stop {
+    awaited,
+    from: try inquiry.moment_of(:stopped(job)),
+    to: try inquiry.moment_of(:resumed(job)),
+  }
 }
 
 pub fn luggage_missed_loading(inquiry: Inquiry) -> Bool {

@@ -13,6 +13,9 @@ pub type ClockTime = Int where 0 <= it < day
 // Minutes since the scheduled departure, which are negative before it.
 pub type Offset = Int where -look_back <= it < day - look_back
 
+// The same, for a time that may have been said to be early.
+pub type Reading = Int where -day <= it < day - look_back
+
 pub fn offset_of(time: ClockTime, scheduled: ClockTime) -> Offset {
   claim time_at(result, scheduled) == time
 

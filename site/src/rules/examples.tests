@@ -43,6 +43,21 @@ pub const long_chain_steps: List<(Question, Answer)> = [
 
 pub const long_chain = changed(Answers(), long_chain_steps)
 
+// The noon flight left 30 minutes late. Bag loading lost 25 waiting for luggage, and overran by 5.
+pub const stopped_loading_steps: List<(Question, Answer)> = [
+  (:started(:pushback), at("12:30")),
+  (:waited_for(:pushback), :job(:bags)),
+  (:finished(:bags), at("12:25")),
+  (:started(:bags), at("11:30")),
+  (:stopped_for(:bags), :job(:connecting_luggage)),
+  (:stopped(:bags), at("11:50")),
+  (:resumed(:bags), at("12:20")),
+  (:why_kept_waiting(:bags, :connecting_luggage), :cause(:late_connection)),
+  (:why_slow(:bags), :cause(:too_few_loaders)),
+]
+
+pub const stopped_loading = changed(Answers(), stopped_loading_steps)
+
 pub type Delay = Int where 1 <= it < 20 * 60
 
 // Any way through the form, for a test to generate.

@@ -101,16 +101,18 @@ spec fn is_on_track(inquiry: Inquiry, answers: Answers) -> Bool {
   flight = inquiry.flight
   match inquiry.stage {
     :departure | :done => true
-    :waiting(job) => is_at_start(job, inquiry, answers)
+    :waiting(job) | :kept_waiting(job, _) | :own_overrun(job) => is_at_start(job, inquiry, answers)
     :finish(job, waiter) => is_held_by(job, waiter, inquiry, answers)
     :handover(job, waiter, ready) => is_held_by(job, waiter, inquiry, answers)
       and given(flight, answers, :finished(job)) is some(end)
       and ready == end + flight.plan.lead(job, waiter)
     :start(job) => not job.is_arrival and is_at_finish(job, inquiry, answers)
-    :overrun(job, expected) => not job.is_arrival
-      and is_at_finish(job, inquiry, answers)
-      and given(flight, answers, :started(job)) is some(start)
-      and expected == start + flight.plan.duration(job)
+    :overrun(job, start)
+      | :stop(job, start)
+      | :stopping(job, start, _)
+      | :resuming(job, start, _, _) => not job.is_arrival
+        and is_at_finish(job, inquiry, answers)
+        and given(flight, answers, :started(job)) == start
     :origin(job) if job.is_arrival => is_at_finish(job, inquiry, answers)
     :origin(job) => is_at_start(job, inquiry, answers) and answers.get(:waited_for(job)) == :nothing
   }

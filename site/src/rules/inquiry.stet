@@ -1,9 +1,9 @@
 // The questioning, one answer at a time. It works backward from the pushback, and stops as soon as
 // no minutes are left to trace.
 import ./causes { Cause }
-import ./clock { ClockTime }
+import ./clock { ClockTime, Reading }
 import ./flight { Flight }
-import ./ledger { Ledger }
+import ./ledger { Ledger, Stop }
 import ./plan { Job }
 import ./questions { Answer, Question }
 
@@ -14,8 +14,14 @@ pub type Stage =
   // The waiter could have started at `ready`, and didn't.
   | handover(job: Job, waiter: Job, ready: Int)
   | start(job: Job)
-  // At its planned pace, the job would have finished at `expected`.
-  | overrun(job: Job, expected: Int)
+  | overrun(job: Job, start: Reading)
+  // These five take the place of `overrun`, if the form is told of a stop.
+  | stop(job: Job, start: Reading)
+  | stopping(job: Job, start: Reading, awaited: Job)
+  | resuming(job: Job, start: Reading, awaited: Job, stopped: Reading)
+  // By now the overrun is in the ledger, and lacks only its causes.
+  | kept_waiting(job: Job, awaited: Job)
+  | own_overrun(job: Job)
   // The job was late with nothing to wait for, so the chain begins with it.
   | origin(job: Job)
   | done
@@ -25,12 +31,17 @@ pub spec fn remaining(stage: Stage) -> Int {
   claim result >= 0
 
   match stage {
-    :departure => 5 * Job.all.size + 5
-    :finish(job, _) => 5 * (Job.all.size - Int(job)) + 4
-    :handover(job, _, _) => 5 * (Job.all.size - Int(job)) + 3
-    :start(job) => 5 * (Job.all.size - Int(job)) + 2
-    :overrun(job, _) => 5 * (Job.all.size - Int(job)) + 1
-    :waiting(job) => 5 * (Job.all.size - Int(job))
+    :departure => 10 * Job.all.size + 10
+    :finish(job, _) => 10 * (Job.all.size - Int(job)) + 9
+    :handover(job, _, _) => 10 * (Job.all.size - Int(job)) + 8
+    :start(job) => 10 * (Job.all.size - Int(job)) + 7
+    :overrun(job, _) => 10 * (Job.all.size - Int(job)) + 6
+    :stop(job, _) => 10 * (Job.all.size - Int(job)) + 5
+    :stopping(job, _, _) => 10 * (Job.all.size - Int(job)) + 4
+    :resuming(job, _, _, _) => 10 * (Job.all.size - Int(job)) + 3
+    :kept_waiting(job, _) => 10 * (Job.all.size - Int(job)) + 2
+    :own_overrun(job) => 10 * (Job.all.size - Int(job)) + 1
+    :waiting(job) => 10 * (Job.all.size - Int(job))
     :origin(_) => 1
     :done => 0
   }
@@ -38,7 +49,11 @@ pub spec fn remaining(stage: Stage) -> Int {
 
 pub data Step { key question: Question, answer: Answer }
 
-pub type Objection = not_allowed | not_late | later_than(Question, ClockTime)
+pub type Objection =
+  | not_allowed
+  | not_late
+  | earlier_than(Question, ClockTime)
+  | later_than(Question, ClockTime)
 
 pub type Inquiry {
   pub readonly flight: Flight,
@@ -46,6 +61,7 @@ pub type Inquiry {
   pub readonly steps: List<Step>,
   pub readonly ledger: Ledger,
 }
+  claim if @stage is :resuming(_, start, _, stopped) { start <= stopped }
 
 pub fn Inquiry.new(flight: Flight) -> Inquiry {
   Inquiry { flight, stage: :departure, steps: [], ledger: Ledger(0) }
@@ -58,16 +74,37 @@ pub fn Inquiry.question(self) -> Question? {
     :finish(job, _) => :finished(job)
     :handover(_, waiter, _) => :why_late(waiter)
     :start(job) => :started(job)
-    :overrun(job, _) => :why_slow(job)
+    :overrun(job, _) | :own_overrun(job) => :why_slow(job)
+    :stop(job, _) => :stopped_for(job)
+    :stopping(job, _, _) => :stopped(job)
+    :resuming(job, _, _, _) => :resumed(job)
+    :kept_waiting(job, awaited) => :why_kept_waiting(job, awaited)
     :origin(job) => :why_late(job)
     :done => none
   }
 }
 
+// The question about a stop that can be asked ahead of the present one.
+pub fn Inquiry.stop_question(self) -> Question? {
+  :overrun(job, _) = @stage else return none
+  if plan.can_stop_for(job).is_empty() { none } else { :stopped_for(job) }
+}
+
+pub fn Inquiry.asking_about_stop(take self) -> Inquiry {
+  require @stop_question() is not none
+
+  :overrun(job, start) = @stage else never
+  @stage = :stop(job, start)
+  self
+}
+
 // How many minutes the answer to the present question will assign.
 pub fn Inquiry.at_stake(self) -> Int {
   match @stage {
-    :handover(_, _, moment) | :overrun(_, moment) => @ledger.untraced_after(moment)
+    :handover(_, _, ready) => @ledger.untraced_after(ready)
+    :overrun(job, start) => @ledger.untraced_after(start + @flight.plan.duration(job))
+    :kept_waiting(job, awaited) => @ledger.unexplained_in(job, :stop(awaited))
+    :own_overrun(job) => @ledger.unexplained_in(job, :overrun)
     :origin(_) => @ledger.untraced
     else => 0
   }
@@ -87,7 +124,20 @@ pub fn Inquiry.objection(self, answer: Answer) -> Objection? {
 
   moment = try @flight.moment_of(answer)
   if @stage == :departure and moment <= 0 { return :not_late }
+  if @earliest() is some((limit, earliest)) and moment < earliest {
+    return :earlier_than(limit, clock.time_at(earliest, @flight.scheduled))
+  }
+
   @conflict(moment)
+}
+
+// Only a stop's times are asked for after one that they can't come before.
+fn Inquiry.earliest(self) -> (Question, Reading)? {
+  match @stage {
+    :stopping(job, start, _) => (:started(job), start)
+    :resuming(job, _, _, stopped) => (:stopped(job), stopped)
+    else => none
+  }
 }
 
 // Of the times already given that this one can't come after, names the earliest that it does.
@@ -110,7 +160,9 @@ pub fn Inquiry.limits(self) -> List<Question> {
     :finish(:inbound, _) => @steps.map(step => step.question)
     :finish(:connecting_luggage, :bags) => []
     :finish(_, :pushback) => [:started(:pushback)]
-    :finish(_, job) | :start(job) => [:finished(job)]
+    :finish(_, job) | :start(job) | :stopping(job, _, _) | :resuming(job, _, _, _) => [
+      :finished(job),
+    ]
     else => []
   }
 }
@@ -133,15 +185,23 @@ pub fn Inquiry.after(self, answer: Answer) -> Inquiry {
     (_, :cause(cause)) => next.accept_cause(cause)
     (:waiting(job), :job(awaited)) => next.stage = :finish(awaited, job)
     (:waiting(job), :nothing) => next.stage = :origin(job)
-    // The trail goes on past an unknown cause, but ends at an unknown time or job.
-    (:handover(_, _, _) | :overrun(_, _) | :origin(_), _) => next.accept_cause(none)
+    (:stop(job, start), :job(awaited)) => next.stage = :stopping(job, start, awaited)
+    (:stop(job, start), :nothing) => {
+      next.charge_whole_overrun(job, start, none)
+      next.ask_about_own_overrun(job)
+    }
+    // The trail goes on past an unknown cause or stop, but ends at any other unknown time or job.
+    (:stop(job, start) | :stopping(job, start, _) | :resuming(job, start, _, _), _) =>
+      next.charge_whole_overrun(job, start, none)
+    (:handover(_, _, _) | :overrun(_, _) | :kept_waiting(_, _) | :own_overrun(_) | :origin(_), _) =>
+      next.accept_cause(none)
     else => next.stage = :done
   }
 
   next
 }
 
-fn Inquiry.accept_time(edit self, moment: Int) {
+fn Inquiry.accept_time(edit self, moment: Reading) {
   match @stage {
     :departure => {
       @ledger = Ledger(moment)
@@ -152,8 +212,14 @@ fn Inquiry.accept_time(edit self, moment: Int) {
       if @at_stake() == 0 { @rewind_to_finish(job, waiter) }
     }
     :start(job) => {
-      @stage = :overrun(job, moment + @flight.plan.duration(job))
+      @stage = :overrun(job, moment)
       if @at_stake() == 0 { @rewind_to_start(job) }
+    }
+    :stopping(job, start, awaited) => @stage = :resuming(job, start, awaited, moment)
+    :resuming(job, start, awaited, from) => {
+      @ledger.divide(job, @flight.plan.duration(job), start, Stop { awaited, from, to: moment })
+      @stage = :kept_waiting(job, awaited)
+      if @at_stake() == 0 { @ask_about_own_overrun(job) }
     }
     else => panic("no time was asked for")
   }
@@ -165,9 +231,14 @@ fn Inquiry.accept_cause(edit self, cause: Cause?) {
       @ledger.charge(waiter, :lateness, after: ready, cause: cause)
       @rewind_to_finish(job, waiter)
     }
-    :overrun(job, expected) => {
-      @ledger.charge(job, :overrun, after: expected, cause: cause)
-      @rewind_to_start(job)
+    :overrun(job, start) => @charge_whole_overrun(job, start, cause)
+    :kept_waiting(job, awaited) => {
+      @ledger.explain(job, :stop(awaited), cause)
+      @ask_about_own_overrun(job)
+    }
+    :own_overrun(job) => {
+      @ledger.explain(job, :overrun, cause)
+      @go_on(:waiting(job))
     }
     :origin(job) => {
       @ledger.charge(job, :lateness, after: @ledger.due, cause: cause)
@@ -175,6 +246,16 @@ fn Inquiry.accept_cause(edit self, cause: Cause?) {
     }
     else => panic("no cause was asked for")
   }
+}
+
+fn Inquiry.charge_whole_overrun(edit self, job: Job, start: Reading, cause: Cause?) {
+  @ledger.charge(job, :overrun, after: start + @flight.plan.duration(job), cause: cause)
+  @rewind_to_start(job)
+}
+
+fn Inquiry.ask_about_own_overrun(edit self, job: Job) {
+  @stage = :own_overrun(job)
+  if @at_stake() == 0 { @go_on(:waiting(job)) }
 }
 
 fn Inquiry.rewind_to_finish(edit self, job: Job, waiter: Job) {

@@ -9,6 +9,8 @@ pub type Fault = lateness | overrun | stop(awaited: Job)
 // The minutes `from..to`, in which a job stood waiting partway through.
 pub data Stop { awaited: Job, from: Int, to: Int }
 
+pub fn Stop.minutes(self) -> Int { @to - @from }
+
 // The minutes `from..to`, counted from the scheduled departure, which were lost in one job.
 pub data Loss { job: Job, fault: Fault, from: Int, to: Int, cause: Cause? }
 

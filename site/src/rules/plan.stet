@@ -39,6 +39,15 @@ claim every job in [Job.bags, :boarding] { can_wait_for(:pushback).has(job) }
 claim every job in [Job.loaders, :connecting_luggage] { can_wait_for(:bags).has(job) }
 claim every job in [Job.cleaning, :fueling, :inbound] { can_wait_for(:boarding).has(job) }
 
+// What a job can stop partway to wait for.
+pub fn can_stop_for(job: Job) -> List<Job> {
+  match job {
+    :boarding => [:cleaning, :fueling, :catering, :inspection, :crew]
+    :bags => [:loaders, :connecting_luggage]
+    else => []
+  }
+}
+
 pub table Plan | title: Str {
   short_haul   | "Short haul"
   long_haul    | "Long haul"

@@ -6,7 +6,16 @@ import ./plan { Job }
 
 // A question names a fact about the turnaround, and not a place in the form. So its answer still
 // applies when a different branch leads to the same job.
-pub type Question = started(Job) | finished(Job) | waited_for(Job) | why_late(Job) | why_slow(Job)
+pub type Question =
+  | started(Job)
+  | finished(Job)
+  | waited_for(Job)
+  | why_late(Job)
+  | why_slow(Job)
+  | stopped_for(Job)
+  | stopped(Job)
+  | resumed(Job)
+  | why_kept_waiting(job: Job, awaited: Job)
 
 // An early time is one that was said to come before the scheduled departure, as on the night
 // before.
@@ -50,15 +59,20 @@ pub fn Answers.without(take self, question: Question) -> Answers {
   self
 }
 
-pub fn Question.asks_for_time(self) -> Bool { self is :started(_) | :finished(_) }
+pub fn Question.asks_for_time(self) -> Bool {
+  self is :started(_) | :finished(_) | :stopped(_) | :resumed(_)
+}
 
 // The answers to pick from, of which a question about a time has none.
 pub fn Question.choices(self) -> List<Answer> {
   match self {
-    :started(_) | :finished(_) => []
+    :started(_) | :finished(_) | :stopped(_) | :resumed(_) => []
     :waited_for(job) => plan.can_wait_for(job).map(it => Answer.job(it)) + [:nothing, :unknown]
     :why_late(job) => causes.of_lateness(job).map(it => Answer.cause(it)) + [:unknown]
     :why_slow(job) => causes.of_overrun(job).map(it => Answer.cause(it)) + [:unknown]
+    :stopped_for(job) => plan.can_stop_for(job).map(it => Answer.job(it)) + [:nothing, :unknown]
+    :why_kept_waiting(_, awaited) =>
+      causes.of_wait(awaited).map(it => Answer.cause(it)) + [:unknown]
   }
 }
 
@@ -67,10 +81,12 @@ pub fn Question.allows(self, answer: Answer) -> Bool {
   match (self, answer) {
     (_, :unknown) => self != :started(:pushback)
     (_, :time(_) | :early_time(_)) => @asks_for_time()
-    (:waited_for(_), :nothing) => true
+    (:waited_for(_) | :stopped_for(_), :nothing) => true
     (:waited_for(job), :job(awaited)) => plan.can_wait_for(job).has(awaited)
     (:why_late(job), :cause(cause)) => causes.of_lateness(job).has(cause)
     (:why_slow(job), :cause(cause)) => causes.of_overrun(job).has(cause)
+    (:stopped_for(job), :job(awaited)) => plan.can_stop_for(job).has(awaited)
+    (:why_kept_waiting(_, awaited), :cause(cause)) => causes.of_wait(awaited).has(cause)
     else => false
   }
 }

@@ -100,16 +100,18 @@ spec fn reported(event: Question, report: Inquiry, answers: Answers) -> Int? {
 spec fn is_in_step(inquiry: Inquiry, answers: Answers) -> Bool {
   passed_to(:pushback, inquiry) == inquiry.ledger.delay and match inquiry.stage {
     :departure | :done => true
-    :waiting(job) => is_at_start(job, inquiry)
+    :waiting(job) | :kept_waiting(job, _) | :own_overrun(job) => is_at_start(job, inquiry)
     :origin(job) => is_at_start(job, inquiry)
     :finish(job, waiter) => is_between(job, waiter, inquiry)
     :handover(job, waiter, ready) => is_between(job, waiter, inquiry)
       and reported(:finished(job), inquiry, answers) is some(end)
       and ready == end + inquiry.flight.plan.lead(job, waiter)
     :start(job) => is_at_finish(job, inquiry)
-    :overrun(job, expected) => is_at_finish(job, inquiry)
-      and reported(:started(job), inquiry, answers) is some(start)
-      and expected == start + inquiry.flight.plan.duration(job)
+    :overrun(job, start)
+      | :stop(job, start)
+      | :stopping(job, start, _)
+      | :resuming(job, start, _, _) =>
+        is_at_finish(job, inquiry) and reported(:started(job), inquiry, answers) == start
   }
 }
 

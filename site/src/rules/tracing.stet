@@ -27,7 +27,11 @@ spec fn has_to_ask(inquiry: Inquiry, answers: Answers) -> Bool {
 
 // Stops at a question even if it has been answered, so that it can be asked again.
 pub fn replay_until(flight: Flight, take answers: Answers, question: Question) -> Inquiry {
-  replay(flight, answers.without(question))
+  :stopped_for(job) = question else return replay(flight, answers.without(question))
+
+  // The form doesn't ask this of its own accord, so go to the question that it comes ahead of.
+  report = replay(flight, answers.without(question).without(:why_slow(job)))
+  if report.stop_question() == question { report.asking_about_stop() } else { report }
 }
 
 pub fn follow(inquiry: Inquiry, answers: Answers) -> Inquiry {
@@ -42,7 +46,16 @@ pub fn follow(inquiry: Inquiry, answers: Answers) -> Inquiry {
   decreases remaining(inquiry.stage)
 
   answer = usable_answer(inquiry, answers) else return inquiry
-  follow(inquiry.after(answer), answers)
+  follow(advance(inquiry, answer, answers), answers)
+}
+
+// Goes on by one question, which is about a stop only if the form has been told of one.
+pub fn advance(inquiry: Inquiry, answer: Answer, answers: Answers) -> Inquiry {
+  require inquiry.objection(answer) is none
+
+  next = inquiry.after(answer)
+  is_told = next.stop_question() is some(question) and answers.get(question) is not none
+  if is_told { next.asking_about_stop() } else { next }
 }
 
 pub fn usable_answer(inquiry: Inquiry, answers: Answers) -> Answer? {

@@ -1,5 +1,5 @@
 import ./clock
-import ./examples { at, changed, lisbon, long_chain }
+import ./examples { at, changed, lisbon, long_chain, noon, stopped_loading }
 import ./plan { Job }
 
 fn after_changing(changes: [(Question, Answer)]) -> Inquiry {
@@ -109,6 +109,22 @@ test "a job further along the chain can't start before the aircraft is there" {
   inquiry = replay_until(lisbon, answers, :finished(:inbound))
   expect inquiry.objection(at("23:25")) == :later_than(:started(:boarding), clock.at("23:24"))
   expect inquiry.objection(at("23:24")) is none
+}
+
+test "a stop's questions come between a job's start and its overrun, and each can be reopened" {
+  asked = examples.stopped_loading_steps.map(step => step.0)
+  expect replay(noon, stopped_loading).steps.map(step => step.question) == asked
+  for question in asked {
+    expect replay_until(noon, stopped_loading, question).question() == question
+  }
+}
+
+test "a stop that isn't fully known leaves the overrun unexplained, and the trail goes on" {
+  gap: Question = each(Question.stopped_for(:bags), :stopped(:bags), :resumed(:bags))
+  inquiry =
+    replay(noon, changed(stopped_loading, [(:started(:bags), at("11:45")), (gap, :unknown)]))
+  expect (inquiry.steps.last()?.question, inquiry.stage) == (some(gap), :waiting(:bags))
+  expect (inquiry.ledger.unexplained_in(:bags, :overrun), inquiry.ledger.untraced) == (20, 10)
 }
 
 expect Inquiry(lisbon).objection(at("23:45")) == :not_late

@@ -40,11 +40,15 @@ pub spec fn is_in_order(inquiry: Inquiry, answers: Answers) -> Bool {
 
 spec fn rank(question: Question) -> Int {
   match question {
-    :finished(job) => 5 * Int(job)
-    :started(job) => 5 * Int(job) + 1
-    :why_slow(job) => 5 * Int(job) + 2
-    :waited_for(job) => 5 * Int(job) + 3
-    :why_late(job) => 5 * Int(job) + 4
+    :finished(job) => 9 * Int(job)
+    :started(job) => 9 * Int(job) + 1
+    :stopped_for(job) => 9 * Int(job) + 2
+    :stopped(job) => 9 * Int(job) + 3
+    :resumed(job) => 9 * Int(job) + 4
+    :why_kept_waiting(job, _) => 9 * Int(job) + 5
+    :why_slow(job) => 9 * Int(job) + 6
+    :waited_for(job) => 9 * Int(job) + 7
+    :why_late(job) => 9 * Int(job) + 8
   }
 }
 
@@ -56,7 +60,11 @@ spec fn is_behind(question: Question, stage: Stage) -> Bool {
     :handover(job, waiter, _) =>
       rank(question) < rank(:why_late(waiter)) or question == :finished(job)
     :start(job) => rank(question) < rank(:started(job))
-    :overrun(job, _) => rank(question) < rank(:why_slow(job))
+    :overrun(job, _) | :stop(job, _) => rank(question) < rank(:stopped_for(job))
+    :stopping(job, _, _) => rank(question) < rank(:stopped(job))
+    :resuming(job, _, _, _) => rank(question) < rank(:resumed(job))
+    :kept_waiting(job, awaited) => rank(question) < rank(:why_kept_waiting(job, awaited))
+    :own_overrun(job) => rank(question) < rank(:why_slow(job))
     :waiting(job) => rank(question) < rank(:waited_for(job))
     :origin(job) => rank(question) < rank(:why_late(job))
     :done => true
@@ -69,6 +77,8 @@ spec fn has_reached(named: Job, by: Question, stage: Stage) -> Bool {
     :finish(job, waiter) | :handover(job, waiter, _) =>
       Int(named) <= Int(waiter) or (named == job and by == :waited_for(waiter))
     :start(job) | :overrun(job, _) | :waiting(job) | :origin(job) => Int(named) <= Int(job)
+    :stop(job, _) | :stopping(job, _, _) | :resuming(job, _, _, _) => Int(named) <= Int(job)
+    :kept_waiting(job, _) | :own_overrun(job) => Int(named) <= Int(job)
     :departure | :done => true
   }
 }

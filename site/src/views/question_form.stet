@@ -59,7 +59,7 @@ pub view QuestionForm(
           on.typing={@shows_problem = false}
         >
           if @answer is some(answer) and inquiry.flight.moment_of(answer) is some(moment) {
-            {prompts.comparison(inquiry.flight, question, moment)}
+            {prompts.comparison(inquiry, question, moment)}
           }
         </TimeField>
         if on_another_day(@answer, inquiry) is some(other)

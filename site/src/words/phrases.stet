@@ -25,5 +25,9 @@ pub fn topic(question: Question) -> Text {
     :why_late(:loaders) => "why the loaders were late"
     :why_late(job) => "why {job.noun} was late"
     :why_slow(job) => "why {job.noun} overran"
+    :stopped_for(job) => "what {job.noun} stopped for"
+    :stopped(job) => "{job.noun} stopped"
+    :resumed(job) => "{job.noun} could go on"
+    :why_kept_waiting(job, _) => "why {job.noun} was kept waiting"
   }
 }

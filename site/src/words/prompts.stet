@@ -1,4 +1,5 @@
 // The wording of each question and its answers.
+import ../rules/chain
 import ../rules/clock
 import ../rules/flight { Flight }
 import ../rules/inquiry { Inquiry, Objection }
@@ -17,7 +18,11 @@ pub fn heading(inquiry: Inquiry) -> Text {
     :finish(job, _) => "When did {job.noun} finish?"
     :handover(_, waiter, _) => "Why didn't {waiter.noun} start sooner?"
     :start(job) => "When did {job.noun} start?"
-    :overrun(job, _) => "Why did {job.noun} take so long?"
+    :overrun(job, _) | :own_overrun(job) => "Why did {job.noun} take so long?"
+    :stop(job, _) => "What did {job.noun} stop for?"
+    :stopping(job, _, _) => "When did {job.noun} stop?"
+    :resuming(job, _, _, _) => "When could {job.noun} go on?"
+    :kept_waiting(job, _) => "Why was {job.noun} kept waiting?"
     :origin(job) if job.is_arrival => "Why did {job.noun} arrive late?"
     :origin(job) => "Why did {job.noun} start late?"
     :done => "Statement of delay"
@@ -37,7 +42,12 @@ pub fn background(inquiry: Inquiry) -> Text {
     :finish(job, waiter) => deadline(inquiry, job, waiter)
     :handover(job, waiter, ready) => handover(inquiry, job, waiter, ready)
     :start(job) => "The plan gives it {minutes(flight.plan.duration(job))}, from {flight.clock_at(flight.plan.start(job))}."
-    :overrun(job, _) => overrun(inquiry, job)
+    :overrun(job, _) | :own_overrun(job) => overrun(inquiry, job)
+    :stop(job, _) => "{run(inquiry, job)} If it stopped more than once, give the longest stop."
+    :stopping(job, _, _) => run(inquiry, job)
+    :resuming(job, _, _, _) =>
+      "{fact(inquiry, :stopped(job))}, and finished at {time_of(inquiry, :finished(job))}."
+    :kept_waiting(job, _) => wait(inquiry, job)
     :origin(job) if job.is_arrival =>
       "{fact(inquiry, :finished(job))}, and had to be there by {due}."
     :origin(job) => late_start(inquiry, job)
@@ -75,20 +85,46 @@ fn handover(inquiry: Inquiry, job: Job, waiter: Job, ready: Int) -> Text {
   "{fact(inquiry, :finished(job))}, {effect}. It started at {actual}."
 }
 
+fn run(inquiry: Inquiry, job: Job) -> Text {
+  "It ran from {time_of(inquiry, :started(job))} to {time_of(inquiry, :finished(job))}."
+}
+
+fn wait(inquiry: Inquiry, job: Job) -> Text {
+  stop = chain.stop_of(inquiry, job) else panic("earlier steps should have asked about the stop")
+  period = "from {time_of_day(stop.from, inquiry.flight)} to {time_of_day(stop.to, inquiry.flight)}"
+  caveat = if inquiry.at_stake() < stop.minutes() {
+    " Not all of the stop held up the flight."
+  } else {
+    ""
+  }
+
+  "It stopped for {stop.awaited.noun} {period}.{caveat}"
+}
+
 fn overrun(inquiry: Inquiry, job: Job) -> Text {
-  took = known(inquiry, :finished(job)) - known(inquiry, :started(job))
+  ran = known(inquiry, :finished(job)) - known(inquiry, :started(job))
+  (verb, worked) = if chain.stop_of(inquiry, job) is some(stop) {
+    ("worked for", ran - stop.minutes())
+  } else {
+    ("took", ran)
+  }
+
   allowed = inquiry.flight.plan.duration(job)
-  caveat = if inquiry.at_stake() < took - allowed {
+  caveat = if inquiry.at_stake() < worked - allowed {
     " Not all of the extra time held up the flight."
   } else {
     ""
   }
 
-  "It took {minutes(took)}, and the plan allows {allowed}.{caveat}"
+  "It {verb} {minutes(worked)}, and the plan allows {allowed}.{caveat}"
 }
 
 fn fact(inquiry: Inquiry, question: Question) -> Text {
-  "{capitalized(topic(question))} at {time_of_day(known(inquiry, question), inquiry.flight)}"
+  "{capitalized(topic(question))} at {time_of(inquiry, question)}"
+}
+
+fn time_of(inquiry: Inquiry, question: Question) -> Text {
+  time_of_day(known(inquiry, question), inquiry.flight)
 }
 
 fn known(inquiry: Inquiry, question: Question) -> Int {
@@ -100,6 +136,7 @@ pub fn answer_text(question: Question, answer: Answer) -> Text {
     :time(time) | :early_time(time) => clock.show(time)
     :job(job) => job.title
     :nothing if question == :waited_for(:pushback) => "Everything was ready in time"
+    :nothing if question is :stopped_for(_) => "It didn't stop"
     :nothing => "None of these"
     :cause(cause) => cause.title
     :unknown => "Not known"
@@ -110,6 +147,7 @@ pub fn objection_text(objection: Objection) -> Text {
   match objection {
     :not_allowed => "Choose one of the answers."
     :not_late => "That isn't after the scheduled time, so there's no delay to explain. This form takes delays of under 20 hours."
+    :earlier_than(question, time) => "That can't be before {topic(question)}, at {clock.show(time)}. Correct this time, or go back and change that one."
     :later_than(question, time) => "That can't be after {topic(question)}, at {clock.show(time)}. Correct this time, or go back and change that one."
   }
 }
@@ -120,11 +158,15 @@ pub fn outgrown_cause(given_for: Int?) -> Text {
   "You gave this cause for {minutes(count)}."
 }
 
-// Compares a time with the plan while it's being typed.
-pub fn comparison(flight: Flight, question: Question, moment: Int) -> Text {
+// Compares a time with the plan while it's being typed. The plan has no stops, so each of their
+// times is compared with the one before it.
+pub fn comparison(inquiry: Inquiry, question: Question, moment: Int) -> Text {
+  flight = inquiry.flight
   planned = match question {
     :started(job) => flight.plan.start(job)
     :finished(job) => flight.plan.finish(job)
+    :stopped(job) => return comparison_with(:started(job), inquiry, moment)
+    :resumed(job) => return comparison_with(:stopped(job), inquiry, moment)
     else => panic("no time was asked for")
   }
 
@@ -136,6 +178,17 @@ pub fn comparison(flight: Flight, question: Question, moment: Int) -> Text {
   }
 
   "{clock.show_with_day(moment, flight.scheduled)} is {verdict}."
+}
+
+fn comparison_with(event: Question, inquiry: Inquiry, moment: Int) -> Text {
+  since = moment - known(inquiry, event)
+  verdict = if since == 0 {
+    "just when"
+  } else {
+    "{minutes(since.abs())} {if since > 0 { "after" } else { "before" }}"
+  }
+
+  "{clock.show_with_day(moment, inquiry.flight.scheduled)} is {verdict} {topic(event)}."
 }
 
 // Offers to read a typed time as being on another day.
