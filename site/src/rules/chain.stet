@@ -5,7 +5,14 @@ import ./plan { Job }
 
 // Times are in minutes from the scheduled departure. An arrival has no start, and the pushback has
 // no finish.
-pub data Link { key job: Job, start: Int?, finish: Int?, held_up_by: Job?, losses: List<Loss> }
+pub data Link {
+  key job: Job,
+  start: Int?,
+  finish: Int?,
+  stop: Stop?,
+  held_up_by: Job?,
+  losses: List<Loss>,
+}
 
 // In the order that things happened, which ends with the pushback.
 pub fn links(inquiry: Inquiry) -> List<Link> {
@@ -17,6 +24,7 @@ pub fn links(inquiry: Inquiry) -> List<Link> {
       job,
       start: inquiry.moment_of(:started(job)),
       finish: inquiry.moment_of(:finished(job)),
+      stop: stop_of(inquiry, job),
       held_up_by: if inherited > 0 { next } else { none },
       losses: inquiry.ledger.losses.filter(loss => loss.job == job).reversed(),
     })

@@ -1,5 +1,6 @@
 import ../rules/clock
 import ../rules/flight { Flight }
+import ../rules/ledger { Stop }
 import ../rules/questions { Question }
 
 pub fn minutes(count: Int) -> Text {
@@ -8,6 +9,11 @@ pub fn minutes(count: Int) -> Text {
 
 pub fn time_of_day(moment: Int, flight: Flight) -> Text {
   clock.show_in_sentence(moment, flight.scheduled)
+}
+
+pub fn stopped_for(stop: Stop, flight: Flight) -> Text {
+  (from, to) = (time_of_day(stop.from, flight), time_of_day(stop.to, flight))
+  "stopped for {stop.awaited.noun} from {from} to {to}"
 }
 
 pub fn capitalized(text: Str) -> Text { text[..1].upper_ascii() + text[1..] }

@@ -5,7 +5,7 @@ import ../rules/flight { Flight }
 import ../rules/inquiry { Inquiry, Objection }
 import ../rules/plan { Job }
 import ../rules/questions { Answer, Question }
-import ./phrases { capitalized, minutes, time_of_day, topic }
+import ./phrases { capitalized, minutes, stopped_for, time_of_day, topic }
 
 pub const time_format = "Enter a 24-hour time, such as 0935 or 21:05."
 
@@ -91,14 +91,13 @@ fn run(inquiry: Inquiry, job: Job) -> Text {
 
 fn wait(inquiry: Inquiry, job: Job) -> Text {
   stop = chain.stop_of(inquiry, job) else panic("earlier steps should have asked about the stop")
-  period = "from {time_of_day(stop.from, inquiry.flight)} to {time_of_day(stop.to, inquiry.flight)}"
   caveat = if inquiry.at_stake() < stop.minutes() {
     " Not all of the stop held up the flight."
   } else {
     ""
   }
 
-  "It stopped for {stop.awaited.noun} {period}.{caveat}"
+  "It {stopped_for(stop, inquiry.flight)}.{caveat}"
 }
 
 fn overrun(inquiry: Inquiry, job: Job) -> Text {

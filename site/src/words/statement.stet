@@ -1,13 +1,13 @@
 // The statement on the last page. It's written from the inquiry and not from the saved answers, so
 // it can't mention an abandoned branch.
 import ../rules/chain { Link }
-import ../rules/charges { Charge }
+import ../rules/charges
 import ../rules/clock
 import ../rules/flight { Flight }
 import ../rules/inquiry { Inquiry }
 import ../rules/ledger { Fault }
 import ../rules/plan { Job }
-import ./phrases { capitalized, minutes, time_of_day, topic, uncapitalized }
+import ./phrases { capitalized, minutes, stopped_for, time_of_day, topic, uncapitalized }
 
 // As plain text, with a blank line between paragraphs.
 pub fn write(inquiry: Inquiry, remarks: Str) -> Text {
@@ -43,18 +43,36 @@ fn describe(link: Link, inquiry: Inquiry) -> Text? {
   wait = if link.held_up_by is some(job) { "waited for {job.noun} and " } else { "" }
   is_missed = link.job == :connecting_luggage and chain.luggage_missed_loading(inquiry)
   missed = if is_missed { " It came too late to be loaded." } else { "" }
-  costs = charges.of(link.losses).map(describe_charge).join("")
+  costs =
+    describe_fault(link, :lateness) + describe_stop(link, inquiry) + describe_fault(link, :overrun)
   "{capitalized(link.job.noun)} {wait}{timing}.{missed}{costs}"
 }
 
-fn describe_charge(charge: Charge) -> Text {
+fn describe_fault(link: Link, fault: Fault) -> Text {
+  cost = cost_of(link, fault) else return ""
+  " {fault_of(link.job, fault)} {cost}."
+}
+
+fn describe_stop(link: Link, inquiry: Inquiry) -> Text {
+  answer = inquiry.answer_to(:stopped_for(link.job))
+  if answer == :unknown { return " It stopped to wait, but for what is not known." }
+  some(:job(awaited)) = answer else return ""
+  stop = link.stop else return " It stopped for {awaited.noun}, at times not known."
+
+  effect = if cost_of(link, :stop(awaited)) is some(cost) { ", which {cost}" } else { "" }
+  " It {stopped_for(stop, inquiry.flight)}{effect}."
+}
+
+// Gives none if the job lost no minutes in that way.
+fn cost_of(link: Link, fault: Fault) -> Text? {
+  charge = try charges.of(link.losses).first_where(it => it.fault == fault)
   reason = if charge.cause is some(cause) {
     "{uncapitalized(cause.title)} ({cause.code})"
   } else {
     "cause not known"
   }
 
-  " {fault_of(charge.job, charge.fault)} cost {minutes(charge.minutes)}: {reason}."
+  "cost {minutes(charge.minutes)}: {reason}"
 }
 
 pub fn fault_of(job: Job, fault: Fault) -> Text {

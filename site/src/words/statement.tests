@@ -1,5 +1,5 @@
 import ../rules/clock { ClockTime }
-import ../rules/examples { Walk, at, changed, lisbon, long_chain }
+import ../rules/examples { Walk, at, changed, lisbon, long_chain, noon, stopped_loading }
 import ../rules/questions { Answer, Question }
 import ../rules/tracing
 
@@ -128,4 +128,45 @@ test "luggage is charged until loading starts, and is too late just if it comes 
   expect write(report, "").lines()[2]
     == "1. The connecting luggage arrived at {flight.clock_at(arrival)}.{missed} Late arrival cost 20 minutes: baggage sorter jammed (R6)."
   expect write(report, "").lines()[3..].all(line => not line.contains("too late"))
+}
+
+fn with_a_stop(changes: [(Question, Answer)]) -> Text {
+  write(tracing.replay(noon, changed(stopped_loading, changes)), "")
+}
+
+test "a stop comes before the overrun, and its minutes aren't the job's" {
+  expect with_a_stop([]).lines()[2..] == [
+    "1. Bag loading ran from 11:30 to 12:25. It stopped for the connecting luggage from 11:50 to 12:20, which cost 25 minutes: connecting flight was late (I4). Overrun cost 5 minutes: too few loaders (R2).",
+    "2. Pushback waited for bag loading and began at 12:30.",
+    "",
+    "Bag loading finished last, but accounts for only 5 of the 30 minutes. Assigned: 30 minutes. Unexplained: 0 minutes.",
+  ]
+}
+
+test "a stop that cost nothing is still told" {
+  expect with_a_stop([(:resumed(:bags), at("11:54"))]).lines()[2]
+    == "1. Bag loading ran from 11:30 to 12:25. It stopped for the connecting luggage from 11:50 to 11:54. Overrun cost 30 minutes: too few loaders (R2)."
+}
+
+test "a stop is told between the late start and the overrun, even if it came after both" {
+  text = with_a_stop([
+    (:started(:bags), at("11:40")),
+    (:stopped(:bags), at("12:10")),
+    (:resumed(:bags), at("12:25")),
+    (:waited_for(:bags), :nothing),
+    (:why_late(:bags), :cause(:belt_loader)),
+  ])
+  expect text.lines()[2]
+    == "1. Bag loading ran from 11:40 to 12:25. Late start cost 5 minutes: belt loader broke down (R3). It stopped for the connecting luggage from 12:10 to 12:25, which cost 15 minutes: connecting flight was late (I4). Overrun cost 10 minutes: too few loaders (R2)."
+}
+
+test "a job isn't cleared by a stop that isn't fully known" {
+  (gap, sentence) = each(
+    (Question.stopped_for(:bags), "It stopped to wait, but for what is not known."),
+    (Question.stopped(:bags), "It stopped for the connecting luggage, at times not known."),
+    (Question.resumed(:bags), "It stopped for the connecting luggage, at times not known."),
+  )
+  text = with_a_stop([(gap, :unknown)])
+  expect text.lines()[2].ends_with("12:25. {sentence} Overrun cost 30 minutes: cause not known.")
+  expect text.lines().last() == "Assigned: 0 minutes. Unexplained: 30 minutes."
 }
