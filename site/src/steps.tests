@@ -41,6 +41,7 @@ pub fn open_answered(flight: Flight, answers: [(Question, Answer)]) -> BrowserTa
   id = desk.add_flight(flight)
   var report = Inquiry(flight)
   for (question, given) in answers {
+    if report.stop_question() == question { report = report.asking_about_stop() }
     desk.record(id, question, given, report.at_stake())
     report = report.after(given)
   }
@@ -51,11 +52,13 @@ pub fn open_answered(flight: Flight, answers: [(Question, Answer)]) -> BrowserTa
   tab
 }
 
-// Answers one question for each item, which is a time to type or a choice to pick.
+pub const stop = "It stopped to wait for something"
+
+// Takes one step for each item, which is a time to type, a choice to pick or the button for a stop.
 pub fn answer(tab: BrowserTab, replies: [Str]) {
   for reply in replies {
     if reply[0].is_digit() { tab.type("Time, 24-hour", reply) } else { tab.click(reply) }
-    tab.click("Continue")
+    if reply != stop { tab.click("Continue") }
   }
 }
 

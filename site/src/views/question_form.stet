@@ -77,6 +77,11 @@ pub view QuestionForm(
           "It was still waiting for another job"
         </button>
       }
+      if offered_stop(question, inquiry) is some(stop) {
+        <button type="button" class="link" on.click={on.revisit(stop)}>
+          "It stopped to wait for something"
+        </button>
+      }
       if @shows_problem and @problem is some(problem) {
         <p class="problem" role="alert">{problem}</p>
       }
@@ -85,14 +90,25 @@ pub view QuestionForm(
         if question.asks_for_time() and question.allows(:unknown) {
           <button type="button" on.click={on.answer(:unknown)}>"Time not known"</button>
         }
-        if inquiry.steps.last() is some(previous) {
-          <button type="button" class="ghost end" on.click={on.revisit(previous.question)}>
-            "Back"
-          </button>
+        if question_before(question, inquiry, answers) is some(previous) {
+          <button type="button" class="ghost end" on.click={on.revisit(previous)}>"Back"</button>
         }
       </div>
     </div>
   </form>
+}
+
+// A job has one stop at most.
+fn offered_stop(question: Question, inquiry: Inquiry) -> Question? {
+  :why_slow(job) = question else return none
+  stop = Question.stopped_for(job)
+  if inquiry.answer_to(stop) == :nothing { stop } else { inquiry.stop_question() }
+}
+
+// Until a stop has an answer, Back returns to the question whose button led to it.
+fn question_before(question: Question, inquiry: Inquiry, answers: Answers) -> Question? {
+  if question is :stopped_for(job) and answers.get(question) is none { return :why_slow(job) }
+  inquiry.steps.last()?.question
 }
 
 // The other way to read a time, if its day is in doubt and the form would accept that.

@@ -16,7 +16,7 @@ import ./ramp_log { RampLog }
 import ./timeline { Timeline }
 
 pub view Report(flight: Flight) {
-  // An earlier question that's open in place of the next one.
+  // An earlier question, or one about a new stop, that's open in place of the next one.
   var revisited: Question? = none
 
   live answers = desk.draft_for(flight).answers
@@ -30,7 +30,7 @@ pub view Report(flight: Flight) {
   // Confirming an answer moves on by one step. A new one skips to the first question that's open.
   fn accept(question: Question, answer: Answer) {
     before = copy @report
-    next = @on_screen.after(answer).question()
+    next = tracing.advance(@on_screen, answer, @answers).question()
 
     // An answer is saved even if it's the same, since a cause may be for other minutes by now.
     desk.record(flight, question, answer, @on_screen.at_stake())
@@ -55,7 +55,7 @@ pub view Report(flight: Flight) {
   <MinuteBar ledger={@report.ledger}/>
   <div class="report">
     <div class="main-column">
-      if @on_screen.stage != @report.stage {
+      if @on_screen.steps.size < @report.steps.size {
         <p class="detour">
           "You're back at an earlier question. "
           <button class="link" on.click={@revisited = none}>"Leave it as it was"</button>
