@@ -224,3 +224,63 @@ test "a stop's answers are listed, and Continue and Back walk through them" {
     expect text_of(tab, "[aria-current=step] .muted") == topic
   }
 }
+
+test "a stop is checked against a changed start, and set aside while there's no overrun" {
+  tab = at_noon(waited_for_luggage)
+  first = statement(tab)
+  change(tab, "Bag loading started", ["1155"])
+  expect asked(tab) == "When did bag loading stop?" and tab.value("Time, 24-hour") == "11:50"
+  expect text_of(tab, ".problem").starts_with("That can't be before bag loading started, at 11:55.")
+
+  change(tab, "Bag loading started", ["1205"])
+  expect asked(tab) == "What was bag loading waiting for?"
+  expect text_of(tab, ".answers b") == "12:30 | Bag loading | 12:25 | 12:05"
+
+  change(tab, "Bag loading started", ["1130"])
+  expect statement(tab) == first
+}
+
+test "a stop's times belong to the job, and its cause and remarks to what it waited for" {
+  tab = at_noon(waited_for_luggage)
+  tab.type("Remarks (optional)", "Bags from Oslo")
+  first = statement(tab)
+  expect first.ends_with("Remarks: Bags from Oslo")
+
+  change(tab, "What bag loading stopped for", ["Loaders"])
+  expect asked(tab) == "Why was bag loading kept waiting?" and tab.count(css("input:checked")) == 0
+  expect background(tab).starts_with("It stopped for the loaders from 11:50 to 12:20.")
+  expect background(tab).ends_with("This accounts for 25 minutes.")
+
+  change(tab, "What bag loading stopped for", ["It didn't stop"])
+  expect asked(tab) == "Why did bag loading take so long?" and tab.count(css("input:checked")) == 1
+  expect background(tab).starts_with("It took 55 minutes")
+  expect background(tab)
+    .ends_with("This accounts for 30 minutes. You gave this cause for 5 minutes.")
+  tab.click("Continue")
+  expect text_of(tab, ".statement p:nth-child(3)")
+    == "1. Bag loading ran from 11:30 to 12:25. Overrun cost 30 minutes: too few loaders (R2)."
+  expect statement(tab).ends_with("Unexplained: 0 minutes.")
+
+  if each(false, true) {
+    change(tab, "What bag loading stopped for", ["Connecting luggage"])
+  } else {
+    change(tab, "Why bag loading overran", [stop, "Connecting luggage"])
+  }
+
+  expect statement(tab) == first
+  tab.reload()
+  expect statement(tab) == first
+
+  change(tab, "Bag loading could go on", ["1223"])
+  expect asked(tab) == "Why was bag loading kept waiting?"
+  expect background(tab)
+    .ends_with("This accounts for 28 minutes. You gave this cause for 25 minutes.")
+}
+
+test "the notice on remarks names a thing once, though it was awaited twice" {
+  tab = at_noon(["1230", "Bag loading", "1225", "1145", stop, "Loaders", "1155", "1215"])
+  answer(tab, ["Not known", "Loaders", "1145", "Not known"])
+  tab.type("Remarks (optional)", "Nobody came")
+  change(tab, "What finished last", ["Everything was ready in time", "Not known"])
+  expect text_of(tab, ".set-aside p").ends_with("includes bag loading or the loaders.")
+}

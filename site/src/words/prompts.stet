@@ -216,8 +216,8 @@ pub fn change_notice(before: Inquiry, after: Inquiry, changed: Question) -> Text
   if sentences.is_empty() { none } else { sentences.join(" ") }
 }
 
-// Says why the remarks are set aside.
+// Says why the remarks are set aside. A job that was awaited at a start and a stop is named once.
 pub fn remarks_notice(missing: [Job]) -> Text {
-  jobs = missing.map(job => job.noun).join(" or ")
+  jobs = Set.of(missing).map(job => job.noun).join(" or ")
   "These remarks are left out of the statement, because the report no longer includes {jobs}."
 }
