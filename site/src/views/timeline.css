@@ -17,6 +17,22 @@
 .planned.moment { min-width: 0.4rem; translate: -50%; rotate: 45deg }
 .actual.moment { z-index: 1; min-width: 3px; background: var(--foreground); scale: 1 1.3 }
 
+/* A stop's sides reach up through the job's row, and lie outside the break so that a short one shows. */
+.stop {
+  z-index: 1;
+  top: -1.95rem;
+  bottom: 0.8rem;
+  box-sizing: content-box;
+  min-width: 2px;
+  margin-left: -1px;
+  border: solid var(--foreground);
+  border-width: 0 1px 1px;
+  pointer-events: none;
+}
+
+.stop ~ .loss { top: calc(0.8rem - 1px) }
+.lane .awaited { font-size: 0.78rem; line-height: 1.15 }
+
 .loss { display: flex; flex-wrap: wrap; justify-content: center; overflow: hidden; color: var(--night); font-size: 0.78rem; font-weight: 700; line-height: 1.3rem }
 
 /* This makes a number that doesn't fit wrap out of sight, since half of one would be misread. */
@@ -33,4 +49,5 @@
   .ticks { margin-left: 0 }
   .lane { grid-template-columns: 1fr }
   .lane p { display: block; padding-top: 0.4rem }
+  .lane .awaited { order: 1; padding-block: 0 0.5rem }
 }

@@ -32,21 +32,48 @@ pub view Timeline(report: Inquiry) {
 view Lane(link: Link, flight: Flight, scale: Axis) {
   <div class="lane lane-{link.job.name}">
     <p><b>"{link.job.title} "</b><small>{real_times(link, flight)}</small></p>
-    <div class="track">
-      for tick in scale.ticks(flight) {
-        <i class="gridline" style.left="{scale.position(tick)}%"></i>
-      }
+    <Track
+      losses={link.losses.filter(loss => loss.fault is not :stop(_))}
+      flight={flight}
+      scale={scale}
+    >
       <Period
         class="planned"
         from={flight.plan.start(link.job)}
         to={flight.plan.finish(link.job)}
         scale={scale}
       />
-      if (link.start else link.finish) is some(from) {
+      if (link.start, link.stop, link.finish) is (some(start), some(stop), some(end)) {
+        <Period class="actual" from={start} to={stop.from} scale={scale}/>
+        <Period class="actual" from={stop.to} to={end} scale={scale}/>
+      } else if (link.start else link.finish) is some(from) {
         <Period class="actual" from={from} to={link.finish else from} scale={scale}/>
       }
-      for loss in link.losses key loss.from { <LostMinutes loss={loss} scale={scale}/> }
-    </div>
+    </Track>
+    // A stop's minutes get a row of their own, so that they don't fill in the break in the job.
+    if link.stop is some(stop) {
+      <p class="awaited">
+        "Stopped for {stop.awaited.noun} "
+        <small>"{flight.clock_at(stop.from)}–{flight.clock_at(stop.to)}"</small>
+      </p>
+      <Track
+        losses={link.losses.filter(loss => loss.fault is :stop(_))}
+        flight={flight}
+        scale={scale}
+      >
+        <Period class="stop" from={stop.from} to={stop.to} scale={scale}/>
+      </Track>
+    }
+  </div>
+}
+
+view Track(losses: [Loss], flight: Flight, scale: Axis, children: view()) {
+  <div class="track">
+    for tick in scale.ticks(flight) {
+      <i class="gridline" style.left="{scale.position(tick)}%"></i>
+    }
+    children()
+    for loss in losses key loss.from { <LostMinutes loss={loss} scale={scale}/> }
   </div>
 }
 
