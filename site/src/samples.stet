@@ -5,7 +5,7 @@ import ./rules/flight { Flight }
 // A line of the log is a time and what was noted then.
 pub data Sample { flight: Flight, rumor: Text, log: List<(Text, Text)> }
 
-pub const all: List<Sample> = [lisbon, montreal, oslo, naples]
+pub const all: List<Sample> = [lisbon, montreal, oslo, naples, dublin]
 
 pub fn find(id: Int) -> Sample? { all.first_where(sample => sample.flight.id == id) }
 
@@ -89,5 +89,26 @@ const naples = Sample {
     ("07:24", "Boarding done."),
     ("07:37", "Bag loading done."),
     ("07:49", "Pushback. Nobody noted what the wait was for."),
+  ],
+}
+
+const dublin = Sample {
+  flight: Flight {
+    id: 5,
+    number: "TN 518",
+    destination: "Dublin",
+    scheduled: clock.at("18:15"),
+    plan: :short_haul,
+  },
+  rumor: "Bag loading began on time, and still took nearly an hour.",
+  log: [
+    ("17:25", "Aircraft arrives."),
+    ("17:43", "Unloading done."),
+    ("17:45", "Bag loading starts."),
+    ("18:01", "Bag loading stops to wait for connecting luggage. Its flight is late."),
+    ("18:10", "Boarding done."),
+    ("18:31", "Connecting luggage arrives. Bag loading goes on, one loader short."),
+    ("18:38", "Bag loading done."),
+    ("18:43", "Pushback."),
   ],
 }

@@ -284,3 +284,12 @@ test "the notice on remarks names a thing once, though it was awaited twice" {
   change(tab, "What finished last", ["Everything was ready in time", "Not known"])
   expect text_of(tab, ".set-aside p").ends_with("includes bag loading or the loaders.")
 }
+
+test "the Dublin sample's log has a stop" {
+  tab = steps.open_flight("TN 518 to Dublin")
+  expect text_of(tab, ".log").contains("Bag loading stops to wait for connecting luggage.")
+  answer(tab, ["1843", "Bag loading", "1838", "1745", stop, "Connecting luggage", "1801", "1831"])
+  answer(tab, ["Connecting flight was late", "Too few loaders"])
+  expect text_of(tab, ".segment") == "3 Bag loading | 25 Connecting luggage"
+  expect text_of(tab, ".stamp") == "Every minute assigned"
+}

@@ -19,7 +19,7 @@ test "the list says how far each report has got" {
   answer(tab, lisbon_replies[..4])
   tab.click("All flights")
   expect text_of(tab, ".flight .status") == "In progress, 4 of 37 min assigned"
-  expect text_of(tab, ".flight .time") == "23:45 | 13:10 | 00:20 | 07:30"
+  expect text_of(tab, ".flight .time") == "23:45 | 13:10 | 00:20 | 07:30 | 18:15"
   tab.back()
   answer(tab, lisbon_replies[4..])
   tab.click("All flights")
