@@ -16,6 +16,7 @@ type Shift = Int where -8 <= it <= 8
 type Move =
   | change(step: u8, pick: u8)
   | confirm(step: u8)
+  | stop(pick: u8)
   | finish(pick: u8)
   | correct_flight(Shift, Plan)
   | edit_remarks(pick: u8)
@@ -34,6 +35,10 @@ type Model {
 fn Model.reports(self) -> List<Inquiry> {
   var report = Inquiry(@flight), all = List<Inquiry>()
   loop {
+    if report.stop_question() is some(stop) and @told.has(stop) {
+      report = report.asking_about_stop()
+    }
+
     all.push(report)
     (answer, minutes) = @told.get(report.question() else break) else break
     if report.objection(answer) is not none { break }
@@ -102,6 +107,10 @@ fn invent(at: Inquiry, pick: u8) -> Answer {
   choices = (at.question() else never).choices()
   if not choices.is_empty() { return choices[Int(pick) % choices.size] }
 
+  if at.stage is :stopping(_, earliest, _) | :resuming(_, _, _, earliest) {
+    return if_accepted(at, earliest + Int(pick) % 12)
+  }
+
   near = if at.stage == :departure { 40 } else { at.ledger.due + at.ledger.untraced }
   planned = match at.stage {
     :start(job) => at.flight.plan.duration(job)
@@ -109,7 +118,11 @@ fn invent(at: Inquiry, pick: u8) -> Answer {
     else => 0
   }
 
-  time = Answer.time(clock.time_at(near - planned - Int(pick) % 8, at.flight.scheduled))
+  if_accepted(at, near - planned - Int(pick) % 8)
+}
+
+fn if_accepted(at: Inquiry, moment: Int) -> Answer {
+  time = Answer.time(clock.time_at(moment, at.flight.scheduled))
   if at.objection(time) is none { time } else { :unknown }
 }
 
@@ -137,6 +150,13 @@ fn Model.make(edit self, tab: BrowserTab, move: Move) {
     :confirm(step) => {
       at = @reopen(tab, step)
       @give(tab, at, @report().steps[at.steps.size].answer)
+    }
+    :stop(pick) => if @reports().first_where(it => it.stop_question() is not none) is some(before) {
+      if before != @report() { _ = @reopen(tab, u8(before.steps.size)) }
+      tab.click(steps.stop)
+      at = before.asking_about_stop()
+      @give(tab, at, invent(at, pick))
+      @finish(tab, pick)
     }
     :finish(pick) => @finish(tab, pick)
     :correct_flight(shift, kind) => {

@@ -110,7 +110,7 @@ data OldDesk { own_flights: List<Flight>, next_id: Int, drafts: Map<Int, OldDraf
 OldDesk is json.Json
 
 test "any old report opens as it stood, whether or not it was finished" (walk: Walk) {
-  for report in walk.reports() {
+  for report in walk.reports(has_stops: false) {
     flight = Flight { ..report.flight, id: 100 }
     answers = Map.of(report.steps, step => (step.question, step.answer))
     drafts = Map.of([flight], it => (it.id, OldDraft { answers }))

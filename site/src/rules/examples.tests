@@ -64,13 +64,18 @@ pub type Delay = Int where 1 <= it < 20 * 60
 pub data Walk { scheduled: ClockTime, kind: Plan, delay: Delay, picks: [u8; 30] }
 
 // The report after each answer. Times mostly go backward, but some overlap, are from the night
-// before or aren't known.
-pub fn Walk.reports(self) -> List<Inquiry> {
+// before or aren't known. Most jobs that can stop do.
+pub fn Walk.reports(self, has_stops: Bool = true) -> List<Inquiry> {
   var moment: Int = @delay
   var report = Inquiry(Flight { ..lisbon, scheduled: @scheduled, plan: @kind })
     .after(:time(clock.time_at(moment, @scheduled)))
   var all: List<Inquiry> = [report]
   for pick in @picks {
+    if has_stops and pick % 3 != 2 and report.stop_question() is not none {
+      report = report.asking_about_stop()
+      all.push(report)
+    }
+
     choices = (report.question() else break).choices()
     if choices.is_empty() { moment += 10 - Int(pick) % 60 }
     answer = if not choices.is_empty() {
@@ -79,6 +84,9 @@ pub fn Walk.reports(self) -> List<Inquiry> {
       Answer.unknown
     } else if pick % 16 == 10 {
       Answer.early_time(clock.time_at(-6 * Int(pick), @scheduled))
+    } else if report.stage is :stopping(job, earliest, _) | :resuming(job, _, _, earliest) {
+      room = (report.moment_of(:finished(job)) else never) - earliest
+      Answer.time(clock.time_at(earliest + Int(pick) % (room + 1), @scheduled))
     } else {
       Answer.time(clock.time_at(moment, @scheduled))
     }

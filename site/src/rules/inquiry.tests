@@ -42,6 +42,9 @@ fn answer_truly(flight: Flight, truth: Map<Question, Answer>) -> Inquiry {
   var inquiry = Inquiry(flight)
   while inquiry.question() is some(question) {
     inquiry = inquiry.after(truth.get(question) else :cause(:other))
+    if inquiry.stop_question() is some(stop) and truth.has(stop) {
+      inquiry = inquiry.asking_about_stop()
+    }
   }
 
   inquiry
@@ -65,12 +68,12 @@ test "tracing backward finds only the mishaps that were planted" (
 
 // Below zero, a job starts before the one that it waits for is done, or works faster than planned.
 type Slip = Int where -15 <= it <= 40
-type Leg { choice: u8, late: Slip, slow: Slip }
+type Leg { choice: u8, late: Slip, slow: Slip, stop: (u8, u8)? }
 
 // The lost minutes pile up as the turnaround goes on, and time that's made up comes off the top.
-fn pile_up(edit pile: List<(Job, Fault)>, job: Job, fault: Fault, minutes: Int) {
-  for _ in 0..minutes { pile.push((job, fault)) }
-  for _ in minutes..0 { _ = pile.pop() }
+fn pile_up(edit pile: List<(Job, Fault, Int)>, job: Job, fault: Fault, from: Int, to: Int) {
+  for minute in from..to { pile.push((job, fault, minute)) }
+  for _ in to..from { _ = pile.pop() }
 }
 
 // The jobs that the legs choose, first to last, each with its lead from the one before.
@@ -86,12 +89,12 @@ fn route(kind: Plan, legs: [Leg]) -> List<(Job, Int, Leg)> {
   found.reversed()
 }
 
-test "each job gets exactly its share, with slack, overlaps and time made up" (
+test "each job gets exactly its share, with slack, overlaps, stops and time made up" (
   scheduled: ClockTime,
   kind: Plan,
   legs: [Leg; 6],
 ) {
-  var truth = Map<Question, Answer>(), pile = List<(Job, Fault)>()
+  var truth = Map<Question, Answer>(), pile = List<(Job, Fault, Int)>()
   var previous: Job? = none, finish = -240, arrival = -240
   for (job, lead, leg) in route(kind, legs) {
     entry = handbook.entry(kind, job)
@@ -103,8 +106,25 @@ test "each job gets exactly its share, with slack, overlaps and time made up" (
       max(start + entry.takes + leg.slow, max(start, finish))
     }
 
-    pile_up(edit pile, job, :lateness, start - ready)
-    pile_up(edit pile, job, :overrun, finish - start - entry.takes)
+    pile_up(edit pile, job, :lateness, ready, start)
+    if job is :bags | :boarding and leg.stop is some((after, length)) {
+      awaited: Job = if job == :bags { :loaders } else { :fueling }
+      stopped = start + Int(after) % (finish - start + 1)
+      resumed = stopped + Int(length) % (finish - stopped + 1)
+      unused = max(start + entry.takes - stopped, 0)
+      if unused == 0 {
+        pile_up(edit pile, job, :overrun, start + entry.takes, stopped)
+      }
+
+      pile_up(edit pile, job, :stop(awaited), stopped, resumed)
+      pile_up(edit pile, job, :overrun, resumed + unused, finish)
+
+      truth[:stopped_for(job)] = :job(awaited)
+      truth[:stopped(job)] = :time(clock.time_at(stopped, scheduled))
+      truth[:resumed(job)] = :time(clock.time_at(resumed, scheduled))
+    } else {
+      pile_up(edit pile, job, :overrun, start + entry.takes, finish)
+    }
 
     truth[:waited_for(job)] = previous.map(it => Answer.job(it)) else :nothing
     truth[:started(job)] = :time(clock.time_at(start, scheduled))
@@ -116,12 +136,12 @@ test "each job gets exactly its share, with slack, overlaps and time made up" (
   delay = finish
   if delay <= 0 { return }
 
-  var charged = List<(Job, Fault)>()
+  var charged = List<(Job, Fault, Int)>()
   for loss in reverse answer_truly(
     Flight { ..lisbon, scheduled, plan: kind },
     truth,
   ).ledger.losses {
-    pile_up(edit charged, loss.job, loss.fault, loss.minutes())
+    pile_up(edit charged, loss.job, loss.fault, loss.from, loss.to)
   }
 
   // Slack takes the bottom of the pile.

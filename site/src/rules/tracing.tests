@@ -1,5 +1,5 @@
 import ./clock
-import ./examples { at, changed, lisbon, long_chain, noon, stopped_loading }
+import ./examples { Walk, at, changed, lisbon, long_chain, noon, stopped_loading }
 import ./plan { Job }
 
 fn after_changing(changes: [(Question, Answer)]) -> Inquiry {
@@ -125,6 +125,22 @@ test "a stop that isn't fully known leaves the overrun unexplained, and the trai
     replay(noon, changed(stopped_loading, [(:started(:bags), at("11:45")), (gap, :unknown)]))
   expect (inquiry.steps.last()?.question, inquiry.stage) == (some(gap), :waiting(:bags))
   expect (inquiry.ledger.unexplained_in(:bags, :overrun), inquiry.ledger.untraced) == (20, 10)
+}
+
+test "without its stop, a job has the same minutes and every other loss is as it was" (walk: Walk) {
+  report = walk.reports().last() else never
+  some(:stopped_for(job)) =
+    report.steps.first_where(step => step.question is :stopped_for(_))?.question else return
+  if report.stage != :done { return }
+
+  answers = changed(Answers(), report.steps.map(step => (step.question, step.answer)))
+  plain =
+    replay(report.flight, changed(answers.without(:stopped_for(job)), [(:why_slow(job), :unknown)]))
+  others = [report, plain].map(
+    it => it.ledger.losses.filter(loss => loss.job != job or loss.fault == :lateness)
+  )
+  expect others[0] == others[1]
+  expect plain.stage == :done and plain.ledger.lost_in(job) == report.ledger.lost_in(job)
 }
 
 expect Inquiry(lisbon).objection(at("23:45")) == :not_late

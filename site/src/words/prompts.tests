@@ -77,7 +77,8 @@ fn lead_in_handbook(kind: Plan, job: Job, waiter: Job) -> Int {
 
 // The latest that a job in the report could start, with the rest of its chain at the planned pace.
 fn latest_start(report: Inquiry, job: Job) -> Int {
-  step = report.steps.first_where(it => it.answer == :job(job)) else return 0
+  step = report.steps.first_where(it => it.question is :waited_for(_) and it.answer == :job(job))
+    else return 0
   :waited_for(waiter) = step.question else never
   kind = report.flight.plan
   latest_start(report, waiter)

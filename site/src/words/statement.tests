@@ -88,7 +88,7 @@ test "the share in a finding is just what was assigned to the last job" (walk: W
   report = walk.reports().last() else never
   sentence = finding(report) else return
   last = chain.awaited_by(report, :pushback) else never
-  own = report.ledger.losses.filter(loss => loss.job == last)
+  own = report.ledger.losses.filter(loss => loss.job == last and loss.fault is not :stop(_))
   assigned = own.filter(loss => loss.cause is not none).sum(loss => loss.minutes())
 
   expect sentence.ends_with(
