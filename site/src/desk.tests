@@ -1,5 +1,6 @@
 import json
 import test_tabs { BrowserTab, css, open_blank_tab }
+import ./rules/chain
 import ./rules/examples { Walk }
 import ./rules/tracing
 import ./steps { asked, change, figures, text_of }
@@ -110,12 +111,19 @@ data OldDesk { own_flights: List<Flight>, next_id: Int, drafts: Map<Int, OldDraf
 OldDesk is json.Json
 
 test "any old report opens as it stood, whether or not it was finished" (walk: Walk) {
-  for report in walk.reports(has_stops: false) {
+  reports = walk.reports(has_stops: false)
+  for i, report in reports {
     flight = Flight { ..report.flight, id: 100 }
     answers = Map.of(report.steps, step => (step.question, step.answer))
     drafts = Map.of([flight], it => (it.id, OldDraft { answers }))
     text = json.encode(OldDesk { own_flights: [flight], next_id: 101, drafts })
-    expect tracing.replay(report.flight, (read_desk(text) else never).draft(100).answers) == report
+
+    // The first version refused luggage that missed loading, so it had set aside the cause after
+    // it.
+    is_set_aside = chain.luggage_missed_loading(report)
+      and report.answer_to(:why_late(:connecting_luggage)) is some(:cause(_))
+    stood = if is_set_aside { reports[i - 1] } else { report }
+    expect tracing.replay(report.flight, (read_desk(text) else never).draft(100).answers) == stood
   }
 }
 
