@@ -2,10 +2,10 @@
 // are proofs, so nothing here runs.
 import ./flight { Flight }
 import ./inquiry { Inquiry, remaining }
-import ./ledger { Loss }
+import ./ledger { Loss, Stop }
 import ./plan { Job }
 import ./questions { Answer, Answers, Question }
-import ./tracing { follow, replay, usable_answer }
+import ./tracing { advance, follow, replay, skips_no_stop, usable_answer }
 import ./trail { given }
 
 pub proof fn every_report_is_fair(flight: Flight, answers: Answers) {
@@ -18,6 +18,7 @@ pub proof fn every_report_is_fair(flight: Flight, answers: Answers) {
   }
 
   claim every loss in ledger.losses { is_deserved(loss, flight, answers) }
+  claim every loss in ledger.losses { spares_a_waiting_job(loss, flight, answers) }
   claim has_the_given_causes(report, answers)
   claim stops_when_it_should(report)
 
@@ -27,8 +28,35 @@ pub proof fn every_report_is_fair(flight: Flight, answers: Answers) {
   stays_sound(Inquiry(flight), answers)
 }
 
-// An overrun comes after the job has had all of its planned time, and before it finished. Lateness
-// comes between the planned start and the real one, and not while the job was still being held up.
+// No job is charged for a minute in which it's known to have stood waiting. Times from before its
+// start aren't a stop, but answers that were refused or set aside.
+spec fn spares_a_waiting_job(loss: Loss, flight: Flight, answers: Answers) -> Bool {
+  stop = given_stop(loss.job, flight, answers) else return true
+  start = given(flight, answers, :started(loss.job)) else return false
+  loss.fault is :stop(_) or stop.from < start or loss.to <= stop.from or stop.to <= loss.from
+}
+
+spec fn given_stop(job: Job, flight: Flight, answers: Answers) -> Stop? {
+  if job is not :bags | :boarding { return none }
+  some(:job(awaited)) = answers.get(:stopped_for(job)) else return none
+  from = try flight.moment_of(try answers.get(:stopped(job)))
+  to = try flight.moment_of(try answers.get(:resumed(job)))
+  Stop { awaited, from, to }
+}
+
+// The job stopped, but it isn't known what for, or when.
+spec fn has_vague_stop(job: Job, answers: Answers) -> Bool {
+  job is :bags | :boarding and match answers.get(:stopped_for(job)) {
+    some(:unknown) => true
+    some(:job(_)) =>
+      answers.get(:stopped(job)) == :unknown or answers.get(:resumed(job)) == :unknown
+    else => false
+  }
+}
+
+// An overrun comes after the job has worked for all of its planned time, and before it finished.
+// Lateness comes between the planned start and the real one, and not while the job was still being
+// held up. A stop's minutes lie within it, and go to what it was for.
 spec fn is_deserved(loss: Loss, flight: Flight, answers: Answers) -> Bool {
   job = loss.job
   finish = given(flight, answers, :finished(job))
@@ -36,12 +64,20 @@ spec fn is_deserved(loss: Loss, flight: Flight, answers: Answers) -> Bool {
     (if job.is_arrival { finish } else { given(flight, answers, :started(job)) }) else return false
 
   match loss.fault {
-    :overrun =>
-      start + flight.plan.duration(job) <= loss.from and finish is some(end) and loss.to <= end
+    :overrun => start + flight.plan.duration(job) <= loss.from
+      and finish is some(end)
+      and loss.to <= end
+      and (if given_stop(job, flight, answers) is some(stop) and loss.to > stop.from {
+        stop.to <= loss.from
+          and start + flight.plan.duration(job) + stop.to - stop.from <= loss.from
+      })
     :lateness => flight.plan.start(job) <= loss.from
       and loss.to <= start
       and is_free(job, loss.from, flight, answers)
-    :stop(_) => false
+    :stop(awaited) => given_stop(job, flight, answers) is some(stop)
+      and stop.awaited == awaited
+      and stop.from <= loss.from
+      and loss.to <= stop.to
   }
 }
 
@@ -55,22 +91,44 @@ spec fn is_free(job: Job, moment: Int, flight: Flight, answers: Answers) -> Bool
 // No cause is made up, dropped, moved to another job, or charged with more than it was given for.
 spec fn has_the_given_causes(inquiry: Inquiry, answers: Answers) -> Bool {
   every loss in inquiry.ledger.losses {
-    why: Question = if loss.fault == :overrun { :why_slow(loss.job) } else { :why_late(loss.job) }
-    if loss.cause is some(cause) {
-      answers.get(why) == :cause(cause)
-        and answers.given_for(why) is some(most)
-        and loss.to - loss.from <= most
-    } else {
-      answers.get(why) == :unknown
-    }
+    awaits_cause(loss, inquiry) or has_its_cause(loss, answers)
   }
 }
 
-// The questions go on for as long as there are minutes to trace, unless a time or a job isn't
-// known.
+spec fn has_its_cause(loss: Loss, answers: Answers) -> Bool {
+  if loss.fault != :lateness and has_vague_stop(loss.job, answers) { return loss.cause is none }
+
+  why: Question = match loss.fault {
+    :lateness => :why_late(loss.job)
+    :overrun => :why_slow(loss.job)
+    :stop(awaited) => :why_kept_waiting(loss.job, awaited)
+  }
+
+  cause = loss.cause else return answers.get(why) == :unknown
+  answers.get(why) == :cause(cause)
+    and answers.given_for(why) is some(most)
+    and loss.to - loss.from <= most
+}
+
+// A divided overrun is in the ledger while the form is still asking for its causes.
+spec fn awaits_cause(loss: Loss, inquiry: Inquiry) -> Bool {
+  loss.cause is none and match inquiry.stage {
+    :kept_waiting(job, awaited) =>
+      loss.job == job and (loss.fault == :overrun or loss.fault == :stop(awaited))
+    :own_overrun(job) => loss.job == job and loss.fault == :overrun
+    else => false
+  }
+}
+
+// The questions go on for as long as there are minutes to trace or to ask the cause of, unless a
+// time or a job isn't known. An unknown stop doesn't end them.
 spec fn stops_when_it_should(inquiry: Inquiry) -> Bool {
   last = inquiry.steps.last() else return inquiry.stage == :departure
   is_cold = last.answer == :unknown and last.question is :started(_) | :finished(_) | :waited_for(_)
+  if inquiry.stage is :kept_waiting(_, _) | :own_overrun(_) {
+    return inquiry.at_stake() > 0 and not is_cold
+  }
+
   (inquiry.stage == :done) == (inquiry.ledger.untraced == 0 or is_cold)
 }
 
@@ -83,6 +141,7 @@ spec fn is_sound(inquiry: Inquiry, answers: Answers) -> Bool {
   (every loss in inquiry.ledger.losses { is_deserved(loss, inquiry.flight, answers) })
     and has_the_delay(inquiry, answers)
     and is_on_track(inquiry, answers)
+    and follows_the_stop(inquiry, answers)
     and (not knows_all(inquiry) or has_dropped_nothing(inquiry))
 }
 
@@ -92,7 +151,7 @@ spec fn has_the_delay(inquiry: Inquiry, answers: Answers) -> Bool {
 }
 
 spec fn has_dropped_nothing(inquiry: Inquiry) -> Bool {
-  (every loss in inquiry.ledger.losses { loss.cause is not none })
+  (every loss in inquiry.ledger.losses { loss.cause is not none or awaits_cause(loss, inquiry) })
     and (inquiry.stage != :done or inquiry.ledger.untraced == 0)
 }
 
@@ -101,7 +160,9 @@ spec fn is_on_track(inquiry: Inquiry, answers: Answers) -> Bool {
   flight = inquiry.flight
   match inquiry.stage {
     :departure | :done => true
-    :waiting(job) | :kept_waiting(job, _) | :own_overrun(job) => is_at_start(job, inquiry, answers)
+    :waiting(job) => is_at_start(job, inquiry, answers)
+    :kept_waiting(job, _) | :own_overrun(job) =>
+      inquiry.ledger.untraced == 0 or is_at_start(job, inquiry, answers)
     :finish(job, waiter) => is_held_by(job, waiter, inquiry, answers)
     :handover(job, waiter, ready) => is_held_by(job, waiter, inquiry, answers)
       and given(flight, answers, :finished(job)) is some(end)
@@ -115,6 +176,19 @@ spec fn is_on_track(inquiry: Inquiry, answers: Answers) -> Bool {
         and given(flight, answers, :started(job)) == start
     :origin(job) if job.is_arrival => is_at_finish(job, inquiry, answers)
     :origin(job) => is_at_start(job, inquiry, answers) and answers.get(:waited_for(job)) == :nothing
+  }
+}
+
+spec fn follows_the_stop(inquiry: Inquiry, answers: Answers) -> Bool {
+  match inquiry.stage {
+    :stop(job, _) => job is :bags | :boarding
+    :stopping(job, _, awaited) =>
+      job is :bags | :boarding and answers.get(:stopped_for(job)) == :job(awaited)
+    :resuming(job, _, awaited, stopped) => job is :bags | :boarding
+      and answers.get(:stopped_for(job)) == :job(awaited)
+      and given(inquiry.flight, answers, :stopped(job)) == stopped
+    :kept_waiting(job, _) | :own_overrun(job) => not has_vague_stop(job, answers)
+    else => true
   }
 }
 
@@ -136,7 +210,7 @@ spec fn is_at_finish(job: Job, inquiry: Inquiry, answers: Answers) -> Bool {
 }
 
 proof fn stays_sound(inquiry: Inquiry, answers: Answers) {
-  require is_sound(inquiry, answers)
+  require is_sound(inquiry, answers) and skips_no_stop(inquiry, answers)
   require has_the_given_causes(inquiry, answers) and stops_when_it_should(inquiry)
 
   spec report = follow(inquiry, answers)
@@ -148,17 +222,19 @@ proof fn stays_sound(inquiry: Inquiry, answers: Answers) {
   answer = usable_answer(inquiry, answers) else return
   one_answer_is_sound(inquiry, answers, answer)
   one_answer_is_heeded(inquiry, answers, answer)
-  stays_sound(inquiry.after(answer), answers)
+  stays_sound(advance(inquiry, answer, answers), answers)
 }
 
 proof fn one_answer_is_sound(inquiry: Inquiry, answers: Answers, answer: Answer) {
-  require is_sound(inquiry, answers) and usable_answer(inquiry, answers) == answer
+  require is_sound(inquiry, answers) and skips_no_stop(inquiry, answers)
+  require usable_answer(inquiry, answers) == answer
   claim is_sound(inquiry.after(answer), answers) by { cases inquiry.stage }
   claim inquiry.after(answer).flight == inquiry.flight
 }
 
 proof fn one_answer_is_heeded(inquiry: Inquiry, answers: Answers, answer: Answer) {
   require has_the_given_causes(inquiry, answers) and stops_when_it_should(inquiry)
+  require follows_the_stop(inquiry, answers) and skips_no_stop(inquiry, answers)
   require usable_answer(inquiry, answers) == answer
   claim has_the_given_causes(inquiry.after(answer), answers) by { cases inquiry.stage }
   claim stops_when_it_should(inquiry.after(answer)) by { cases inquiry.stage }

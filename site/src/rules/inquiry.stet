@@ -176,6 +176,8 @@ pub fn Inquiry.after(self, answer: Answer) -> Inquiry {
   claim if @stage != :departure {
     result.ledger.unexplained()
       == @ledger.unexplained() - (if answer is :cause(_) { @at_stake() } else { 0 })
+  } by {
+    cases @stage
   }
 
   var next = self
@@ -202,6 +204,12 @@ pub fn Inquiry.after(self, answer: Answer) -> Inquiry {
 }
 
 fn Inquiry.accept_time(edit self, moment: Reading) {
+  proved require match @stage {
+    :departure => moment > 0
+    :stopping(_, earliest, _) | :resuming(_, _, _, earliest) => earliest <= moment
+    else => @stage is :finish(_, _) | :start(_)
+  }
+
   match @stage {
     :departure => {
       @ledger = Ledger(moment)
@@ -226,6 +234,8 @@ fn Inquiry.accept_time(edit self, moment: Reading) {
 }
 
 fn Inquiry.accept_cause(edit self, cause: Cause?) {
+  proved require @question() is some(:why_late(_) | :why_slow(_) | :why_kept_waiting(_, _))
+
   match @stage {
     :handover(job, waiter, ready) => {
       @ledger.charge(waiter, :lateness, after: ready, cause: cause)
@@ -269,5 +279,7 @@ fn Inquiry.rewind_to_start(edit self, job: Job) {
 }
 
 fn Inquiry.go_on(edit self, next: Stage) {
+  proved require next is :origin(_) | :start(_) | :waiting(_)
+
   @stage = if @ledger.untraced == 0 { :done } else { next }
 }

@@ -1,13 +1,14 @@
 // The account of the delay. It hands out real minutes of the clock, from the pushback backward, so
 // a minute that has gone to one job is out of reach of the next.
 import ./causes { Cause }
+import ./clock { Reading }
 import ./plan { Job }
 
 // A job loses time by starting or arriving late, by taking too long, or by stopping to wait.
 pub type Fault = lateness | overrun | stop(awaited: Job)
 
 // The minutes `from..to`, in which a job stood waiting partway through.
-pub data Stop { awaited: Job, from: Int, to: Int }
+pub data Stop { awaited: Job, from: Reading, to: Reading }
 
 pub fn Stop.minutes(self) -> Int { @to - @from }
 
@@ -24,6 +25,10 @@ fn without_cause(loss: Loss) -> Int {
   if loss.cause is none { loss.minutes() } else { 0 }
 }
 
+fn lacks_cause(loss: Loss, job: Job, fault: Fault) -> Bool {
+  loss.job == job and loss.fault == fault and loss.cause is none
+}
+
 pub type Ledger {
   pub readonly delay: Int,
   // The latest comes first.
@@ -35,6 +40,7 @@ pub type Ledger {
 }
   claim @untraced >= 0
   claim @losses.sum(with_cause) + @losses.sum(without_cause) + @untraced == @delay
+  claim @losses.sum(loss => loss.to - loss.from) + @untraced == @delay
   claim every loss in @losses { @due + @untraced <= loss.from < loss.to }
   claim every j in 0..@losses.size {
     every i in 0..j { @losses[j].to <= @losses[i].from }
@@ -56,7 +62,12 @@ pub fn Ledger.lost_in(self, job: Job) -> Int {
 }
 
 pub fn Ledger.unexplained_in(self, job: Job, fault: Fault) -> Int {
-  @losses.sum(loss => if loss.job == job and loss.fault == fault { without_cause(loss) } else { 0 })
+  claim result >= 0 and (result == 0) == every loss in @losses { not lacks_cause(loss, job, fault) }
+
+  prove every loss in @losses { loss.to - loss.from <= @delay }
+  prove @losses.sum(loss => if lacks_cause(loss, job, fault) { loss.to - loss.from } else { 0 })
+    <= @delay
+  @losses.sum(loss => if lacks_cause(loss, job, fault) { loss.minutes() } else { 0 })
 }
 
 pub fn Ledger.untraced_after(self, moment: Int) -> Int {
@@ -83,8 +94,13 @@ pub fn Ledger.rewind(edit self, minutes: Int) {
 // Steps back from a job's finish to its start, and divides its overrun between its own work and its
 // stop. The job uses its planned minutes first, so it may have some left when it goes on. Its own
 // overrun can lie on both sides of the stop, so the causes are left for `explain`.
-pub fn Ledger.divide(edit self, job: Job, planned: Int, start: Int, stop: Stop) {
-  require planned >= 0 and start <= stop.from <= stop.to
+pub fn Ledger.divide(edit self, job: Job, planned: Size, start: Reading, stop: Stop) {
+  require start <= stop.from <= stop.to
+
+  // What's left to trace is just as it would be without the stop.
+  claim @due == old @due - planned
+  claim @untraced == old @untraced - old @untraced_after(start + planned)
+  claim @unexplained() == old @unexplained()
 
   used = min(stop.from - start, planned)
   @charge(job, :overrun, after: stop.to + planned - used, cause: none)
@@ -96,12 +112,11 @@ pub fn Ledger.divide(edit self, job: Job, planned: Int, start: Int, stop: Stop) 
 
 // Gives a cause to the minutes that a job lost in one way, if they have none.
 pub fn Ledger.explain(edit self, job: Job, fault: Fault, cause: Cause?) {
-  @losses = @losses.map(loss => explained(loss, job, fault, cause))
-}
+  claim @unexplained()
+    == old @unexplained() - (if cause is none { 0 } else { old @unexplained_in(job, fault) })
 
-fn explained(loss: Loss, job: Job, fault: Fault, cause: Cause?) -> Loss {
-  is_open = loss.job == job and loss.fault == fault and loss.cause is none
-  Loss { ..loss, cause: if is_open { cause } else { loss.cause } }
+  @losses =
+    @losses.map(loss => if lacks_cause(loss, job, fault) { Loss { ..loss, cause } } else { loss })
 }
 
 pub proof fn every_minute_is_counted(ledger: Ledger) {

@@ -2,14 +2,14 @@
 import ./flight { Flight }
 import ./inquiry { Inquiry, Step, remaining }
 import ./questions { Answer, Answers, Question }
-import ./tracing { follow, replay, usable_answer }
-import ./trail { given, has_time, is_in_order, one_answer_is_in_order, waited }
+import ./tracing { advance, follow, replay, usable_answer }
+import ./trail { given, has_time, is_in_order, one_answer_is_in_order, reported, waited }
 import ./plan { Job }
 
 pub proof fn just_the_possible_times_are_accepted(flight: Flight, answers: Answers, time: Answer) {
   spec report = replay(flight, answers)
   claim if report.question() is some(asked)
-      and asked is :started(_) | :finished(_)
+      and asked is :started(_) | :finished(_) | :stopped(_) | :resumed(_)
       and flight.moment_of(time) is some(moment) {
     (report.objection(time) is none) == is_possible(asked, moment, report)
   }
@@ -43,11 +43,13 @@ spec fn is_possible(event: Question, moment: Int, report: Inquiry) -> Bool {
 
 // A job starts before it finishes, and not before the aircraft is there. It finishes no later than
 // the job that waited for it, and the pushback is over as it starts. Only luggage can be given up
-// on.
+// on. A job stops and then goes on, between its start and its finish.
 spec fn comes_first(earlier: Question, later: Question, report: Inquiry) -> Bool {
   match (earlier, later) {
     (:started(job), :finished(same)) => job == same
-    (:finished(:inbound), :started(_)) => true
+    (:started(job), :stopped(same)) | (:stopped(job), :resumed(same)) => job == same
+    (:stopped(job) | :resumed(job), :finished(same)) => job == same
+    (:finished(:inbound), :started(_) | :stopped(_) | :resumed(_)) => true
     (:finished(job), :finished(waiter)) =>
       waited(waiter, job, report) and not (waiter == :bags and job == :connecting_luggage)
     (:finished(job), :started(:pushback)) => waited(:pushback, job, report)
@@ -61,9 +63,26 @@ spec fn has_its_times(inquiry: Inquiry, answers: Answers) -> Bool {
   (match inquiry.stage {
     :waiting(job) | :finish(_, job) | :handover(job, _, _) | :start(job) | :overrun(job, _) =>
       has_time(if job == :pushback { :started(job) } else { :finished(job) }, inquiry, answers)
+    :stop(job, _)
+      | :stopping(job, _, _)
+      | :resuming(job, _, _, _)
+      | :kept_waiting(job, _)
+      | :own_overrun(job) => has_time(:finished(job), inquiry, answers)
     else => true
   })
-    and (if inquiry.stage is :start(job) { job != :pushback and not job.is_arrival })
+    and (match inquiry.stage {
+      :overrun(job, start) | :stop(job, start) | :stopping(job, start, _) =>
+        reported(:started(job), inquiry, answers) == start
+      :resuming(job, _, _, stopped) => reported(:stopped(job), inquiry, answers) == stopped
+      else => true
+    })
+    and (if inquiry.stage is :start(job)
+        | :overrun(job, _)
+        | :stop(job, _)
+        | :stopping(job, _, _)
+        | :resuming(job, _, _, _) {
+          job != :pushback and not job.is_arrival
+        })
     and (every step in inquiry.steps {
       if step.answer is :time(_) | :early_time(_) { step.question.asks_for_time() }
     })
@@ -101,13 +120,13 @@ proof fn keeps_its_times(inquiry: Inquiry, answers: Answers) {
   answer = usable_answer(inquiry, answers) else return
   one_answer_is_in_order(inquiry, answers, answer)
   one_answer_keeps_its_times(inquiry, answers, answer)
-  keeps_its_times(inquiry.after(answer), answers)
+  keeps_its_times(advance(inquiry, answer, answers), answers)
 }
 
 proof fn one_answer_keeps_its_times(inquiry: Inquiry, answers: Answers, answer: Answer) {
   require is_in_order(inquiry, answers) and has_its_times(inquiry, answers)
   require usable_answer(inquiry, answers) == answer
-  claim has_its_times(inquiry.after(answer), answers)
+  claim has_its_times(inquiry.after(answer), answers) by { cases inquiry.stage }
 }
 
 proof fn an_accepted_time_is_possible(
@@ -122,7 +141,14 @@ proof fn an_accepted_time_is_possible(
   require inquiry.flight.moment_of(time) == moment
   claim is_possible(asked, moment, inquiry)
 
-  prove every step in inquiry.steps { not comes_first(step.question, asked, inquiry) }
+  prove every step in inquiry.steps {
+    if comes_first(step.question, asked, inquiry)
+        and inquiry.flight.moment_of(step.answer) is some(other) {
+      other <= moment
+    }
+  } by {
+    cases inquiry.stage
+  }
 
   prove every step in inquiry.steps {
     if comes_first(asked, step.question, inquiry) { inquiry.limits().has(step.question) }

@@ -1,12 +1,13 @@
 // Exactly how much of the delay each job keeps, and how much it passes back. fairness.stet says
 // where on the clock those minutes may lie. These are proofs, so nothing here runs.
+import ./causes { Cause }
 import ./flight { Flight }
 import ./inquiry { Inquiry, Step, remaining }
-import ./ledger { Fault }
+import ./ledger { Fault, Loss }
 import ./plan { Job, Plan }
 import ./questions { Answer, Answers, Question }
-import ./tracing { follow, replay, usable_answer }
-import ./trail { given, has_time, is_in_order, one_answer_is_in_order, waited }
+import ./tracing { advance, follow, replay, usable_answer }
+import ./trail { given, has_time, is_in_order, one_answer_is_in_order, reported, waited }
 
 pub proof fn each_job_keeps_its_share(flight: Flight, answers: Answers, job: Job, awaited: Job) {
   spec report = replay(flight, answers)
@@ -15,17 +16,24 @@ pub proof fn each_job_keeps_its_share(flight: Flight, answers: Answers, job: Job
   claim keeps_its_idle_minutes(job, awaited, report, answers)
   claim keeps_the_rest_if_first(job, report, answers)
   claim ends_earlier_charges(job, report, answers)
+  claim fits_its_cause(job, report, answers)
 
   stays_shared(Inquiry(flight), answers, job, awaited)
 }
 
 // Of the minutes that reach a job, all are its overrun but those by which it started too late.
-// They're charged once the form has been told why.
+// A stop only divides those minutes, so it doesn't come into this or any other share.
 spec fn keeps_its_overrun(job: Job, report: Inquiry, answers: Answers) -> Bool {
   start = reported(:started(job), report, answers) else return true
-  report.question() == :why_slow(job)
+  is_unsettled(job, report)
     or left_at_start(job, report)
       == min(passed_to(job, report), max(start - latest_start(job, report), 0))
+}
+
+// An overrun is charged once the form has been told why, or about the job's stop.
+spec fn is_unsettled(job: Job, report: Inquiry) -> Bool {
+  report.stage is :overrun(it, _) | :stop(it, _) | :stopping(it, _, _) | :resuming(it, _, _, _)
+    and it == job
 }
 
 // It passes back just the minutes by which the job that it waited for finished too late. In the
@@ -49,6 +57,22 @@ spec fn keeps_the_rest_if_first(job: Job, report: Inquiry, answers: Answers) -> 
 spec fn ends_earlier_charges(job: Job, report: Inquiry, answers: Answers) -> Bool {
   start = reported(:started(job), report, answers) else return true
   every loss in report.ledger.losses { Int(loss.job) <= Int(job) or loss.to <= start }
+}
+
+// An overrun's cause is good for both sides of a stop together, and not for each.
+spec fn fits_its_cause(job: Job, report: Inquiry, answers: Answers) -> Bool {
+  assigned_overrun(job, report) == 0
+    or (answers.given_for(:why_slow(job)) is some(most) and assigned_overrun(job, report) <= most)
+}
+
+spec fn assigned_overrun(job: Job, report: Inquiry) -> Int {
+  report.ledger.losses.sum(
+    loss => if loss.job == job and loss.fault == :overrun and loss.cause is not none {
+      loss.to - loss.from
+    } else {
+      0
+    }
+  )
 }
 
 // The latest that a job could have finished, for the flight to leave on time with the rest of the
@@ -76,7 +100,16 @@ spec fn passed_to(job: Job, report: Inquiry) -> Int {
 }
 
 spec fn left_at_start(job: Job, report: Inquiry) -> Int {
-  passed_to(job, report) - charged(job, :overrun, report)
+  passed_to(job, report) - overrun_of(job, report)
+}
+
+// This includes the minutes of its stop.
+spec fn overrun_of(job: Job, report: Inquiry) -> Int {
+  report.ledger.losses.sum(loss => if loss.job == job and loss.fault != :lateness {
+    loss.to - loss.from
+  } else {
+    0
+  })
 }
 
 spec fn charged(job: Job, fault: Fault, report: Inquiry) -> Int {
@@ -90,10 +123,6 @@ spec fn charged(job: Job, fault: Fault, report: Inquiry) -> Int {
 spec fn is_first(job: Job, report: Inquiry, answers: Answers) -> Bool {
   if job.is_arrival { return has_time(:finished(job), report, answers) }
   report.steps.has(Step { question: :waited_for(job), answer: :nothing })
-}
-
-spec fn reported(event: Question, report: Inquiry, answers: Answers) -> Int? {
-  if has_time(event, report, answers) { given(report.flight, answers, event) } else { none }
 }
 
 // The rest of the file is the induction. The ledger stands at the event that's being traced.
@@ -147,8 +176,17 @@ spec fn stays_before_start(job: Job, inquiry: Inquiry, answers: Answers) -> Bool
   start = reported(:started(job), inquiry, answers) else return true
   ends_earlier_charges(job, inquiry, answers)
     and (inquiry.stage == :done
-      or inquiry.question() == :why_slow(job)
+      or inquiry.ledger.untraced == 0
+      or is_unsettled(job, inquiry)
       or inquiry.ledger.due + inquiry.ledger.untraced <= start)
+}
+
+spec fn is_assigned_once(job: Job, inquiry: Inquiry, answers: Answers) -> Bool {
+  if inquiry.stage is :kept_waiting(it, _) | :own_overrun(it) and it == job {
+    assigned_overrun(job, inquiry) == 0
+  } else {
+    fits_its_cause(job, inquiry, answers)
+  }
 }
 
 spec fn is_shared(inquiry: Inquiry, answers: Answers, job: Job, awaited: Job) -> Bool {
@@ -158,6 +196,7 @@ spec fn is_shared(inquiry: Inquiry, answers: Answers, job: Job, awaited: Job) ->
     and keeps_its_idle_minutes(job, awaited, inquiry, answers)
     and stops_at_first(job, inquiry, answers)
     and stays_before_start(job, inquiry, answers)
+    and is_assigned_once(job, inquiry, answers)
 }
 
 proof fn stays_shared(inquiry: Inquiry, answers: Answers, job: Job, awaited: Job) {
@@ -171,7 +210,8 @@ proof fn stays_shared(inquiry: Inquiry, answers: Answers, job: Job, awaited: Job
   one_answer_is_shared(inquiry, answers, answer, job, awaited)
   one_answer_stops_at_first(inquiry, answers, answer, job)
   one_answer_stays_before_start(inquiry, answers, answer, job)
-  stays_shared(inquiry.after(answer), answers, job, awaited)
+  one_answer_is_assigned_once(inquiry, answers, answer, job)
+  stays_shared(advance(inquiry, answer, answers), answers, job, awaited)
 }
 
 proof fn one_answer_is_in_step(inquiry: Inquiry, answers: Answers, answer: Answer) {
@@ -187,9 +227,18 @@ proof fn one_answer_is_in_step(inquiry: Inquiry, answers: Answers, answer: Answe
     is_not_charged_yet(job, next)
   }
 
-  if inquiry.stage is :start(job) | :overrun(job, _) {
+  if inquiry.stage is :start(job)
+      | :overrun(job, _)
+      | :stop(job, _)
+      | :stopping(job, _, _)
+      | :resuming(job, _, _, _) {
     prove latest_finish(job, next) == latest_finish(job, inquiry)
     is_not_charged_yet(job, inquiry)
+  }
+
+  if inquiry.stage is :resuming(job, _, _, _) | :kept_waiting(job, _) | :own_overrun(job) {
+    a_stop_moves_no_minutes(inquiry, answer, job)
+    a_stop_moves_no_minutes(inquiry, answer, :pushback)
   }
 }
 
@@ -206,6 +255,11 @@ proof fn one_answer_is_shared(
   spec next = inquiry.after(answer)
   claim keeps_its_overrun(job, next, answers) by { cases inquiry.stage }
   claim keeps_its_idle_minutes(job, awaited, next, answers) by { cases inquiry.stage }
+
+  if inquiry.stage is :resuming(_, _, _, _) | :kept_waiting(_, _) | :own_overrun(_) {
+    a_stop_moves_no_minutes(inquiry, answer, job)
+    a_stop_moves_no_minutes(inquiry, answer, awaited)
+  }
 }
 
 proof fn one_answer_stops_at_first(inquiry: Inquiry, answers: Answers, answer: Answer, job: Job) {
@@ -229,10 +283,98 @@ proof fn one_answer_stays_before_start(
   claim stays_before_start(job, inquiry.after(answer), answers) by { cases inquiry.stage }
 }
 
+proof fn one_answer_is_assigned_once(inquiry: Inquiry, answers: Answers, answer: Answer, job: Job) {
+  require is_next(answer, inquiry, answers) and is_assigned_once(job, inquiry, answers)
+  claim is_assigned_once(job, inquiry.after(answer), answers) by { cases inquiry.stage }
+
+  if is_unsettled(job, inquiry) { prove assigned_overrun(job, inquiry) == 0 }
+  if inquiry.stage is :resuming(_, _, _, _) | :kept_waiting(_, _) | :own_overrun(_) {
+    a_stop_moves_no_minutes(inquiry, answer, job)
+  }
+}
+
+// Dividing an overrun, or giving its parts their causes, changes no other total.
+proof fn a_stop_moves_no_minutes(inquiry: Inquiry, answer: Answer, job: Job) {
+  require inquiry.objection(answer) is none
+  require inquiry.stage is :resuming(_, _, _, _) | :kept_waiting(_, _) | :own_overrun(_)
+
+  spec next = inquiry.after(answer)
+  spec divided = inquiry.ledger.untraced - next.ledger.untraced
+  spec is_earlier = inquiry.stage is :resuming(stopped, _, _, _) and Int(stopped) < Int(job)
+  claim overrun_of(job, next)
+    == overrun_of(job, inquiry) + (if is_unsettled(job, inquiry) { divided } else { 0 })
+  claim passed_to(job, next) == passed_to(job, inquiry) - (if is_earlier { divided } else { 0 })
+  claim charged(job, :lateness, next) == charged(job, :lateness, inquiry)
+  claim latest_finish(job, next) == latest_finish(job, inquiry)
+
+  spec is_assigned = inquiry.stage == :own_overrun(job) and answer is :cause(_)
+  claim assigned_overrun(job, next)
+    == assigned_overrun(job, inquiry) + (if is_assigned { inquiry.at_stake() } else { 0 })
+
+  cause = if answer is :cause(it) { some(it) } else { none }
+  match inquiry.stage {
+    :resuming(stopped, _, _, _) => totals_after_dividing(inquiry, next, stopped, job)
+    :kept_waiting(stopped, awaited) =>
+      totals_after_explaining(inquiry, next, stopped, :stop(awaited), cause, job)
+    :own_overrun(stopped) => totals_after_explaining(inquiry, next, stopped, :overrun, cause, job)
+    else => {}
+  }
+}
+
+proof fn totals_after_dividing(inquiry: Inquiry, next: Inquiry, stopped: Job, job: Job) {
+  spec known = inquiry.ledger.losses.size
+
+  require next.ledger.losses.size >= known and next.ledger.losses[..known] == inquiry.ledger.losses
+  require every loss in next.ledger.losses[known..] {
+    loss.job == stopped and loss.fault != :lateness and loss.cause is none
+  }
+
+  require next.ledger.delay == inquiry.ledger.delay
+
+  spec divided = inquiry.ledger.untraced - next.ledger.untraced
+  claim overrun_of(job, next)
+    == overrun_of(job, inquiry) + (if job == stopped { divided } else { 0 })
+  claim passed_to(job, next)
+    == passed_to(job, inquiry) - (if Int(stopped) < Int(job) { divided } else { 0 })
+  claim charged(job, :lateness, next) == charged(job, :lateness, inquiry)
+  claim assigned_overrun(job, next) == assigned_overrun(job, inquiry)
+
+  added = next.ledger.losses[known..]
+  prove next.ledger.losses == inquiry.ledger.losses + added
+  prove added.sum(loss => loss.to - loss.from) == divided
+}
+
+proof fn totals_after_explaining(
+  inquiry: Inquiry,
+  next: Inquiry,
+  stopped: Job,
+  fault: Fault,
+  cause: Cause?,
+  job: Job,
+) {
+  require next.ledger.untraced == inquiry.ledger.untraced
+  require next.ledger.losses
+    == inquiry.ledger.losses.map(
+      loss => if loss.job == stopped and loss.fault == fault and loss.cause is none {
+        Loss { ..loss, cause }
+      } else {
+        loss
+      }
+    )
+  claim overrun_of(job, next) == overrun_of(job, inquiry)
+  claim passed_to(job, next) == passed_to(job, inquiry)
+  claim charged(job, :lateness, next) == charged(job, :lateness, inquiry)
+
+  spec is_assigned = job == stopped and fault == :overrun and cause is not none
+  claim assigned_overrun(job, next)
+    == assigned_overrun(job, inquiry)
+      + (if is_assigned { inquiry.ledger.unexplained_in(stopped, fault) } else { 0 })
+}
+
 proof fn is_not_charged_yet(job: Job, inquiry: Inquiry) {
   require every loss in inquiry.ledger.losses { Int(loss.job) < Int(job) }
   claim passed_to(job, inquiry) == inquiry.ledger.untraced
-  claim charged(job, :overrun, inquiry) == 0 and charged(job, :lateness, inquiry) == 0
+  claim overrun_of(job, inquiry) == 0 and charged(job, :lateness, inquiry) == 0
 }
 
 spec fn is_next(answer: Answer, inquiry: Inquiry, answers: Answers) -> Bool {

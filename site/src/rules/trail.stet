@@ -3,7 +3,7 @@ import ./flight { Flight }
 import ./inquiry { Inquiry, Stage, Step, remaining }
 import ./plan { Job }
 import ./questions { Answer, Answers, Question }
-import ./tracing { follow, replay, usable_answer }
+import ./tracing { advance, follow, replay, usable_answer }
 
 pub proof fn nothing_is_asked_twice(flight: Flight, answers: Answers) {
   spec report = replay(flight, answers)
@@ -23,6 +23,10 @@ pub spec fn has_time(question: Question, inquiry: Inquiry, answers: Answers) -> 
     and inquiry.steps.has(Step { question, answer })
 }
 
+pub spec fn reported(event: Question, report: Inquiry, answers: Answers) -> Int? {
+  if has_time(event, report, answers) { given(report.flight, answers, event) } else { none }
+}
+
 pub spec fn waited(waiter: Job, job: Job, report: Inquiry) -> Bool {
   report.steps.has(Step { question: :waited_for(waiter), answer: :job(job) })
 }
@@ -33,7 +37,9 @@ pub spec fn is_in_order(inquiry: Inquiry, answers: Answers) -> Bool {
     answers.get(step.question) == step.answer and is_behind(step.question, inquiry.stage)
   })
     and (every step in inquiry.steps {
-      if step.answer is :job(job) { has_reached(job, step.question, inquiry.stage) }
+      if step.question is :waited_for(_) and step.answer is :job(job) {
+        has_reached(job, step.question, inquiry.stage)
+      }
     })
     and is_linked(inquiry)
 }
@@ -98,7 +104,7 @@ proof fn stays_in_order(inquiry: Inquiry, answers: Answers) {
 
   answer = usable_answer(inquiry, answers) else return
   one_answer_is_in_order(inquiry, answers, answer)
-  stays_in_order(inquiry.after(answer), answers)
+  stays_in_order(advance(inquiry, answer, answers), answers)
 }
 
 pub proof fn one_answer_is_in_order(inquiry: Inquiry, answers: Answers, answer: Answer) {
