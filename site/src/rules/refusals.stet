@@ -146,8 +146,6 @@ proof fn an_accepted_time_is_possible(
         and inquiry.flight.moment_of(step.answer) is some(other) {
       other <= moment
     }
-  } by {
-    cases inquiry.stage
   }
 
   prove every step in inquiry.steps {
