@@ -11,7 +11,7 @@ Choose a sample flight and answer from its ramp log, or enter a flight of your o
 
 ## How the minutes are shared out
 
-The form follows one chain of jobs. Each keeps the minutes by which it overran its plan, and those in which it could have started and didn't. The rest go back to whatever it was waiting for. The questions stop when no minutes are left.
+The form follows one chain of jobs. Each keeps the minutes by which it overran its plan, and those in which it could have started and didn't. The rest go back to whatever it was waiting for. If a job stopped partway to wait, that divides its overrun, as described below. The questions stop when no minutes are left.
 
 The brief left these open, and the form settles them as follows.
 
@@ -45,7 +45,7 @@ The question on why bag loading or boarding took so long has a button, "It stopp
 - **Jobs that are late side by side don't share the delay.** A technical check that's 30 minutes late gets all 30, even if boarding would have cost 20 by itself.
 - **The trail ends at an unknown start.** If nobody noted when boarding began, the minutes can't be put down to an aircraft that's known to have been late.
 - **There are no dates.** A delay of 20 to 24 hours is refused, and one of 25 hours is reported as 1 hour.
-- **Reports are kept only in the browser.** A killed browser can lose the last minute of answers, one unreadable answer sets every report aside, and there's no export. If two tabs correct one flight at once, the later save wins.
+- **Reports are kept only in the browser.** A killed browser can lose the last minute of answers, one unreadable answer sets every report aside, and there's no export. If two tabs correct one flight at once, the later save wins. Once a stop has been answered, an earlier version of the page can't read the saved reports.
 
 ## What's proved
 
@@ -54,14 +54,16 @@ These hold for every flight and every set of answers. They're about the report t
 - **The minutes add up.** Once a late pushback is given, assigned and unexplained minutes equal the time from the scheduled departure to the pushback, whether or not midnight comes between (clock.stet, flight.stet, ledger.stet, fairness.stet).
 - **No minute is claimed twice.** No minute on the clock is in two losses, however the jobs overlap (ledger.stet).
 - **Each job keeps exactly its share.** Of the minutes that reach a job, all are its overrun but those by which it started too late. Of those, it passes back the ones by which the job that it waited for finished too late, and keeps the rest, or all if it waited for nothing. Too late means too late for the flight to leave on time, with the rest of the chain at its planned pace, so slack is used up first (shares.stet).
-- **A job is charged only for its own minutes.** An overrun lies after the job has had all its planned time, and before it finished. A late start lies between its planned and real start, and after the job that it was said to wait for was done (fairness.stet). Nothing is charged to it once the job waiting for it has started (shares.stet).
-- **Each loss has the cause that was given for it,** and has none only if that was answered as not known (fairness.stet). With each further answer the unexplained minutes stay the same, unless it names a cause, when they go down by the minutes at stake (inquiry.stet).
-- **No cause has more minutes than are saved with it** (fairness.stet). That the page saves the minutes that its question showed is only tested.
-- **An abandoned branch has no effect.** Adding, changing or deleting answers to questions that the report doesn't reach leaves it exactly as it was (tracing.stet).
+- **A job is charged only for its own minutes.** An overrun lies after the job has worked for all its planned time, and before it finished. A late start lies between its planned and real start, and after the job that it was said to wait for was done (fairness.stet). Nothing is charged to it once the job waiting for it has started (shares.stet).
+- **No job is charged for a minute in which it's known to have stood waiting.** A stop is known once the form has what it was for and both times. Its minutes lie within it, and are recorded with what it was for (fairness.stet). That the bar, the table and the statement then name that thing is only tested.
+- **A stop only divides its job's overrun.** Its minutes and the job's own add up to the overrun above, and no share depends on the stop (shares.stet, ledger.stet). Beyond these bounds, how many go to each of the two is only tested.
+- **Each loss has the cause that was given for it.** It has none only if that was answered as not known, or is still to be given for a divided overrun, or the job has a stop that isn't fully known, when none of its overrun has a cause (fairness.stet). With each further answer the unexplained minutes stay the same, unless it names a cause, when they go down by the minutes at stake (inquiry.stet).
+- **No cause has more minutes than are saved with it,** counting an overrun on both sides of a stop together (fairness.stet, shares.stet). That the page saves the minutes that its question showed is only tested.
+- **An abandoned branch has no effect.** Adding, changing or deleting answers to questions that the report doesn't reach leaves it exactly as it was. Reaching the overrun of bag loading or boarding counts as reaching what it stopped for (tracing.stet).
 - **Remarks go with their jobs.** Remarks that aren't blank are given to the statement just while the report names every job that it named when they were written or kept (remarks.stet). That the page shows, copies and prints that statement is only tested.
 - **Answers that still apply are kept.** The report uses answers as they were given, can go back to any of them, and stops at an answered question only if it refuses that answer, or it's a cause that was saved with fewer minutes than are now at stake, or with none (tracing.stet).
 - **A time is refused for just the reasons above,** and every other time is accepted. So is every choice that a question offers, and "not known" for anything but the pushback time (refusals.stet).
-- **The questions end,** just when no minutes are left to trace or a time or job isn't known, and none is asked twice. A finished report has unexplained minutes only if something was answered as not known (tracing.stet, fairness.stet, trail.stet).
+- **The questions end,** just when no minutes are left to trace or to ask the cause of, or a time or job other than a stop's isn't known, and none is asked twice. A finished report has unexplained minutes only if something was answered as not known (tracing.stet, fairness.stet, trail.stet).
 - **The plan has the branches that the brief names.** A job that finishes on time holds nothing up, and one that waited for the aircraft is allowed time for the jobs in between (plan.stet).
 
 These are about what's kept in the browser.
@@ -79,13 +81,14 @@ The proofs are about calls that return. Working out a report is also proved not 
 
 ## What's only tested
 
-- The plan's times, leads and other branches, against a second copy in handbook.tests, and the causes that each question offers. A deliberate change has to be made in the tests too.
+- The plan's times, leads and other branches, against a second copy in handbook.tests, what a job can stop for, and the causes that each question offers. A deliberate change has to be made in the tests too.
 - Reading typed times, offering the other day, and which earlier time a refusal names.
-- That tracing backward gives each job the minutes that were planted in a turnaround played forward from the handbook, with overlaps and time made up.
+- That tracing backward gives each job the minutes that were planted in a turnaround played forward from the handbook, with overlaps, stops and time made up.
 - That the page asks again for a cause, and sets remarks aside, just when it should, under random corrections to the answers and the flight (corrections.tests).
-- The wording of the questions and the statement, including when luggage came too late, and the figures in the list, the bar, the timeline and the table.
+- The wording of the questions and the statement, including a stop and luggage that came too late, and the figures in the list, the bar, the timeline and the table.
+- That the timeline draws a stop and the minutes around it where they happened, measured in Chromium at a phone's width and in print.
 - That the samples have ids of their own.
-- The buttons for going back, copying, saving, what's left off a printed report, two tabs at once, full or damaged storage, the keyboard, and fitting a phone.
+- The buttons for a stop, going back, copying, saving, what's left off a printed report, two tabs at once, full or damaged storage, the keyboard, and fitting a phone.
 
 How a printout is split into sheets and a browser's refusal to copy aren't tested, and the page has been looked at only in Chromium.
 
