@@ -2,7 +2,7 @@
 
 A stepped form that traces a late aircraft turnaround backward from the pushback, and assigns every minute of the delay to a cause. It runs in the browser with no server, and keeps its answers there. It's written in Stet, whose pages are experimental. The airport, flights, plans and cause codes are all invented.
 
-Choose a sample flight and answer from its ramp log, or enter a flight of your own. Type each time as four digits and press Enter. The striped bar of unexplained minutes shrinks as you name causes, and the last page has a statement to copy. Select any earlier answer to change it.
+Choose a sample flight and answer from its ramp log, or enter a flight of your own. Type each time as four digits and press Enter. The striped bar of unexplained minutes shrinks as you name causes, and the last page has a statement and a line of delay codes to copy. Select any earlier answer to change it.
 
     stet run        # serves the page, with Node 22.15 or later
     stet test       # runs the tests, a few of which need Chromium
@@ -37,6 +37,20 @@ The question on why bag loading or boarding took so long has a button, "It stopp
 - If what it stopped for or either time isn't known, the whole overrun is unexplained and could be the job's own. The trail still goes on to its start.
 - The stop's answers are set aside while the job has no overrun. Its times belong to the job, and its cause to that job's wait for that one thing. For remarks, the awaited thing is a job in the report.
 - "It didn't stop" sets the stop's times and cause aside, and stays in the list of answers so that it can be changed back. Pressing the button saves nothing, so Back or a reload leaves the report as it was.
+
+## The line of delay codes
+
+Under the statement is one line for the operations log, with its own button, "Copy codes". It's printed with the report, and never has remarks.
+
+    TN 412, 37 min late: I2 19, C2 11, R7 4, P2 3. Unexplained 0.
+
+- Each code comes once, with all the minutes that the table gives it, whichever jobs lost them. X1 is a code like any other. If no minutes are assigned, the list is "no codes".
+- The code with the most minutes comes first, and ties go in alphabetical order of code. The first four are given.
+- The line is worked out from the report as it stands, and isn't saved. Like the statement, it isn't there while a question is open.
+
+**A question for the owner: how should the log take a report with five or more codes?** The ticket doesn't say where the minutes of the rest go. Assigned and unexplained minutes must always equal the delay, so they can't be dropped. They aren't unexplained, and adding them to X1 or another code would disagree with the table. So in that case alone the line gives their sum, with no code:
+
+    TN 412, 37 min late: I2 19, C2 8, R7 4, C1 3. Other codes 3. Unexplained 0.
 
 ## Limits
 
