@@ -7,6 +7,7 @@ import ./rules/inquiry { Inquiry }
 import ./rules/plan { Job, Plan }
 import ./rules/questions { Answer, Question }
 import ./steps { asked, figures, open_answered, text_of }
+import ./words/log_line
 import ./words/prompts
 
 with test_tabs
@@ -92,6 +93,9 @@ fn Model.check(self, tab: BrowserTab) {
   } else {
     expect not background.contains("this cause")
   }
+
+  codes = if report.stage == :done { log_line.write(@flight, report.ledger) } else { "" }
+  expect text_of(tab, ".log-line") == codes
 
   if report.stage == :done {
     shown = tab.texts(css(".statement p")).filter(line => line.starts_with("Remarks"))

@@ -50,6 +50,11 @@ test "an old report opens with the statement that it had, on a sample flight too
   ]
 }
 
+test "an old report gets its line of codes with no new question" {
+  tab = open_saved(each(old_desk, desk_before_stops))
+  expect text_of(tab, ".log-line") == "ZX 9, 37 min late: I2 19, C2 11, R7 4, P2 3. Unexplained 0."
+}
+
 test "an old report's causes are read as given for the minutes that they had" {
   answers = (read_desk(old_desk) else never).draft(100).answers
   causes: List<Question> = [

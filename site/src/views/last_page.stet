@@ -1,8 +1,9 @@
-// The finished statement, ready to copy.
+// The finished statement and the line of delay codes, ready to copy.
 import icons { Icon }
 import widgets/toasts
 import ../rules/inquiry { Inquiry }
 import ../rules/remarks { Remarks }
+import ../words/log_line
 import ../words/phrases { minutes }
 import ../words/prompts
 import ../words/statement
@@ -49,6 +50,7 @@ pub view LastPage(report: Inquiry, remarks: Remarks, on.remarks: Remarks, on.bac
         <button on.click={Window.print()}><Icon name={icons.printer}/>"Print"</button>
         <button class="ghost end" on.click={on.back()}>"Back"</button>
       </div>
+      <DelayCodes line={log_line.write(report.flight, report.ledger)}/>
     </div>
   </section>
 }
@@ -59,14 +61,36 @@ view Stamp(unexplained: Int) {
   </p>
 }
 
+view DelayCodes(line: Str) {
+  <section class="delay-codes" aria-labelledby="delay-codes">
+    <h3 id="delay-codes">"Delay codes"</h3>
+    <div class="row">
+      <p class="log-line">{line}</p>
+      <button class="screen-only" on.click={copy_codes(line)}>
+        <Icon name={icons.clipboard_copy}/>"Copy codes"
+      </button>
+    </div>
+  </section>
+}
+
 action copy_statement(text: Text) {
   skip if running
 
+  await copy_and_report(text, "statement")
+}
+
+action copy_codes(line: Text) {
+  skip if running
+
+  await copy_and_report(line, "line of codes")
+}
+
+fn copy_and_report(text: Str, noun: Str) {
   if await Clipboard.write(text) {
-    toasts.show("The statement is copied.", kind: :success)
+    toasts.show("The {noun} is copied.", kind: :success)
   } else {
     toasts.show(
-      "This browser wouldn't copy it. Select the statement and copy it by hand.",
+      "This browser wouldn't copy it. Select the {noun} and copy it by hand.",
       kind: :error,
     )
   }

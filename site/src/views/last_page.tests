@@ -154,8 +154,8 @@ test "a printed report has its statement, and no buttons, remarks box or remarks
   tab = with_remarks_set_aside()
   statement = text_of(tab, ".statement")
   screen_only = [
-    "Copy statement", "Print", "Back", "Start over", "Keep these remarks", css("textarea"),
-    css(".set-aside p"),
+    "Copy statement", "Copy codes", "Print", "Back", "Start over", "Keep these remarks",
+    css("textarea"), css(".set-aside p"),
   ]
   for target in screen_only { expect tab.is_visible(target) }
 
