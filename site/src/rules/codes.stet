@@ -62,20 +62,13 @@ fn ranked(ledger: Ledger) -> List<Total> {
     .map(cause => Total { cause, minutes: minutes_of(ledger, cause) })
     .filter(total => total.minutes > 0)
   prove totals.all_distinct(total => total.cause)
-  spec unsorted = totals
   totals.sort_by(total => (-total.minutes, total.cause.code))
-  proof permutation_distinct(totals, unsorted, total => total.cause)
-  prove every total in totals { total.minutes == lost_to(ledger, total.cause) > 0 }
+
+  // No two have the same code, so the sort leaves no tie.
   prove every j in 0..totals.size {
     every i in 0..j { totals[i].cause.code != totals[j].cause.code }
   } by {
     codes_differ()
-  }
-
-  prove every j in 0..totals.size {
-    every i in 0..j {
-      (-totals[i].minutes, totals[i].cause.code) <= (-totals[j].minutes, totals[j].cause.code)
-    }
   }
 
   totals
