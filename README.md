@@ -73,6 +73,7 @@ These hold for every flight and every set of answers. They're about the report t
 - **A stop only divides its job's overrun.** Its minutes and the job's own add up to the overrun above, and no share depends on the stop (shares.stet, ledger.stet). Beyond these bounds, how many go to each of the two is only tested.
 - **Each loss has the cause that was given for it.** It has none only if that was answered as not known, or is still to be given for a divided overrun, or the job has a stop that isn't fully known, when none of its overrun has a cause (fairness.stet). With each further answer the unexplained minutes stay the same, unless it names a cause, when they go down by the minutes at stake (inquiry.stet).
 - **No cause has more minutes than are saved with it,** counting an overrun on both sides of a stop together (fairness.stet, shares.stet). That the page saves the minutes that its question showed is only tested.
+- **The figures for the line of codes are right.** A code comes once, with all the minutes of the losses that have its cause. There are four at most, in the order above, and one is left out only for four that come before it. The other codes' figure is just the minutes of those left out, and with the listed and unexplained minutes it adds up to the delay (codes.stet). That the line is written from those figures, and agrees with the table's rows, is only tested.
 - **An abandoned branch has no effect.** Adding, changing or deleting answers to questions that the report doesn't reach leaves it exactly as it was. Reaching the overrun of bag loading or boarding counts as reaching what it stopped for (tracing.stet).
 - **Remarks go with their jobs.** Remarks that aren't blank are given to the statement just while the report names every job that it named when they were written or kept (remarks.stet). That the page shows, copies and prints that statement is only tested.
 - **Answers that still apply are kept.** The report uses answers as they were given, can go back to any of them, and stops at an answered question only if it refuses that answer, or it's a cause that was saved with fewer minutes than are now at stake, or with none (tracing.stet).
@@ -100,6 +101,7 @@ The proofs are about calls that return. Working out a report is also proved not 
 - That tracing backward gives each job the minutes that were planted in a turnaround played forward from the handbook, with overlaps, stops and time made up.
 - That the page asks again for a cause, and sets remarks aside, just when it should, under random corrections to the answers and the flight (corrections.tests).
 - The wording of the questions and the statement, including a stop and luggage that came too late, and the figures in the list, the bar, the timeline and the table.
+- The wording of the line of codes, against one worked out from the table's rows (cause_table.tests), and that the same line is shown, copied and printed, and follows each correction (delay_codes.tests, corrections.tests).
 - That the timeline draws a stop and the minutes around it where they happened, measured in Chromium at a phone's width and in print.
 - That the samples have ids of their own.
 - The buttons for a stop, going back, copying, saving, what's left off a printed report, two tabs at once, full or damaged storage, the keyboard, and fitting a phone.
@@ -110,4 +112,4 @@ How a printout is split into sheets and a browser's refusal to copy aren't teste
 
 In site/src, rules/ has the rules and their proofs, words/ turns a report into English, views/ draws it, and desk.stet saves the answers.
 
-The page uses Stet's look, icons, dialog, toasts, tooltips and data table. It leaves out widgets/tabs, since the steps depend on the answers and aren't a fixed set of panels, and extra/undo, since choosing an earlier answer again already brings its branch back.
+The page uses Stet's look, icons, dialog, toasts, tooltips and data table. It leaves out widgets/tabs, since the steps depend on the answers and aren't a fixed set of panels, and extra/undo, since choosing an earlier answer again already brings its branch back. The line of codes doesn't use extra/code_view, which is for source code and has its own copy button, since "Copy codes" has to behave as "Copy statement" does.
