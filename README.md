@@ -63,31 +63,44 @@ Under the statement is one line for the operations log, with its own button, "Co
 
 ## What's proved
 
-These hold for every flight and every set of answers. They're about the report that site/src/rules works out, and not about how it's worded or drawn. They take the plan's numbers as given, and each time as being on the day that it was read or said to be. Any time from 20 hours before the scheduled departure to under 20 hours after it has a reading that's right (clock.stet).
+These hold for every flight and every set of answers. They're about the report that site/src/rules works out, and they share three gaps.
 
-- **The minutes add up.** Once a late pushback is given, assigned and unexplained minutes equal the time from the scheduled departure to the pushback, whether or not midnight comes between (clock.stet, flight.stet, ledger.stet, fairness.stet).
-- **No minute is claimed twice.** No minute on the clock is in two losses, however the jobs overlap (ledger.stet).
-- **Each job keeps exactly its share.** Of the minutes that reach a job, all are its overrun but those by which it started too late. Of those, it passes back the ones by which the job that it waited for finished too late, and keeps the rest, or all if it waited for nothing. Too late means too late for the flight to leave on time, with the rest of the chain at its planned pace, so slack is used up first (shares.stet).
-- **A job is charged only for its own minutes.** An overrun lies after the job has worked for all its planned time, and before it finished. A late start lies between its planned and real start, and after the job that it was said to wait for was done (fairness.stet). Nothing is charged to it once the job waiting for it has started (shares.stet).
-- **No job is charged for a minute in which it's known to have stood waiting.** A stop is known once the form has what it was for and both times. Its minutes lie within it, and are recorded with what it was for (fairness.stet). That the bar, the table and the statement then name that thing is only tested.
-- **A stop only divides its job's overrun.** Its minutes and the job's own add up to the overrun above, and no share depends on the stop (shares.stet, ledger.stet). Beyond these bounds, how many go to each of the two is only tested.
-- **Each loss has the cause that was given for it.** It has none only if that was answered as not known, or is still to be given for a divided overrun, or the job has a stop that isn't fully known, when none of its overrun has a cause (fairness.stet). With each further answer the unexplained minutes stay the same, unless it names a cause, when they go down by the minutes at stake (inquiry.stet).
-- **No cause has more minutes than are saved with it,** counting an overrun on both sides of a stop together (fairness.stet, shares.stet). That the page saves the minutes that its question showed is only tested.
-- **The figures for the line of codes are right.** A code comes once, with all the minutes of the losses that have its cause. There are four at most, in the order above, and one is left out only for four that come before it. The other codes' figure is just the minutes of those left out, and with the listed and unexplained minutes it adds up to the delay (codes.stet). That the line is written from those figures, and agrees with the table's rows, is only tested.
-- **An abandoned branch has no effect.** Adding, changing or deleting answers to questions that the report doesn't reach leaves it exactly as it was. Reaching the overrun of bag loading or boarding counts as reaching what it stopped for (tracing.stet).
-- **Remarks go with their jobs.** Remarks that aren't blank are given to the statement just while the report names every job that it named when they were written or kept (remarks.stet). That the page shows, copies and prints that statement is only tested.
-- **Answers that still apply are kept.** The report uses answers as they were given, can go back to any of them, and stops at an answered question only if it refuses that answer, or it's a cause that was saved with fewer minutes than are now at stake, or with none (tracing.stet).
-- **A time is refused for just the reasons above,** and every other time is accepted. So is every choice that a question offers, and "not known" for anything but the pushback time (refusals.stet).
-- **The questions end,** just when no minutes are left to trace or to ask the cause of, or a time or job other than a stop's isn't known, and none is asked twice. A finished report has unexplained minutes only if something was answered as not known (tracing.stet, fairness.stet, trail.stet).
+- **The page itself is only tested:** that it saves the right answers, minutes and remarks, and that it words, draws, copies and prints the report rightly.
+- **The plan's numbers are taken as given.**
+- **Nothing proves that a time is on the day that was meant.** Any time from 20 hours before the scheduled departure to under 20 hours after it can be read rightly (clock.stet), but choosing that reading is only tested. Correcting the scheduled time can even move a time to another day (REVIEWS.md, bug 1).
+
+About the minutes:
+
+- **The minutes add up.** Once a late pushback is given, assigned and unexplained minutes equal the time from the scheduled departure to the pushback, even across midnight (clock.stet, flight.stet, ledger.stet, fairness.stet).
+- **No minute is claimed twice,** however the jobs overlap (ledger.stet).
+- **Each job keeps exactly its share.** It keeps the minutes that it lost by running long, and those in which it could have started and didn't. It passes the rest back to the job that it waited for, or keeps them if it waited for nothing. Only minutes that held up the flight count, so slack is used up first (shares.stet).
+- **A job is charged only for its own minutes.** An overrun comes after it has worked for all its planned time, and before it finished. A late start lies between its planned and real start, and after the job that it waited for was done (fairness.stet). Nothing is charged to it once the job waiting for it has started (shares.stet).
+- **A job isn't charged for the minutes of its stop,** once the form has what it stopped for and both times. What it stopped for is charged only with minutes inside the stop (fairness.stet).
+- **A stop only divides its job's overrun,** and changes no other share (shares.stet, ledger.stet). Exactly how many minutes go to the stop, and how many stay with the job, is only tested.
 - **The plan has the branches that the brief names.** A job that finishes on time holds nothing up, and one that waited for the aircraft is allowed time for the jobs in between (plan.stet).
 
-These are about what's kept in the browser.
+About the causes:
 
-- **A change to one flight or answer leaves all the others alone,** no two flights of one's own share an id, and a new one starts with nothing answered (filing.stet). That the page makes the right change, and that the browser stores it, is only tested.
-- **Working out the minutes and jobs of an old report changes no answer and no remark's text,** and a newer report is left alone (draft.stet, filing.stet). That it then opens as it stood is only tested.
+- **Lost minutes have the cause that was given for them.** They have none only if the cause isn't known or is still being asked for, or if they're the overrun of a job whose stop isn't fully known (fairness.stet).
+- **The unexplained minutes go down only when a cause is named,** and by just the minutes that its question is about. This is about each next answer, and not about corrections (inquiry.stet).
+- **A cause never has more minutes than it was saved for.** An overrun on both sides of a stop counts as one (fairness.stet, shares.stet).
+- **The figures for the line of codes are right.** Each code comes once, with all its minutes. The line has the first four in the order above, or all if there are fewer. "Other codes" is just the minutes of the rest, and the figures add up to the delay (codes.stet). That they agree with the table's rows is only tested.
+
+About the questions:
+
+- **An abandoned branch has no effect.** Answers to questions that the report doesn't reach can't change it. A stop counts as reached whenever its job's overrun is (tracing.stet).
+- **Answers that still apply are kept,** and any answer in the report can be reopened. The form stops at an answered question only if it now refuses the answer, or the cause wasn't given for that many minutes (tracing.stet).
+- **Remarks go with their jobs.** They're given to the statement just while the report names every job that it named when they were written or kept (remarks.stet).
+- **A time is refused for just the reasons above,** on the day that it's read as being. Every choice that a question offers is accepted, and so is "not known" for anything but the pushback time (refusals.stet).
+- **The questions end,** and none comes twice in one report. They end just when every minute has been asked about, or when a time or a job isn't known, unless it's a stop's. A finished report has unexplained minutes only if something was answered as not known (tracing.stet, fairness.stet, trail.stet).
+
+About what's kept in the browser:
+
+- **A change to one flight or answer leaves all the others alone.** No two flights of one's own share an id, and a new one starts with nothing answered (filing.stet). That the browser stores the change, and that two tabs keep each other's, is only tested.
+- **Bringing an old report up to date changes none of its answers, nor its remarks' text,** and a newer report is left alone (draft.stet, filing.stet). That's proved only of the step that works out its minutes and jobs. That the old report is read in whole, is kept, and opens as it stood is only tested.
 - **Remove and Start over erase only after a yes** (app.stet). This relies on Stet's experimental model of a page.
 
-The proofs are about calls that return. Working out a report is also proved not to panic, leaving aside the depth of the stack and overflow in the ledger's 64-bit minutes.
+Working out a report's minutes is also proved not to panic, apart from running out of stack or overflowing its 64-bit numbers. The other proofs say nothing of a call that panics.
 
 ## What's checked at run time
 
@@ -104,7 +117,7 @@ The proofs are about calls that return. Working out a report is also proved not 
 - The wording of the line of codes, against one worked out from the table's rows (cause_table.tests), and that the same line is shown, copied and printed, and follows each correction (delay_codes.tests, corrections.tests).
 - That the timeline draws a stop and the minutes around it where they happened, measured in Chromium at a phone's width and in print.
 - That the samples have ids of their own.
-- The buttons for a stop, going back, copying, saving, what's left off a printed report, two tabs at once, full or damaged storage, the keyboard, and fitting a phone.
+- The buttons for a stop, going back, copying, saving, what's left off a printed report, two tabs at once, full or damaged storage, the keyboard, and fitting a phone. The tests miss that a bar with many causes can be too wide for a phone (REVIEWS.md, bug 2).
 
 How a printout is split into sheets and a browser's refusal to copy aren't tested, and the page has been looked at only in Chromium.
 
