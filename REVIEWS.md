@@ -41,3 +41,39 @@ README.md gives the rule behind each of these, so they aren't counted as bugs. I
 - Storage that's full or cut short. The page says so in both cases.
 
 I didn't try other browsers, or reports saved by earlier versions.
+
+## 2027-01-08, second review, at 74ceddd
+
+One new bug, seen in the released page in Chromium. The code hasn't changed since the review above, so its findings stand, and the numbers here go on from its own.
+
+### Bugs
+
+**3. When the statement is about a sheet long, the timeline and the table can be printed on top of it.**
+
+- Input: answer the Lisbon sample from its log. Give it 19 lines of remarks, "Note 1" to "Note 19". Print to PDF on A4, upright, with the default margins.
+- A second input, on US Letter, with 10 such lines: Noon, 1400, Loadsheet, 1350, No tug at the stand, 1335, Computer system was down, Bag loading, 1325, Late change to the load, 1235, STOP, Connecting luggage, 1245, 1300, Baggage sorter jammed, A bag had to be taken off, Unloading, 1225, Loaders were on another flight, 1200, Belt loader broke down, Inbound aircraft, 1145, Ramp closed for weather, Weather on the way in.
+- Right answer: the whole statement, the remarks and the line of codes can be read on paper, as they can for Lisbon with 18 or 20 lines. README.md says that the line is printed with the report, and the ticket that the same line is shown, copied and printed.
+- What it did: it printed four sheets. The first has only the heading and the bar, the second an empty box, and the fourth nothing. On the third, the timeline and the table cover the statement. Lisbon loses the whole chain of causes and Notes 1 to 10. The second report loses the chain, all its remarks and the line of codes. The page on screen is right, and gives no warning.
+- It depends on the length, so other fonts may move it by a line or two. I also saw it for Lisbon with 16 or 21 lines on Letter and with one paragraph of about 1,700 characters on A4, and for the second report with 13 lines on A4 and 15 on Letter.
+
+### For the owner to decide
+
+An owner could fairly accept each of these, so they aren't counted as bugs. I saw each one. The worst come first.
+
+9. **Should the form allow for the night that the clocks change?** Where they go from 01:00 to 02:00, a flight due out at 0050 that leaves at 0210 is 20 minutes late. The form says 80, and gives all 80 to the cause. On the night that they go back, one due out at 0150 that leaves 20 minutes later, at 0110, is refused as not late. README.md says that there are no dates, but nothing tells her to keep to one clock, such as UTC.
+10. **Should a remark outlive the cause that it's about?** Noon: 1230, Everything was ready in time, No tug at the stand, with the remark "The tug driver was on a break." Change what finished last to Boarding, 1225, 1135, Too many cabin bags. The statement gives boarding all 30 minutes, and still ends with the tug driver, with no notice. Remarks go only with jobs, and the pushback is in every report.
+11. **Should the page keep saying that it can't save?** With storage full, I dismissed "Your changes couldn't be saved on this device" and wrote two reports. The notice never came back, both were listed as "Statement ready", and a reload lost both.
+12. **Should the offer of the other day come before Continue?** Noon: 1700, Technical check. Type 1655, and press Tab and Enter, which on a shorter delay presses Continue. Here it saves "16:55 the day before", and the form asks for a cause of the pushback's for all 300 minutes. The next question does name the day.
+13. **Should the statement keep the half of a stop that's known?** Noon: 1230, Bag loading, 1225, 1145, STOP, Loaders, 1155, Time not known, None of these, Belt loader broke down. It says "It stopped for the loaders, at times not known", though she gave 11:55.
+14. **Is a nearly empty first sheet acceptable?** Lisbon printed sideways, or upright on A4 with 18 lines of remarks, has only the heading and the bar on its first sheet.
+
+### What else I tried, and found right
+
+- Reports saved by earlier versions. I built a149d2c and a173838, and made 60 random reports in each, with corrections and remarks. All 120 opened with the same figures, question, answers, statement, table and remarks, before and after the next save. An older version left open in another tab didn't overwrite a newer report.
+- 3,500 finished reports in one browser. The list and a new flight each took under a second, and a key in the remarks under a tenth.
+- The browser's Back and Forward, also with "Remove" or "Start over" waiting for a yes, and coming back to a cached page after another tab had changed the report. Odd flight ids in the address.
+- Storage that's blocked, full and then freed, or damaged twice, which keeps both old copies.
+- Editing remarks in the middle, undo, a Japanese input method, and control characters. Odd ways to type a time, and editing a long-haul flight.
+- Naples by keyboard alone, sorting the table, the five samples at 320 px, and copying the line from a page served by plain HTTP.
+
+I didn't try other browsers, a screen reader or a real printer.
