@@ -55,8 +55,11 @@ def is_printed_whole(tab, remarks, papers):
         faults = [f"sheet {number} is empty" for number, sheet in enumerate(sheets, 1) if not sheet]
         if squeezed(parts[".statement"][0].splitlines()[0]) not in sheets[0]:
             faults.append("the statement doesn't begin on the first sheet")
+
+        # The stamp is drawn last on its sheet, which would split a statement that goes on overleaf.
+        whole = "".join(sheets).replace(squeezed(tab.texts(".stamp")[0]), "")
         for part, texts in parts.items():
-            if any(squeezed(text) not in "".join(sheets) for text in texts):
+            if any(squeezed(text) not in whole for text in texts):
                 faults.append(f"{part} can't all be read")
         if faults:
             print(f"{parts['h1'][0]} on {paper}, with {len(remarks.splitlines())} lines of remarks: {', '.join(faults)}")
