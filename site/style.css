@@ -71,8 +71,13 @@ main { display: grid; grid-template-columns: minmax(0, 1fr); gap: 1.25rem; paddi
 
 .unexplained { background: repeating-linear-gradient(135deg, var(--signal) 0 8px, #d9a800 8px 12px) }
 
+/* Whatever can run on to another sheet is laid out as plain blocks, since a grid's rows can end up on top of each other there. */
 @media print {
   :root { --desk: #fff; print-color-adjust: exact }
   .screen-only { display: none !important }
-  .sheet { break-inside: avoid }
+  main, .sheet-body { display: block }
+  main { padding-block: 0 }
+  main > * { margin-top: 1.25rem }
+  .sheet-body > * + * { margin-top: 1rem }
+  .caption { break-after: avoid }
 }

@@ -17,8 +17,13 @@ class Box(NamedTuple):
         return self.left >= self.right or self.bottom >= self.top
 
 
-def readable_text(pdf):
-    """Gives each sheet's text, without any that's cut off, or that something is printed over."""
+class Line(NamedTuple):
+    box: Box
+    text: str
+
+
+def readable_lines(pdf):
+    """Gives each sheet's lines as they're drawn, without any that's cut off or printed over."""
     objects = {int(number): body for number, body in re.findall(rb"(?s)(\d+) 0 obj\n(.*?)\nendobj\n", pdf)}
 
     def linked(body, name):
@@ -63,7 +68,7 @@ def read_sheet(content, fonts):
         return Box(min(xs), min(ys), max(xs), max(ys))
 
     def cover(box):
-        lines[:] = [line for line in lines if line[0].shared_with(box).is_empty()]
+        lines[:] = [line for line in lines if line.box.shared_with(box).is_empty()]
 
     for word in content.split():
         if not (word[0].isalpha() and word.rstrip("*").isalpha()):
@@ -104,7 +109,7 @@ def read_sheet(content, fonts):
             box = place(start + size / 10, baseline, end - size / 10, baseline - 0.7 * size)
             if box.shared_with(clip) == box:
                 cover(box)
-                lines.append((box, text))
+                lines.append(Line(box, text))
         args = []
 
-    return "\n".join(text for _, text in lines)
+    return lines

@@ -1,7 +1,7 @@
 """Fills in reports, prints them, and says what's wrong with the paper."""
 import unicodedata
 
-from .pdf import readable_text
+from .pdf import readable_lines
 
 PAPERS = {"A4": (8.27, 11.69), "Letter": (8.5, 11), "A4 sideways": (11.69, 8.27), "Letter sideways": (11, 8.5)}
 
@@ -43,6 +43,10 @@ def squeezed(text):
     return "".join(unicodedata.normalize("NFKC", text).split())
 
 
+def text_of(sheets):
+    return squeezed("".join(line.text for sheet in sheets for line in sheet))
+
+
 def is_printed_whole(tab, remarks, papers):
     """Prints the open report with these remarks on each paper, and tells of any faults."""
     tab.type("Remarks (optional)", remarks)
@@ -51,15 +55,17 @@ def is_printed_whole(tab, remarks, papers):
 
     is_whole = True
     for paper in papers:
-        sheets = [squeezed(sheet) for sheet in readable_text(tab.print(*PAPERS[paper]))]
+        sheets = readable_lines(tab.print(*PAPERS[paper]))
         faults = [f"sheet {number} is empty" for number, sheet in enumerate(sheets, 1) if not sheet]
-        if squeezed(parts[".statement"][0].splitlines()[0]) not in sheets[0]:
-            faults.append("the statement doesn't begin on the first sheet")
 
-        # The stamp is drawn last on its sheet, which would split a statement that goes on overleaf.
-        whole = "".join(sheets).replace(squeezed(tab.texts(".stamp")[0]), "")
+        # A table is drawn cell by cell, but other things can be drawn partway through the statement.
+        drawn = text_of(sheets)
+        downward = [sorted(sheet, key=lambda line: -round(line.box.bottom)) for sheet in sheets]
+        if squeezed(parts[".statement"][0].splitlines()[0]) not in text_of(downward[:1]):
+            faults.append("the statement doesn't begin on the first sheet")
         for part, texts in parts.items():
-            if any(squeezed(text) not in whole for text in texts):
+            printed = text_of(downward) if part == ".statement" else drawn
+            if any(squeezed(text) not in printed for text in texts):
                 faults.append(f"{part} can't all be read")
         if faults:
             print(f"{parts['h1'][0]} on {paper}, with {len(remarks.splitlines())} lines of remarks: {', '.join(faults)}")

@@ -26,3 +26,11 @@ textarea { min-height: 2.6rem }
 
 /* Spaces in a flight number show just as they're copied. */
 .log-line { flex: 1 1 24rem; min-width: 0; padding-block: 0.6rem; white-space: pre-wrap }
+
+/* These margins merge, so a run of blank lines can't fill a sheet. */
+@media print {
+  .statement { display: block }
+  .statement p + p { margin-top: 0.4rem }
+  .statement p:empty { margin-top: 0.8rem }
+  .delay-codes { break-inside: avoid }
+}

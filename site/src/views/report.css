@@ -8,3 +8,9 @@
   .main-column, .side-column { display: contents }
   .chart, .report :global(.causes), .report :global(.answers) { order: 1 }
 }
+
+/* The statement starts at once and runs on over the sheets. The timeline and the table are each kept whole. */
+@media print {
+  .report, .main-column { display: block }
+  .chart, .report :global(.causes) { margin-top: 1.25rem; break-inside: avoid }
+}
