@@ -1,6 +1,8 @@
 // The steps that the page tests share.
 import json
 import test_tabs { BrowserTab, css, open_blank_tab, open_tab }
+import ./rules/clock
+import ./rules/examples { lisbon }
 import ./rules/filing { Desk }
 import ./rules/flight { Flight }
 import ./rules/inquiry { Inquiry }
@@ -52,6 +54,11 @@ pub fn open_answered(flight: Flight, answers: [(Question, Answer)]) -> BrowserTa
   tab
 }
 
+// Opens an empty report for a short-haul flight of one's own.
+pub fn open_due_out(scheduled: Str) -> BrowserTab {
+  open_answered(Flight { ..lisbon, number: "ZX 9", scheduled: clock.at(scheduled) }, [])
+}
+
 pub const stop = "It stopped to wait for something"
 
 // Takes one step for each item, which is a time to type, a choice to pick or the button for a stop.
@@ -74,4 +81,10 @@ pub fn revisit(tab: BrowserTab, topic: Str) { tab.click(css(".answers span", tex
 pub fn change(tab: BrowserTab, topic: Str, replies: [Str]) {
   revisit(tab, topic)
   answer(tab, replies)
+}
+
+pub fn reschedule(tab: BrowserTab, scheduled: Str) {
+  tab.click("Edit")
+  tab.type("Scheduled departure", scheduled)
+  tab.click("Save flight")
 }
