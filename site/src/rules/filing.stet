@@ -5,6 +5,7 @@ import ./draft { Draft }
 import ./flight { Flight }
 import ./questions { Answer, Question }
 import ./remarks { Remarks }
+import ./trail { given }
 
 // The ids below this are left for the samples.
 pub const first_own_id = 100
@@ -52,6 +53,33 @@ pub fn Desk.correct_flight(edit self, flight: Flight) {
   for edit own in @own_flights {
     if own.id == flight.id { own = flight }
   }
+}
+
+// Any two times that the form can read, before a correction and after it, are as far apart as they
+// were. That goes for those on an abandoned branch too.
+pub proof fn a_correction_moves_no_time(
+  desk: Desk,
+  was: Flight,
+  now: Flight,
+  a: Question,
+  b: Question,
+) {
+  require desk.own_flights.has(was) and now.id == was.id
+  claim if gap(desk, was, a, b) is some(before)
+      and gap(corrected(desk, now), now, a, b) is some(after) {
+    after == before
+  }
+}
+
+spec fn corrected(desk: Desk, flight: Flight) -> Desk {
+  var after = desk
+  after.correct_flight(flight)
+  after
+}
+
+spec fn gap(desk: Desk, flight: Flight, a: Question, b: Question) -> Int? {
+  answers = desk.draft(flight.id).answers
+  (try given(flight, answers, b)) - (try given(flight, answers, a))
 }
 
 pub fn Desk.remove_flight(edit self, id: Int) {

@@ -1,5 +1,6 @@
 // One step of the form.
 import ../rules/clock
+import ../rules/days
 import ../rules/inquiry { Inquiry }
 import ../rules/plan
 import ../rules/questions { Answer, Answers, Question }
@@ -62,7 +63,8 @@ pub view QuestionForm(
             {prompts.comparison(inquiry, question, moment)}
           }
         </TimeField>
-        if on_another_day(@answer, inquiry) is some(other)
+        if @answer is some(answer)
+            and days.other_reading(answer, inquiry) is some(other)
             and inquiry.flight.moment_of(other) is some(moment) {
           <button type="button" class="link" on.click={on.answer(other)}>
             {prompts.other_day(inquiry.flight, moment)}
@@ -109,18 +111,6 @@ fn offered_stop(question: Question, inquiry: Inquiry) -> Question? {
 fn question_before(question: Question, inquiry: Inquiry, answers: Answers) -> Question? {
   if question is :stopped_for(job) and answers.get(question) is none { return :why_slow(job) }
   inquiry.steps.last()?.question
-}
-
-// The other way to read a time, if its day is in doubt and the form would accept that.
-fn on_another_day(answer: Answer?, inquiry: Inquiry) -> Answer? {
-  (time, other) = match try answer {
-    :time(time) => (time, Answer.early_time(time))
-    :early_time(time) => (time, Answer.time(time))
-    else => return none
-  }
-
-  is_in_doubt = clock.could_be_early(time, inquiry.flight.scheduled)
-  if is_in_doubt and inquiry.objection(other) is none { other } else { none }
 }
 
 fn problem_with(answer: Answer?, question: Question, inquiry: Inquiry) -> Text? {

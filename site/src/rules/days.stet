@@ -1,0 +1,28 @@
+// A typed time has no date, so its day can be in doubt.
+import ./clock
+import ./inquiry { Inquiry }
+import ./questions { Answer }
+
+// The other way to read a time, if its day is in doubt and the form would accept that.
+pub fn other_reading(answer: Answer, inquiry: Inquiry) -> Answer? {
+  (time, other) = match answer {
+    :time(time) => (time, Answer.early_time(time))
+    :early_time(time) => (time, Answer.time(time))
+    else => return none
+  }
+
+  is_in_doubt = clock.could_be_early(time, inquiry.flight.scheduled)
+  if is_in_doubt and inquiry.objection(other) is none { other } else { none }
+}
+
+// However a time came to be a day out, the true one is on offer if the form would accept it, and
+// it's no more than 20 hours before the scheduled departure.
+pub proof fn a_wrong_day_can_be_put_right(inquiry: Inquiry, wrong: Answer, right: Answer) {
+  require inquiry.objection(right) is none
+  claim if inquiry.flight.moment_of(wrong) is some(read)
+      and inquiry.flight.moment_of(right) is some(meant)
+      and read - meant is -1440 | 1440
+      and meant >= -20 * 60 {
+    other_reading(wrong, inquiry) == right
+  }
+}
