@@ -1,6 +1,6 @@
 // Correcting the scheduled departure leaves a report's times as far apart as they were.
-import test_tabs { BrowserTab, open_blank_tab }
-import ./steps { answer, asked, open_due_out, reschedule, revisit, text_of }
+import test_tabs { BrowserTab, open_blank_tab, open_tab }
+import ./steps { answer, asked, change, open_due_out, reschedule, revisit, text_of }
 
 with test_tabs
 
@@ -67,4 +67,50 @@ test "a start that was saved on the wrong day stands, until it's put right at it
   expect asked(tab) == "What was the technical check waiting for?"
   answer(tab, ["None of these", "Engineer was on another flight"])
   expect text_of(tab, ".log-line") == "ZX 9, 345 min late: T2 305, T1 40. Unexplained 0."
+}
+
+test "luggage that's now too late for the form is asked about again, and comes back with the flight" {
+  tab = open_due_out("1200")
+  answer(tab, ["1230", "Bag loading", "1225", "1205", "Connecting luggage", "1240"])
+  answer(tab, ["Connecting flight was late"])
+  statement = text_of(tab, ".statement")
+
+  // This makes the pushback 1,195 minutes late, and the luggage came 10 after it.
+  reschedule(tab, "1635")
+  if each(false, true) { tab.reload() }
+  expect asked(tab) == "When did the connecting luggage arrive?"
+  expect text_of(tab, "#background b")
+    == "You gave 12:40, which is now 20 hours or more after the scheduled departure. This form can't hold that, so check the flight's details or answer again."
+  tab.click("Continue")
+  expect text_of(tab, ".problem") == "Enter a 24-hour time, such as 0935 or 21:05."
+
+  reschedule(tab, "1200")
+  expect text_of(tab, ".statement") == statement
+}
+
+test "a start that's now too early for the form is asked about again, and can be given afresh" {
+  tab = open_due_out("1200")
+  answer(tab, ["2000", "Technical check", "1955"])
+  give_on_day(tab, "17:00", "the day before")
+  answer(tab, ["A defect had to be repaired"])
+
+  reschedule(tab, "1700")
+  expect text_of(tab, ".statement").contains("ran from 17:00 the day before to 19:55")
+  reschedule(tab, "1701")
+  expect asked(tab) == "When did the technical check start?"
+  expect text_of(tab, "#background b")
+    .starts_with("You gave 17:00, which is now over 24 hours before")
+
+  answer(tab, ["1600"])
+  expect text_of(tab, ".statement").contains("ran from 16:00 to 19:55")
+}
+
+test "a time on an abandoned branch keeps its day too, when another tab corrects the flight" {
+  tab = open_due_out("1200")
+  answer(tab, ["1400", "Bag loading", "1355", "1335", "Connecting luggage", "0900"])
+  answer(tab, ["Belt loader broke down"])
+  change(tab, "What bag loading waited for", ["Loaders"])
+  reschedule(open_tab(tab.address()), "1330")
+  change(tab, "What bag loading waited for", ["Connecting luggage"])
+  expect text_of(tab, ".log-line") == "ZX 9, 30 min late: R3 30. Unexplained 0."
 }

@@ -5,14 +5,14 @@ import ./questions { Answer }
 
 // The other way to read a time, if its day is in doubt and the form would accept that.
 pub fn other_reading(answer: Answer, inquiry: Inquiry) -> Answer? {
-  (time, other) = match answer {
-    :time(time) => (time, Answer.early_time(time))
-    :early_time(time) => (time, Answer.time(time))
+  flight = inquiry.flight
+  other: Answer = match answer {
+    :time(time) if clock.could_be_early(time, flight.scheduled) => :early_time(time)
+    :early_time(time) if flight.moment_of(:time(time)) != flight.moment_of(answer) => :time(time)
     else => return none
   }
 
-  is_in_doubt = clock.could_be_early(time, inquiry.flight.scheduled)
-  if is_in_doubt and inquiry.objection(other) is none { other } else { none }
+  if inquiry.objection(other) is none { other } else { none }
 }
 
 // However a time came to be a day out, the true one is on offer if the form would accept it, and

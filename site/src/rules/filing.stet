@@ -3,9 +3,8 @@
 import json { Json }
 import ./draft { Draft }
 import ./flight { Flight }
-import ./questions { Answer, Question }
+import ./questions { Answer, Answers, Question }
 import ./remarks { Remarks }
-import ./trail { given }
 
 // The ids below this are left for the samples.
 pub const first_own_id = 100
@@ -44,42 +43,27 @@ pub fn Desk.add_flight(edit self, flight: Flight) -> Int {
 
 pub fn Desk.correct_flight(edit self, flight: Flight) {
   claim @own_flights.size == old @own_flights.size
-  claim every i, before in old @own_flights {
-    @own_flights[i] == if before.id == flight.id { flight } else { before }
+  claim every i, was in old @own_flights {
+    @own_flights[i] == if was.id == flight.id { flight } else { was }
   }
 
-  claim identical(@drafts, old @drafts) and @next_id == old @next_id
+  claim keeps_other_drafts(old self, self, flight.id) and @next_id == old @next_id
 
-  for edit own in @own_flights {
-    if own.id == flight.id { own = flight }
+  spec before = old @draft(flight.id)
+  claim @draft(flight.id) == Draft { ..before, answers: @draft(flight.id).answers }
+  claim every was in old @own_flights {
+    if was.id == flight.id {
+      is_restated(before.answers, was, @draft(was.id).answers, flight)
+        and keeps_its_gaps(before.answers, was, @draft(was.id).answers, flight)
+    }
   }
-}
 
-// Any two times that the form can read, before a correction and after it, are as far apart as they
-// were. That goes for those on an abandoned branch too.
-pub proof fn a_correction_moves_no_time(
-  desk: Desk,
-  was: Flight,
-  now: Flight,
-  a: Question,
-  b: Question,
-) {
-  require desk.own_flights.has(was) and now.id == was.id
-  claim if gap(desk, was, a, b) is some(before)
-      and gap(corrected(desk, now), now, a, b) is some(after) {
-    after == before
+  if @own_flights.first_where(own => own.id == flight.id) is some(was)
+      and edit @drafts.get(flight.id) is some(found) {
+    found.answers.reschedule(was, flight)
   }
-}
 
-spec fn corrected(desk: Desk, flight: Flight) -> Desk {
-  var after = desk
-  after.correct_flight(flight)
-  after
-}
-
-spec fn gap(desk: Desk, flight: Flight, a: Question, b: Question) -> Int? {
-  answers = desk.draft(flight.id).answers
-  (try given(flight, answers, b)) - (try given(flight, answers, a))
+  @own_flights = @own_flights.map(own => if own.id == flight.id { flight } else { own })
 }
 
 pub fn Desk.remove_flight(edit self, id: Int) {
@@ -131,6 +115,34 @@ pub fn Desk.measure_old_drafts(edit self, samples: [Flight]) {
 
   for flight in @own_flights + samples {
     if edit @drafts.get(flight.id) is some(found) { found.measure(flight) }
+  }
+}
+
+// Only the times are touched. Each shows the same on the clock, and is out of the form's reach just
+// if it's over 24 hours before the scheduled departure, or 20 or more after it.
+spec fn is_restated(before: Answers, was: Flight, after: Answers, now: Flight) -> Bool {
+  every asked: Question {
+    after.given_for(asked) == before.given_for(asked)
+      and if before.kept_moment(asked, was) is some(earlier) {
+        after.kept_moment(asked, now) is some(moment)
+          and now.scheduled + moment - was.scheduled - earlier is -1440 | 0 | 1440
+          and (after.get(asked) is some(:distant_time(_))) == not (-24 * 60 <= moment < 20 * 60)
+      } else {
+        after.get(asked) == before.get(asked)
+      }
+  }
+}
+
+// Any two saved times are as far apart as they were, even if one is on an abandoned branch or out
+// of the form's reach.
+spec fn keeps_its_gaps(before: Answers, was: Flight, after: Answers, now: Flight) -> Bool {
+  every a: Question {
+    every b: Question {
+      if before.kept_moment(a, was) is some(from) and before.kept_moment(b, was) is some(to) {
+        after.kept_moment(a, now) is some(new_from)
+          and after.kept_moment(b, now) == new_from + to - from
+      }
+    }
   }
 }
 

@@ -1,4 +1,4 @@
-import ./clock { ClockTime }
+import ./clock { ClockTime, Offset, Reading }
 import ./plan { Plan }
 import ./questions { Answer }
 
@@ -23,6 +23,21 @@ pub fn Flight.moment_of(self, answer: Answer) -> Int? {
     :early_time(time) => clock.early_offset_of(time, @scheduled)
     else => none
   }
+}
+
+// The same, even for a time that's out of the form's reach.
+pub fn Flight.kept_moment(self, answer: Answer) -> Int? {
+  if answer is :distant_time(moment) { moment } else { @moment_of(answer) }
+}
+
+// The answer that stands for so many minutes after the scheduled departure.
+pub fn Flight.answer_at(self, moment: Int) -> Answer {
+  claim @kept_moment(result) == moment
+  claim (result is :distant_time(_)) == not (-24 * 60 <= moment < 20 * 60)
+
+  if Reading.of(moment) is none { return :distant_time(moment) }
+  time = clock.time_at(moment, @scheduled)
+  if Offset.of(moment) is none { :early_time(time) } else { :time(time) }
 }
 
 // What the clock shows, so many minutes after the scheduled departure.

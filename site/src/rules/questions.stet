@@ -2,6 +2,7 @@
 import json { Json }
 import ./causes { Cause }
 import ./clock { ClockTime }
+import ./flight { Flight }
 import ./plan { Job }
 
 // A question names a fact about the turnaround, and not a place in the form. So its answer still
@@ -18,7 +19,8 @@ pub type Question =
   | why_kept_waiting(job: Job, awaited: Job)
 
 // An early time is one that was said to come before the scheduled departure, as on the night
-// before.
+// before. A distant time is one that a corrected flight has left out of the form's reach. It's
+// refused, and is kept in minutes from the scheduled departure in case the flight is put back.
 pub type Answer =
   | time(ClockTime)
   | early_time(ClockTime)
@@ -26,6 +28,7 @@ pub type Answer =
   | nothing
   | cause(Cause)
   | unknown
+  | distant_time(Int)
 
 // Everything that the form has been told, including on branches that were abandoned.
 pub type Answers { given: Map<Question, Answer> = Map(), cause_minutes: Map<Question, Int> = Map() }
@@ -52,6 +55,38 @@ pub fn Answers.is_outgrown(self, question: Question, minutes: Int) -> Bool {
 pub fn Answers.record(edit self, question: Question, answer: Answer, minutes_shown: Int) {
   @given[question] = answer
   if answer is :cause(_) { @cause_minutes[question] = minutes_shown }
+}
+
+// A time gets its day from the scheduled departure, so each has to be restated when that changes.
+pub fn Answers.reschedule(edit self, was: Flight, now: Flight) {
+  claim @cause_minutes == old @cause_minutes
+  claim every asked: Question {
+    if old @kept_moment(asked, was) is some(moment) {
+      @kept_moment(asked, now) == moment + old @shift(was, now)
+        and (@get(asked) is some(:distant_time(_)))
+          == not (-24 * 60 <= moment + old @shift(was, now) < 20 * 60)
+    } else {
+      @get(asked) == old @get(asked)
+    }
+  }
+
+  shift = @shift(was, now)
+  for _, edit answer in @given {
+    if was.kept_moment(answer) is some(moment) { answer = now.answer_at(moment + shift) }
+  }
+}
+
+// The pushback is read as if it had just been typed, and the other times keep their distance from
+// it.
+fn Answers.shift(self, was: Flight, now: Flight) -> Int {
+  claim now.scheduled + result - was.scheduled is -1440 | 0 | 1440
+
+  anchor = if @get(:started(:pushback)) is some(:time(time)) { time } else { was.scheduled }
+  clock.offset_of(anchor, now.scheduled) - clock.offset_of(anchor, was.scheduled)
+}
+
+pub spec fn Answers.kept_moment(self, question: Question, flight: Flight) -> Int? {
+  flight.kept_moment(try @get(question))
 }
 
 pub fn Answers.without(take self, question: Question) -> Answers {

@@ -52,6 +52,9 @@ pub view QuestionForm(
         if @chosen == @kept and answers.is_outgrown(question, inquiry.at_stake()) {
           " " <b>{prompts.outgrown_cause(answers.given_for(question))}</b>
         }
+        if @kept is some(:distant_time(moment)) {
+          " " <b>{prompts.distant_time(inquiry.flight, moment)}</b>
+        }
       </p>
       if question.asks_for_time() {
         <TimeField

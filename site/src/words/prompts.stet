@@ -139,6 +139,7 @@ pub fn answer_text(question: Question, answer: Answer) -> Text {
     :nothing => "None of these"
     :cause(cause) => cause.title
     :unknown => "Not known"
+    :distant_time(_) => panic("the form refuses that time, so it's in no report")
   }
 }
 
@@ -155,6 +156,12 @@ pub fn objection_text(objection: Objection) -> Text {
 pub fn outgrown_cause(given_for: Int?) -> Text {
   count = given_for else return "Check that this cause still applies."
   "You gave this cause for {minutes(count)}."
+}
+
+// Says why a time has to be given again.
+pub fn distant_time(flight: Flight, moment: Int) -> Text {
+  distance = if moment < 0 { "over 24 hours before" } else { "20 hours or more after" }
+  "You gave {flight.clock_at(moment)}, which is now {distance} the scheduled departure. This form can't hold that, so check the flight's details or answer again."
 }
 
 // Compares a time with the plan while it's being typed. The plan has no stops, so each of their
