@@ -1,6 +1,9 @@
 // No time is refused for the connecting luggage, so the form asks when its day is in doubt.
 import test_tabs { BrowserTab }
-import ./steps { answer, asked, open_due_out, text_of }
+import ./rules/clock { ClockTime }
+import ./rules/examples { at, noon }
+import ./rules/flight { Flight }
+import ./steps { answer, asked, open_answered, open_due_out, text_of }
 
 with test_tabs
 
@@ -58,4 +61,54 @@ test "luggage that was hours late, but was loaded, needs no extra step" {
   answer(tab, ["1700", "Bag loading", "1655", "1635", "Connecting luggage", "1635"])
   answer(tab, ["Connecting flight was late"])
   expect text_of(tab, ".log-line") == "ZX 9, 300 min late: I4 300. Unexplained 0."
+}
+
+// She presses Continue, and gives the true day only if the form won't go on without it. The minutes
+// are from the scheduled departure.
+fn report_arrival(scheduled: ClockTime, loaded: Int, arrival: Int) {
+  flight = Flight { ..noon, scheduled }
+  tab = open_answered(flight, [
+    (:started(:pushback), at(flight.clock_at(loaded + 5))),
+    (:waited_for(:pushback), :job(:bags)),
+    (:finished(:bags), at(flight.clock_at(loaded))),
+    (:started(:bags), at(flight.clock_at(loaded - 20))),
+    (:waited_for(:bags), :job(:connecting_luggage)),
+  ])
+  time = flight.clock_at(arrival)
+  answer(tab, [time])
+
+  later = if arrival < -4 * 60 { arrival + 24 * 60 } else { arrival }
+  is_asked = asked(tab) == when_luggage
+  expect is_asked == (later > loaded and later >= 4 * 60)
+
+  day = ["the day before", "the same day", "the next day"][
+    (scheduled + arrival).floor_div(24 * 60) + 1
+  ]
+  if is_asked { tab.click("It was {time} {day}") }
+  if arrival > loaded {
+    named = if is_asked and day == "the next day" { "{time} {day}" } else { time }
+    expect text_of(tab, "#background").contains("arrived at {named}, and")
+    answer(tab, ["Connecting flight was late"])
+    expect text_of(tab, ".statement").contains("arrived at {named}. It came too late to be loaded.")
+  } else {
+    while asked(tab) != "Statement of delay" { answer(tab, ["Another reason"]) }
+    expect not text_of(tab, ".statement").contains("too late")
+  }
+}
+
+type Loaded = Int where 0 <= it < 20 * 60 - 5
+type Arrival = Int where -20 * 60 <= it < 20 * 60
+
+test "luggage is said to have missed loading just when it did, on whichever day it came" (
+  scheduled: ClockTime,
+  loaded: Loaded,
+  arrival: Arrival,
+) {
+  set_time_limit(120s)
+  report_arrival(scheduled, loaded, arrival)
+}
+
+test "the day is asked for from the minute that it's in doubt" {
+  (loaded, arrival) = each((25, 239), (25, 240), (25, -240), (25, -241), (300, 300), (300, 301))
+  report_arrival(clock.at(each("00:10", "20:00")), loaded, arrival)
 }
