@@ -3,7 +3,7 @@ import test_tabs { BrowserTab }
 import ./rules/clock { ClockTime }
 import ./rules/examples { at, noon }
 import ./rules/flight { Flight }
-import ./steps { answer, asked, open_answered, open_due_out, text_of }
+import ./steps { answer, asked, open_answered, open_due_out, revisit, text_of }
 
 with test_tabs
 
@@ -26,6 +26,8 @@ fn with_day_in_doubt() -> BrowserTab {
 test "Enter alone saves no time for luggage that may have come early" {
   tab = with_day_in_doubt()
   expect asked(tab) == when_luggage
+  expect text_of(tab, ".problem") == "Choose the day that it arrived."
+  expect text_of(tab, "output") == "That could be early or late, depending on the day."
   expect text_of(tab, "form .link") == "It was 07:50 the same day | It was 07:50 the next day"
   tab.reload()
   expect asked(tab) == when_luggage and tab.value("Time, 24-hour") == ""
@@ -48,6 +50,25 @@ test "luggage that came the next day is said to have" {
     "The connecting luggage arrived at 07:50 the next day. It came too late to be loaded."
   )
   expect text_of(tab, ".log-line") == "ZX 9, 30 min late: I4 30. Unexplained 0."
+}
+
+test "a day that's saved stands, and can be changed, but another time needs a day of its own" {
+  tab = with_day_in_doubt()
+  tab.click("It was 07:50 the next day")
+  tab.reload()
+  tab.click("Back")
+  expect text_of(tab, ".problem") == ""
+  tab.click("Continue")
+  expect asked(tab) == "Why did the connecting luggage arrive late?"
+
+  revisit(tab, "The connecting luggage arrived")
+  answer(tab, ["0755"])
+  expect asked(tab) == when_luggage
+  tab.type("Time, 24-hour", "0750")
+  tab.click("It was 07:50 the same day")
+  tab.click("Back")
+  tab.click("Continue")
+  expect asked(tab) == "Why didn't bag loading start sooner?"
 }
 
 test "luggage that only just missed the flight needs no extra step" {

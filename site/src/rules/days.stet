@@ -1,7 +1,7 @@
 // A typed time has no date, so its day can be in doubt.
 import ./clock
 import ./inquiry { Inquiry }
-import ./questions { Answer }
+import ./questions { Answer, Question }
 
 // The other way to read a time, if its day is in doubt and the form would accept that.
 pub fn other_reading(answer: Answer, inquiry: Inquiry) -> Answer? {
@@ -13,6 +13,15 @@ pub fn other_reading(answer: Answer, inquiry: Inquiry) -> Answer? {
   }
 
   if inquiry.objection(other) is none { other } else { none }
+}
+
+// Luggage may come after loading has finished, so its time isn't refused if it's read a day late.
+// Where that could have happened, the day has to be chosen, and is named if it's the next.
+pub fn has_to_be_chosen(question: Question, answer: Answer, inquiry: Inquiry) -> Bool {
+  (:finished(:connecting_luggage), :time(time)) = (question, answer) else return false
+  loaded = inquiry.moment_of(:finished(:bags)) else return false
+  scheduled = inquiry.flight.scheduled
+  clock.offset_of(time, scheduled) > loaded and clock.could_be_early(time, scheduled)
 }
 
 // However a time came to be a day out, the true one is on offer if the form would accept it, and

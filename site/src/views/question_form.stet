@@ -1,6 +1,7 @@
 // One step of the form.
 import ../rules/clock
 import ../rules/days
+import ../rules/flight { Flight }
 import ../rules/inquiry { Inquiry }
 import ../rules/plan
 import ../rules/questions { Answer, Answers, Question }
@@ -33,7 +34,15 @@ pub view QuestionForm(
     clock.parse(@typed).map(time => Answer.time(time))
   }
 
-  live problem = problem_with(@answer, question, inquiry)
+  // A time that's saved already has its day.
+  live needs_day =
+    @answer is some(answer) and answer != @kept and days.has_to_be_chosen(question, answer, inquiry)
+
+  live problem: Text? = if @needs_day {
+    prompts.day_needed
+  } else {
+    problem_with(@answer, question, inquiry)
+  }
 
   fn submit() {
     @shows_problem = true
@@ -62,16 +71,17 @@ pub view QuestionForm(
           is_wrong={@shows_problem and @problem is not none}
           on.typing={@shows_problem = false}
         >
-          if @answer is some(answer) and inquiry.flight.moment_of(answer) is some(moment) {
+          if @needs_day {
+            {prompts.day_in_doubt}
+          } else if @answer is some(answer) and inquiry.flight.moment_of(answer) is some(moment) {
             {prompts.comparison(inquiry, question, moment)}
           }
         </TimeField>
-        if @answer is some(answer)
-            and days.other_reading(answer, inquiry) is some(other)
-            and inquiry.flight.moment_of(other) is some(moment) {
-          <button type="button" class="link" on.click={on.answer(other)}>
-            {prompts.other_day(inquiry.flight, moment)}
-          </button>
+        if @answer is some(answer) and days.other_reading(answer, inquiry) is some(other) {
+          <DayOffer time={other} flight={inquiry.flight} on.choose={on.answer(other)}/>
+          if @needs_day {
+            <DayOffer time={answer} flight={inquiry.flight} on.choose={on.answer(answer)}/>
+          }
         }
       } else {
         <Choices question={question} chosen={edit @chosen}/>
@@ -140,6 +150,14 @@ view TimeField(edit typed: Text, is_wrong: Bool, on.typing, children: view()) {
     </label>
     <output>children()</output>
   </div>
+}
+
+view DayOffer(time: Answer, flight: Flight, on.choose) {
+  moment = flight.moment_of(time) else panic("only a time has a day")
+
+  <button type="button" class="link" on.click={on.choose()}>
+    {prompts.day_offer(flight, moment)}
+  </button>
 }
 
 view Choices(question: Question, edit chosen: Answer?) {

@@ -1,5 +1,7 @@
 import ../rules/clock
+import ../rules/days
 import ../rules/flight { Flight }
+import ../rules/inquiry { Inquiry }
 import ../rules/ledger { Stop }
 import ../rules/questions { Question }
 
@@ -9,6 +11,17 @@ pub fn minutes(count: Int) -> Text {
 
 pub fn time_of_day(moment: Int, flight: Flight) -> Text {
   clock.show_in_sentence(moment, flight.scheduled)
+}
+
+// The time that a report gives for something, which it has to have.
+pub fn time_of(inquiry: Inquiry, question: Question) -> Text {
+  answer = inquiry.answer_to(question) else panic("an earlier step should have asked for that time")
+  moment = inquiry.flight.moment_of(answer) else panic("that time isn't known")
+  if days.has_to_be_chosen(question, answer, inquiry) {
+    return clock.show_with_day(moment, inquiry.flight.scheduled)
+  }
+
+  time_of_day(moment, inquiry.flight)
 }
 
 pub fn stopped_for(stop: Stop, flight: Flight) -> Text {

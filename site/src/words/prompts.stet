@@ -5,9 +5,11 @@ import ../rules/flight { Flight }
 import ../rules/inquiry { Inquiry, Objection }
 import ../rules/plan { Job }
 import ../rules/questions { Answer, Question }
-import ./phrases { capitalized, minutes, stopped_for, time_of_day, topic }
+import ./phrases { capitalized, minutes, stopped_for, time_of, topic }
 
 pub const time_format = "Enter a 24-hour time, such as 0935 or 21:05."
+pub const day_in_doubt = "That could be early or late, depending on the day."
+pub const day_needed = "Choose the day that it arrived."
 
 pub fn heading(inquiry: Inquiry) -> Text {
   match inquiry.stage {
@@ -122,10 +124,6 @@ fn fact(inquiry: Inquiry, question: Question) -> Text {
   "{capitalized(topic(question))} at {time_of(inquiry, question)}"
 }
 
-fn time_of(inquiry: Inquiry, question: Question) -> Text {
-  time_of_day(known(inquiry, question), inquiry.flight)
-}
-
 fn known(inquiry: Inquiry, question: Question) -> Int {
   inquiry.moment_of(question) else panic("an earlier step should have asked for that time")
 }
@@ -197,8 +195,8 @@ fn comparison_with(event: Question, inquiry: Inquiry, moment: Int) -> Text {
   "{clock.show_with_day(moment, inquiry.flight.scheduled)} is {verdict} {topic(event)}."
 }
 
-// Offers to read a typed time as being on another day.
-pub fn other_day(flight: Flight, moment: Int) -> Text {
+// Offers to read a typed time as being on one particular day.
+pub fn day_offer(flight: Flight, moment: Int) -> Text {
   shown = clock.show_with_day(moment, flight.scheduled)
   if shown == flight.clock_at(moment) { "It was {shown} the same day" } else { "It was {shown}" }
 }

@@ -7,7 +7,7 @@ import ../rules/flight { Flight }
 import ../rules/inquiry { Inquiry }
 import ../rules/ledger { Fault }
 import ../rules/plan { Job }
-import ./phrases { capitalized, minutes, stopped_for, time_of_day, topic, uncapitalized }
+import ./phrases { capitalized, minutes, stopped_for, time_of, time_of_day, topic, uncapitalized }
 
 // As plain text, with a blank line between paragraphs.
 pub fn write(inquiry: Inquiry, remarks: Str) -> Text {
@@ -35,7 +35,7 @@ fn describe(link: Link, inquiry: Inquiry) -> Text? {
     (some(start), some(end)) =>
       "ran from {time_of_day(start, flight)} to {time_of_day(end, flight)}"
     (some(start), none) => "began at {time_of_day(start, flight)}"
-    (none, some(end)) if link.job.is_arrival => "arrived at {time_of_day(end, flight)}"
+    (none, some(_)) if link.job.is_arrival => "arrived at {time_of(inquiry, :finished(link.job))}"
     (none, some(end)) => "finished at {time_of_day(end, flight)}"
     (none, none) => return none
   }

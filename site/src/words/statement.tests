@@ -125,8 +125,9 @@ test "luggage is charged until loading starts, and is too late just if it comes 
   ]))
 
   missed = if arrival > 25 { " It came too late to be loaded." } else { "" }
+  day = if arrival >= 4 * 60 and scheduled + arrival >= 24 * 60 { " the next day" } else { "" }
   expect write(report, "").lines()[2]
-    == "1. The connecting luggage arrived at {flight.clock_at(arrival)}.{missed} Late arrival cost 20 minutes: baggage sorter jammed (R6)."
+    == "1. The connecting luggage arrived at {flight.clock_at(arrival)}{day}.{missed} Late arrival cost 20 minutes: baggage sorter jammed (R6)."
   expect write(report, "").lines()[3..].all(line => not line.contains("too late"))
 }
 
