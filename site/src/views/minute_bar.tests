@@ -1,7 +1,9 @@
 import test_tabs { BrowserTab, css }
+import ../rules/charges
+import ../rules/examples { Walk }
 import ../steps {
-  answer, change, figures, finished_report, lisbon_replies, open_due_out, open_flight, stop,
-  text_of,
+  answer, change, figures, finished_report, lisbon_replies, open_answered, open_due_out,
+  open_flight, stop, text_of,
 }
 
 with test_tabs
@@ -27,8 +29,8 @@ test "each part of the bar is as wide as its share of the delay" {
 
 // The minutes are those of each cause, from right to left.
 fn expect_bar_fits(tab: BrowserTab, minutes: [Int], delay: Int) {
-  (bar, sheet) = (tab.bounding_box(css(".bar")), tab.bounding_box(css(".chart")))
-  expect bar.x == sheet.x and bar.width == sheet.width
+  (bar, form) = (tab.bounding_box(css(".bar")), tab.bounding_box(css(".report")))
+  expect bar.x == form.x and bar.width == form.width
   expect not tab.overflows_horizontally(css("html"))
   if minutes.is_empty() { return }
 
@@ -116,4 +118,20 @@ test "Lisbon's bar fits a phone and a sheet of paper with a fifth cause" {
   tab = finished_report()
   change(tab, "Cleaning started", ["2329", "Cleaners were on another flight"])
   expect_fits_everywhere(tab, [4, 3, 8, 3, 19], 37)
+}
+
+type Width = Int where 320 <= it <= 1000
+
+test "any report fits any screen, and its bar is divided as its minutes are" (
+  walk: Walk,
+  width: Width,
+) {
+  set_time_limit(120s)
+  report = walk.reports().last() else never
+  tab = open_answered(report.flight, report.steps.map(step => (step.question, step.answer)))
+  assigned = charges.of(report.ledger.losses).filter(charge => charge.cause is not none)
+  for pixels in [320, width] {
+    tab.resize(pixels, 700)
+    expect_bar_fits(tab, assigned.map(charge => charge.minutes), walk.delay)
+  }
 }
