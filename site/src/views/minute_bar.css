@@ -1,4 +1,4 @@
-.account { display: grid; gap: 0.3rem; margin-block: -0.6rem; padding-block: 0.3rem 0.6rem; background: var(--desk) }
+.account { display: grid; grid-template-columns: minmax(0, 1fr); gap: 0.3rem; margin-block: -0.6rem; padding-block: 0.3rem 0.6rem; background: var(--desk) }
 @media screen and (min-height: 36rem) { .account { position: sticky; top: 0; z-index: 2 } }
 @media print { .account { margin-top: 0.35rem } }
 
