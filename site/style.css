@@ -11,6 +11,7 @@
   --paper: light-dark(#fff, #211f1b);
   --rule: light-dark(#d3cfc3, #44413a);
   --highlight: light-dark(#fff9dd, #2c2a1d);
+  --alarm: light-dark(#fde7e5, #3d1a17);
   --night: #16191f;
   --signal: #ffd21f;
   --gutter: max(1rem, (100% - 72rem) / 2);
@@ -54,9 +55,11 @@ main { display: grid; grid-template-columns: minmax(0, 1fr); gap: 1.25rem; paddi
 
 /* This keeps a question clear of the bar, which stays at the top of the window. */
 #question { scroll-margin-top: 12rem }
+.unsaved ~ * #question { scroll-margin-top: 17rem }
 
 .time { font-family: var(--font-time); font-weight: 700 }
 .problem { padding-left: 0.75rem; border-left: 4px solid; color: light-dark(#b3261e, #ff9c94); font-weight: 700 }
+.unsaved { position: sticky; top: 0; z-index: 3; padding: 0.5rem 0.75rem; background: var(--alarm); font-size: 0.92rem; line-height: 1.3 }
 .code { flex: none; padding: 0.15rem 0.35rem; background: var(--category); color: #fff; font: 700 0.8rem var(--font-time) }
 
 .category-inbound { --category: #24579b }

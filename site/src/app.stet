@@ -20,6 +20,11 @@ view Page() {
     <span class="wide-only">"Northmere Airport · Form LD-1"</span>
   </header>
   <main>
+    if desk.is_unsaved {
+      <p class="unsaved problem screen-only" role="alert">
+        "Your changes aren't saved, and a reload will lose them. The browser's storage may be full."
+      </p>
+    }
     if desk.is_unreadable {
       <p class="problem" role="alert">
         "The reports saved in this browser couldn't be read. Try reloading the page. If you go on, the form starts afresh, and the browser keeps a copy of the old data."

@@ -8,7 +8,8 @@ import ./rules/questions { Answer, Question }
 import ./rules/remarks { Remarks }
 import ./samples
 
-live saved = storage.slot("late-departure-reports", Desk(), from_text: read_desk)
+// The library's notice of a failed save can be dismissed for good, so the page draws its own.
+live saved = storage.slot("late-departure-reports", Desk(), from_text: read_desk, shows_notice: false)
 
 // A lenient reader would skip a field whose name is damaged, and everything in it.
 fn read_desk(text: Str) -> Desk? {
@@ -18,6 +19,8 @@ fn read_desk(text: Str) -> Desk? {
 }
 
 pub live is_unreadable = @saved.is_unreadable
+
+pub live is_unsaved = @saved.has_failed
 
 pub live flights = @saved.value.own_flights.reversed() + samples.all.map(sample => sample.flight)
 

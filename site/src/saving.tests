@@ -35,28 +35,41 @@ test "while storage is full every page says so, until a save succeeds" {
   expect text_of(tab, ".statement") == "{statement} Remarks: The tug came late"
 }
 
-type Move = fill | free | reload | save(Change)
+test "the warning stays in view on a phone, has no button, and isn't printed" {
+  set_time_limit(120s)
+  tab = open_answered(lisbon, long_chain_steps)
+  tab.resize(320, 568)
+  tab.set_storage_full(true)
+  tab.type("Remarks (optional)", "The tug came late")
+  tab.focus(css(".answers li:last-child button"))
+  expect tab.bounding_box(css("h1")).y < -568.0 and tab.bounding_box(css(".unsaved")).y == 0.0
+  expect not tab.overflows_horizontally(css("html"))
+  expect not tab.is_visible("Dismiss") and is_warned(tab)
+  tab.set_printing(true)
+  expect not is_warned(tab)
+}
 
-type Change =
-  | pushback(is_late: Bool)
-  | remark(u8)
-  | schedule(is_late: Bool)
-  | start_over
-  | add_flight
+test "another tab's save doesn't end the warning, and neither tab loses its answers" {
+  (tab, other) = (open_tab("/?flight=1"), open_tab("/?flight=2"))
+  tab.set_storage_full(true)
+  answer(tab, ["0022"])
+  tab.set_storage_full(false)
+  answer(other, ["1338"])
+  expect is_warned(tab) and not is_warned(other)
 
-fn make(tab: BrowserTab, made: Change) {
-  match made {
-    :pushback(is_late) => {
-      if tab.count(css(".answers")) > 0 { steps.revisit(tab, "The aircraft pushed back") }
-      answer(tab, [if is_late { "0022" } else { "0020" }])
-      if tab.is_visible("Leave it as it was") { tab.click("Leave it as it was") }
-    }
-    :remark(number) if tab.is_visible("Remarks (optional)") =>
-      tab.type("Remarks (optional)", "{number}")
-    :start_over if tab.is_visible("Start over") => {
-      tab.click("Start over")
-      tab.click("Erase")
-    }
+  answer(tab, lisbon_replies[1..])
+  expect is_warned(tab) and steps.figures(tab) == "0 unexplained + 37 assigned = 37 min late"
+  other.reload()
+  expect steps.figures(other) == "28 unexplained + 0 assigned = 28 min late"
+}
+
+type Change = answer | same_answer | remark | correct_flight | start_over | add_flight
+
+// Each of these saves something, on a report that's finished, or else is empty.
+fn make(tab: BrowserTab, change: Change) {
+  is_finished = tab.is_visible("Start over")
+  match change {
+    :correct_flight => reschedule(tab, "2350")
     :add_flight => {
       tab.click("All flights")
       tab.click("Report another flight")
@@ -65,48 +78,48 @@ fn make(tab: BrowserTab, made: Change) {
       tab.type("Scheduled departure", "2345")
       tab.click("Save flight")
     }
-    else => reschedule(tab, if made == :schedule(true) { "2350" } else { "2345" })
+    _ if not is_finished => answer(tab, ["0022"])
+    :answer => steps.change(tab, "The aircraft pushed back", ["0020"])
+    :same_answer => {
+      tab.click("Back")
+      tab.click("Continue")
+    }
+    :remark => tab.type("Remarks (optional)", "The tug came late")
+    :start_over => {
+      tab.click("Start over")
+      tab.click("Erase")
+    }
   }
 }
 
-// What a reload could lose: the open report, and the list of flights.
-fn contents(tab: BrowserTab) -> Text {
-  report = text_of(tab, "h1 + p, .answers b, .statement")
-  is_warned_here = is_warned(tab)
+// What a reload could lose, in the open report and then in the list, and whether each warns of it.
+fn contents(tab: BrowserTab) -> (Text, Bool, Bool) {
+  if tab.is_visible("Leave it as it was") { tab.click("Leave it as it was") }
+  (report, is_report_warned) = (text_of(tab, "h1 + p, .answers b, .statement"), is_warned(tab))
   tab.click("Late Departure Report")
-  expect is_warned(tab) == is_warned_here
-  list = text_of(tab, ".flight")
-  tab.back()
-  "{report} | {list}"
+  ("{report} | {text_of(tab, ".flight")}", is_report_warned, is_warned(tab))
 }
 
-test "whatever is done, the page warns unless a reload would bring it all back" (moves: [Move; 6]) {
+test "whatever is changed, the page warns unless a reload would bring it all back" {
   set_time_limit(120s)
   tab = open_answered(lisbon, long_chain_steps)
   tab.set_storage_full(true)
-  var is_full = true, may_have_failed = false
-  for move in moves {
-    match move {
-      :fill | :free => {
-        is_full = move == :fill
-        tab.set_storage_full(is_full)
-      }
-      :reload => {
-        tab.visit("/?flight=100")
-        may_have_failed = false
-      }
-      :save(made) => {
-        make(tab, made)
-        may_have_failed = is_full
-      }
-    }
+  make(tab, Change.all[each(0..Change.all.size)])
 
-    if is_warned(tab) {
-      expect may_have_failed
-    } else {
-      fresh = open_tab(tab.address())
-      expect contents(tab) == contents(fresh)
-      fresh.close()
-    }
+  var is_full = true
+  if each(false, true) {
+    is_full = each(false, true)
+    tab.set_storage_full(is_full)
+    make(tab, Change.all[each(0..Change.all.size)])
   }
+
+  address = tab.address()
+  (shown, is_report_warned, is_list_warned) = contents(tab)
+  expect is_report_warned == is_list_warned
+  expect is_full or not is_report_warned
+
+  tab.visit(address)
+  (kept, is_still_warned, _) = contents(tab)
+  expect is_report_warned or kept == shown
+  expect not is_still_warned
 }

@@ -1,5 +1,8 @@
 .account { display: grid; grid-template-columns: minmax(0, 1fr); gap: 0.3rem; margin-block: -0.6rem; padding-block: 0.3rem 0.6rem; background: var(--desk) }
 @media screen and (min-height: 36rem) { .account { position: sticky; top: 0; z-index: 2 } }
+
+/* The warning that nothing is being saved takes its place at the top of the window. */
+:global(.unsaved) ~ .account { position: static }
 @media print { .account { margin-top: 0.35rem } }
 
 .figures { display: flex; flex-wrap: wrap; gap: 0 clamp(0.35rem, 1.5vw, 0.8rem); align-items: baseline; align-content: end; min-height: 2.25rem; font-size: clamp(0.85rem, 3.6vw, 1rem) }
