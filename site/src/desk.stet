@@ -9,7 +9,8 @@ import ./rules/remarks { Remarks }
 import ./samples
 
 // The library's notice of a failed save can be dismissed for good, so the page draws its own.
-live saved = storage.slot("late-departure-reports", Desk(), from_text: read_desk, shows_notice: false)
+live saved =
+  storage.slot("late-departure-reports", Desk(), from_text: read_desk, shows_notice: false)
 
 // A lenient reader would skip a field whose name is damaged, and everything in it.
 fn read_desk(text: Str) -> Desk? {

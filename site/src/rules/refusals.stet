@@ -31,6 +31,11 @@ pub proof fn what_is_offered_is_accepted(inquiry: Inquiry, asked: Question) {
   claim (inquiry.objection(:unknown) is none) == (asked != :started(:pushback))
 }
 
+// A time that's out of the form's reach never is, so a report stops at it.
+pub proof fn a_distant_time_is_refused(inquiry: Inquiry, moment: Int) {
+  claim inquiry.objection(:distant_time(moment)) is not none
+}
+
 // A time is set against every other in the report, in both directions.
 spec fn is_possible(event: Question, moment: Int, report: Inquiry) -> Bool {
   (event != :started(:pushback) or moment > 0) and every step in report.steps {
