@@ -1,6 +1,8 @@
 import test_tabs
-import ./rules/examples { noon }
-import ./steps { answer, asked, change, open_answered, open_flight, text_of }
+import ./steps {
+  answer, asked, change, figures, finished_report, give_on_day, lisbon_replies, open_due_out,
+  open_flight, store_desk, text_of,
+}
 
 with test_tabs
 
@@ -120,23 +122,22 @@ test "answers outlast a reload, and belong to their own flight" {
 
 test "saved text that can't be read gives an empty form that works" {
   tab = open_flight("TN 412 to Lisbon")
-  tab.store(:local, "late-departure-reports", `{"drafts": 7}`)
+  store_desk(tab, `{"drafts": 7}`)
   answer(tab, ["0022"])
   expect asked(tab) == "What finished last?"
 }
 
 test "random use of a finished report doesn't break the page" {
   set_time_limit(120s)
-  tab = open_flight("TN 412 to Lisbon")
-  answer(tab, steps.lisbon_replies)
+  tab = finished_report()
   tab.run_random_steps(60)
 }
 
 test "the form can be finished even if nothing can be saved" {
   tab = open_flight("TN 412 to Lisbon")
   tab.set_storage_full(true)
-  answer(tab, steps.lisbon_replies)
-  expect steps.figures(tab) == "0 unexplained + 37 assigned = 37 min late"
+  answer(tab, lisbon_replies)
+  expect figures(tab) == "0 unexplained + 37 assigned = 37 min late"
 }
 
 test "an address that names no flight shows the list" {
@@ -147,12 +148,11 @@ test "an address that names no flight shows the list" {
 test "a repair that began the evening before gets its minutes" {
   tab = open_flight("TN 655 to Naples")
   answer(tab, ["0800", "Technical check", "0755"])
-  tab.type("Time, 24-hour", "2300")
-  tab.click("It was 23:00 the day before")
+  give_on_day(tab, "23:00", "the day before")
   expect text_of(tab, "#background").starts_with("It took 535 minutes, and the plan allows 20.")
   answer(tab, ["A defect had to be repaired"])
   tab.reload()
-  expect steps.figures(tab) == "0 unexplained + 30 assigned = 30 min late"
+  expect figures(tab) == "0 unexplained + 30 assigned = 30 min late"
   expect text_of(tab, ".statement")
     .contains("The technical check ran from 23:00 the day before to 07:55. Overrun cost 30 minutes")
 }
@@ -165,8 +165,7 @@ test "the form doesn't say that the aircraft could come 20 minutes late and dela
 }
 
 test "luggage that missed the flight can be reported, but loaders who did can't" {
-  tab = open_answered(noon, [])
-  answer(tab, ["1230", "Bag loading", "1225", "1155", "Too few loaders"])
+  tab = open_due_out("1200", ["1230", "Bag loading", "1225", "1155", "Too few loaders"])
   answer(tab, ["Connecting luggage", "1240"])
   expect text_of(tab, ".problem") == ""
   answer(tab, ["Connecting flight was late"])
@@ -190,8 +189,7 @@ test "luggage that missed the flight can be reported, but loaders who did can't"
 test "luggage that came the evening before can still be given that day" {
   tab = open_flight("TN 655 to Naples")
   answer(tab, ["0742", "Bag loading", "0737", "0717", "Connecting luggage"])
-  tab.type("Time, 24-hour", "2300")
-  tab.click("It was 23:00 the day before")
+  give_on_day(tab, "23:00", "the day before")
   expect asked(tab) == "Why didn't bag loading start sooner?"
   answer(tab, ["Belt loader broke down"])
   expect text_of(tab, ".statement p:nth-child(3)")
@@ -199,8 +197,7 @@ test "luggage that came the evening before can still be given that day" {
 }
 
 test "a job that was ready with time to spare is said to have been in time" {
-  tab = open_answered(noon, [])
-  answer(tab, ["1230", "Fueling", "1225", "1213", "Deboarding", "1122"])
+  tab = open_due_out("1200", ["1230", "Fueling", "1225", "1213", "Deboarding", "1122"])
   expect text_of(tab, "#background")
     == "Deboarding finished at 11:22, in time for fueling, which had to start by 11:43. It started at 12:13. This accounts for 30 minutes."
   change(tab, "Deboarding finished", ["1150"])
@@ -209,8 +206,9 @@ test "a job that was ready with time to spare is said to have been in time" {
 }
 
 test "boarding's start can wait for the technical check" {
-  tab = open_answered(noon, [])
-  answer(tab, ["1500", "Boarding", "1455", "1435", "Technical check", "1435", "1115"])
+  tab = open_due_out("1200", [
+    "1500", "Boarding", "1455", "1435", "Technical check", "1435", "1115",
+  ])
   answer(tab, ["Wait for a spare part"])
   expect tab.texts(test_tabs.css(".statement p"))[2..] == [
     "1. The technical check ran from 11:15 to 14:35. Overrun cost 180 minutes: wait for a spare part (T3).",

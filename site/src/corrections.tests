@@ -6,7 +6,7 @@ import ./rules/flight { Flight }
 import ./rules/inquiry { Inquiry }
 import ./rules/plan { Job, Plan }
 import ./rules/questions { Answer, Question }
-import ./steps { asked, figures, open_answered, text_of }
+import ./steps { asked, edit_flight, figures, open_answered, text_of }
 import ./words/log_line
 import ./words/prompts
 
@@ -165,10 +165,10 @@ fn Model.make(edit self, tab: BrowserTab, move: Move) {
     :finish(pick) => @finish(tab, pick)
     :correct_flight(shift, kind) => {
       @flight = Flight { ..lisbon, scheduled: clock.time_at(shift, lisbon.scheduled), plan: kind }
-      tab.click("Edit")
-      tab.type("Scheduled departure", clock.show(@flight.scheduled))
-      tab.type("Turnaround plan", "{kind.title}, {kind.turnaround()} minutes")
-      tab.click("Save flight")
+      edit_flight(tab, [
+        ("Scheduled departure", clock.show(@flight.scheduled)),
+        ("Turnaround plan", "{kind.title}, {kind.turnaround()} minutes"),
+      ])
     }
     :edit_remarks(pick) => {
       @finish(tab, pick)

@@ -1,9 +1,10 @@
 // The line of delay codes, as it's shown, copied and printed.
 import test_tabs { BrowserTab, css }
-import ./rules/examples { lisbon, long_chain_steps, noon }
+import ./rules/examples { lisbon, long_chain_steps }
 import ./rules/flight { Flight }
 import ./steps {
-  answer, asked, change, finished_report, open_answered, open_flight, revisit, stop, text_of,
+  answer, asked, change, edit_flight, finished_report, open_answered, open_due_out, open_flight,
+  revisit, stop, text_of,
 }
 
 with test_tabs
@@ -20,12 +21,6 @@ fn line(tab: BrowserTab) -> Text {
 
 fn has_no_line(tab: BrowserTab) -> Bool {
   tab.count(css(".log-line")) == 0 and not tab.is_visible("Copy codes")
-}
-
-fn zx_9(like: Flight, replies: [Str]) -> BrowserTab {
-  tab = open_answered(Flight { ..like, number: "ZX 9" }, [])
-  answer(tab, replies)
-  tab
 }
 
 test "the line outlasts a reload, has no remarks, and is copied apart from the statement" {
@@ -52,7 +47,16 @@ test "the line ends with the unexplained minutes" {
 }
 
 test "a code that's in two rows of the table comes once" {
-  tab = zx_9(noon, ["1230", "Bag loading", "1225", "1145", stop, "Loaders", "1155", "1215"])
+  tab = open_due_out("1200", [
+    "1230",
+    "Bag loading",
+    "1225",
+    "1145",
+    stop,
+    "Loaders",
+    "1155",
+    "1215",
+  ])
   answer(tab, ["Too few loaders", "Loaders", "1145", "Too few loaders"])
   expect tab.count(css(".causes td", text: "R2")) == 2
   expect line(tab) == "ZX 9, 30 min late: R2 30. Unexplained 0."
@@ -61,7 +65,7 @@ test "a code that's in two rows of the table comes once" {
 }
 
 test "ties go in alphabetical order" {
-  tab = zx_9(noon, ["1230", "Boarding", "1215", "No clearance from the tower", "1145"])
+  tab = open_due_out("1200", ["1230", "Boarding", "1215", "No clearance from the tower", "1145"])
   answer(tab, ["Too many cabin bags", "Crew", "1145", "Crew transport was late"])
   expect line(tab) == "ZX 9, 30 min late: A1 10, D1 10, P2 10. Unexplained 0."
   change(tab, "Why the crew was late", ["Not known"])
@@ -69,11 +73,21 @@ test "ties go in alphabetical order" {
 }
 
 test "a report with nothing known has no codes" {
-  expect line(zx_9(noon, ["1230", "Not known"])) == "ZX 9, 30 min late: no codes. Unexplained 30."
+  expect line(open_due_out("1200", ["1230", "Not known"]))
+    == "ZX 9, 30 min late: no codes. Unexplained 30."
 }
 
 test "there's no line while a cause waits to be confirmed, across midnight" {
-  tab = zx_9(lisbon, ["0030", "Boarding", "0025", "2320", stop, "Technical check", "2345", "0020"])
+  tab = open_due_out("2345", [
+    "0030",
+    "Boarding",
+    "0025",
+    "2320",
+    stop,
+    "Technical check",
+    "2345",
+    "0020",
+  ])
   answer(tab, ["A defect had to be repaired", "Too many cabin bags"])
   expect line(tab) == "ZX 9, 45 min late: T2 35, P2 10. Unexplained 0."
   change(tab, "Boarding could go on", ["0022"])
@@ -93,10 +107,7 @@ test "a report with five codes gives four, and still adds up" {
 test "the line follows a correction to the flight, and one that's made in another tab" {
   tab = open_answered(lisbon, long_chain_steps)
   expect line(tab) == lisbon_line
-  tab.click("Edit")
-  tab.type("Flight number", "ZX 9")
-  tab.type("Scheduled departure", "2355")
-  tab.click("Save flight")
+  edit_flight(tab, [("Flight number", "ZX 9"), ("Scheduled departure", "2355")])
   expect line(tab) == "ZX 9, 27 min late: C2 11, I2 9, R7 4, P2 3. Unexplained 0."
 
   change(test_tabs.open_tab("/?flight=100"), "Why cleaning overran", ["Another reason"])

@@ -1,9 +1,9 @@
 import json
-import test_tabs { BrowserTab, css, open_blank_tab }
+import test_tabs { css }
 import ./rules/chain
 import ./rules/examples { Walk }
 import ./rules/tracing
-import ./steps { asked, change, figures, text_of }
+import ./steps { asked, change, figures, open_saved, reschedule, text_of }
 
 with test_tabs
 
@@ -29,15 +29,9 @@ const desk_before_stops = old_desk
       + `"is_unmeasured":false`,
   )
 
-fn open_saved(text: Str, id: Int = 100) -> BrowserTab {
-  tab = open_blank_tab()
-  tab.store(:local, "late-departure-reports", text.replace("[[100,", "[[{id},"))
-  tab.visit("/?flight={id}")
-  tab
-}
-
 test "an old report opens with the statement that it had, on a sample flight too" {
-  tab = open_saved(each(old_desk, desk_before_stops), id: each(100, 1))
+  (text, id) = (each(old_desk, desk_before_stops), each(100, 1))
+  tab = open_saved(text.replace("[[100,", "[[{id},"), id: id)
   expect tab.texts(css(".statement p"))[2..] == [
     "1. The inbound aircraft arrived at 23:14. Late arrival cost 19 minutes: weather on the way in (I2).",
     "2. Cleaning waited for the inbound aircraft and ran from 23:26 to 23:50. Overrun cost 11 minutes: cabin needed a deep clean (C2).",
@@ -65,9 +59,7 @@ test "an old report's causes are read as given for the minutes that they had" {
 
 test "correcting an old report's flight asks about just the cause that has grown" {
   tab = open_saved(old_desk)
-  tab.click("Edit")
-  tab.type("Scheduled departure", "2335")
-  tab.click("Save flight")
+  reschedule(tab, "2335")
   if each(false, true) { tab.reload() }
   expect asked(tab) == "Why did the inbound aircraft arrive late?"
   expect text_of(tab, "#background")
@@ -99,7 +91,7 @@ test "an old report's remarks belong to the jobs that it had" {
 
 test "a cause that waited behind a refused arrival in an old report has to be confirmed" {
   tab = open_saved(
-    `{"drafts":[[100,{"answers":[`
+    `{"drafts":[[1,{"answers":[`
       + `[{"started":"pushback"},{"time":15}],[{"waited_for":"pushback"},{"job":"bags"}],`
       + `[{"finished":"bags"},{"time":10}],[{"started":"bags"},{"time":1430}],`
       + `[{"waited_for":"bags"},{"job":"connecting_luggage"}],`

@@ -3,15 +3,14 @@ import test_tabs { BrowserTab }
 import ./rules/clock { ClockTime }
 import ./rules/examples { at, noon }
 import ./rules/flight { Flight }
-import ./steps { answer, asked, open_answered, open_due_out, revisit, text_of }
+import ./steps { answer, asked, give_on_day, open_answered, open_due_out, revisit, text_of }
 
 with test_tabs
 
 const when_luggage = "When did the connecting luggage arrive?"
 
 fn at_the_luggage() -> BrowserTab {
-  tab = open_due_out("1200")
-  answer(tab, ["1230", "Bag loading", "1225", "1205", "Connecting luggage"])
+  tab = open_due_out("1200", ["1230", "Bag loading", "1225", "1205", "Connecting luggage"])
   tab
 }
 
@@ -64,8 +63,7 @@ test "a day that's saved stands, and can be changed, but another time needs a da
   revisit(tab, "The connecting luggage arrived")
   answer(tab, ["0755"])
   expect asked(tab) == when_luggage
-  tab.type("Time, 24-hour", "0750")
-  tab.click("It was 07:50 the same day")
+  give_on_day(tab, "07:50", "the same day")
   tab.click("Back")
   tab.click("Continue")
   expect asked(tab) == "Why didn't bag loading start sooner?"
@@ -78,8 +76,7 @@ test "luggage that only just missed the flight needs no extra step" {
 }
 
 test "luggage that was hours late, but was loaded, needs no extra step" {
-  tab = open_due_out("1200")
-  answer(tab, ["1700", "Bag loading", "1655", "1635", "Connecting luggage", "1635"])
+  tab = open_due_out("1200", ["1700", "Bag loading", "1655", "1635", "Connecting luggage", "1635"])
   answer(tab, ["Connecting flight was late"])
   expect text_of(tab, ".log-line") == "ZX 9, 300 min late: I4 300. Unexplained 0."
 }

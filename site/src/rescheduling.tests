@@ -1,17 +1,13 @@
 // Correcting the scheduled departure leaves a report's times as far apart as they were.
-import test_tabs { BrowserTab, open_blank_tab, open_tab }
-import ./steps { answer, asked, change, open_due_out, reschedule, revisit, text_of }
+import test_tabs { open_tab }
+import ./steps {
+  answer, asked, change, give_on_day, open_due_out, open_saved, reschedule, revisit, text_of,
+}
 
 with test_tabs
 
-fn give_on_day(tab: BrowserTab, time: Str, day: Str) {
-  tab.type("Time, 24-hour", time)
-  tab.click("It was {time} {day}")
-}
-
 test "a check that began that day stays on it, and correcting the flight back asks nothing" {
-  tab = open_due_out("1800")
-  answer(tab, ["1830", "Technical check", "1825"])
+  tab = open_due_out("1800", ["1830", "Technical check", "1825"])
   give_on_day(tab, "13:00", "the same day")
   answer(tab, ["A defect had to be repaired"])
 
@@ -28,8 +24,7 @@ test "a check that began that day stays on it, and correcting the flight back as
 }
 
 test "luggage that was there all morning doesn't become late" {
-  tab = open_due_out("1200")
-  answer(tab, ["1400", "Bag loading", "1355", "1335", "Connecting luggage", "0900"])
+  tab = open_due_out("1200", ["1400", "Bag loading", "1355", "1335", "Connecting luggage", "0900"])
   answer(tab, ["Belt loader broke down"])
   reschedule(tab, "1330")
   if each(false, true) { tab.reload() }
@@ -37,8 +32,7 @@ test "luggage that was there all morning doesn't become late" {
 }
 
 test "a check that began the evening before stays on that day" {
-  tab = open_due_out("0730")
-  answer(tab, ["0800", "Technical check", "0755"])
+  tab = open_due_out("0730", ["0800", "Technical check", "0755"])
   give_on_day(tab, "23:00", "the day before")
   answer(tab, ["A defect had to be repaired"])
   reschedule(tab, "0740")
@@ -56,9 +50,7 @@ const desk_with_wrong_day = `{"own_flights":[{"id":100,"number":"ZX 9","destinat
   + `"is_unmeasured":false}]]}`
 
 test "a start that was saved on the wrong day stands, until it's put right at its own question" {
-  tab = open_blank_tab()
-  tab.store(:local, "late-departure-reports", desk_with_wrong_day)
-  tab.visit("/?flight=100")
+  tab = open_saved(desk_with_wrong_day)
   expect text_of(tab, ".statement").contains("ran from 13:00 the day before to 18:25")
   expect text_of(tab, ".log-line") == "ZX 9, 345 min late: T2 345. Unexplained 0."
 
@@ -70,8 +62,7 @@ test "a start that was saved on the wrong day stands, until it's put right at it
 }
 
 test "luggage that's now too late for the form is asked about again, and comes back with the flight" {
-  tab = open_due_out("1200")
-  answer(tab, ["1230", "Bag loading", "1225", "1205", "Connecting luggage", "1240"])
+  tab = open_due_out("1200", ["1230", "Bag loading", "1225", "1205", "Connecting luggage", "1240"])
   answer(tab, ["Connecting flight was late"])
   statement = text_of(tab, ".statement")
 
@@ -89,8 +80,7 @@ test "luggage that's now too late for the form is asked about again, and comes b
 }
 
 test "a start that's now too early for the form is asked about again, and can be given afresh" {
-  tab = open_due_out("1200")
-  answer(tab, ["2000", "Technical check", "1955"])
+  tab = open_due_out("1200", ["2000", "Technical check", "1955"])
   give_on_day(tab, "17:00", "the day before")
   answer(tab, ["A defect had to be repaired"])
 
@@ -106,8 +96,7 @@ test "a start that's now too early for the form is asked about again, and can be
 }
 
 test "a time on an abandoned branch keeps its day too, when another tab corrects the flight" {
-  tab = open_due_out("1200")
-  answer(tab, ["1400", "Bag loading", "1355", "1335", "Connecting luggage", "0900"])
+  tab = open_due_out("1200", ["1400", "Bag loading", "1355", "1335", "Connecting luggage", "0900"])
   answer(tab, ["Belt loader broke down"])
   change(tab, "What bag loading waited for", ["Loaders"])
   reschedule(open_tab(tab.address()), "1330")

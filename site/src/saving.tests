@@ -1,7 +1,9 @@
 // The page never looks saved when it isn't.
 import test_tabs { BrowserTab, css, open_tab }
 import ./rules/examples { lisbon, long_chain_steps }
-import ./steps { answer, lisbon_replies, open_answered, open_flight, reschedule, text_of }
+import ./steps {
+  add_flight, answer, figures, lisbon_replies, open_answered, open_flight, reschedule, text_of,
+}
 
 with test_tabs
 
@@ -58,9 +60,9 @@ test "another tab's save doesn't end the warning, and neither tab loses its answ
   expect is_warned(tab) and not is_warned(other)
 
   answer(tab, lisbon_replies[1..])
-  expect is_warned(tab) and steps.figures(tab) == "0 unexplained + 37 assigned = 37 min late"
+  expect is_warned(tab) and figures(tab) == "0 unexplained + 37 assigned = 37 min late"
   other.reload()
-  expect steps.figures(other) == "28 unexplained + 0 assigned = 28 min late"
+  expect figures(other) == "28 unexplained + 0 assigned = 28 min late"
 }
 
 type Change = answer | same_answer | remark | correct_flight | start_over | add_flight
@@ -72,11 +74,7 @@ fn make(tab: BrowserTab, change: Change) {
     :correct_flight => reschedule(tab, "2350")
     :add_flight => {
       tab.click("All flights")
-      tab.click("Report another flight")
-      tab.type("Flight number", "ZX 9")
-      tab.type("Destination", "Accra")
-      tab.type("Scheduled departure", "2345")
-      tab.click("Save flight")
+      add_flight(tab, "Accra", "2345")
     }
     _ if not is_finished => answer(tab, ["0022"])
     :answer => steps.change(tab, "The aircraft pushed back", ["0020"])

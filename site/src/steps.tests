@@ -25,6 +25,19 @@ pub const lisbon_replies: [Str] = [
   "Weather on the way in",
 ]
 
+const storage_key = "late-departure-reports"
+
+// An open page hears this as another tab's save.
+pub fn store_desk(tab: BrowserTab, text: Str) { tab.store(:local, storage_key, text) }
+
+// Opens a flight's report in a browser that has this text saved.
+pub fn open_saved(text: Str, id: Int = 100) -> BrowserTab {
+  tab = open_blank_tab()
+  store_desk(tab, text)
+  tab.visit("/?flight={id}")
+  tab
+}
+
 pub fn open_flight(title: Str) -> BrowserTab {
   tab = open_tab("/")
   tab.click(title)
@@ -48,15 +61,14 @@ pub fn open_answered(flight: Flight, answers: [(Question, Answer)]) -> BrowserTa
     report = report.after(given)
   }
 
-  tab = open_blank_tab()
-  tab.store(:local, "late-departure-reports", json.encode(desk))
-  tab.visit("/?flight={id}")
-  tab
+  open_saved(json.encode(desk), id: id)
 }
 
-// Opens an empty report for a short-haul flight of one's own.
-pub fn open_due_out(scheduled: Str) -> BrowserTab {
-  open_answered(Flight { ..lisbon, number: "ZX 9", scheduled: clock.at(scheduled) }, [])
+// Opens a new report for ZX 9, a short-haul flight of one's own, and gives it these replies.
+pub fn open_due_out(scheduled: Str, replies: [Str] = []) -> BrowserTab {
+  tab = open_answered(Flight { ..lisbon, number: "ZX 9", scheduled: clock.at(scheduled) }, [])
+  answer(tab, replies)
+  tab
 }
 
 pub const stop = "It stopped to wait for something"
@@ -67,6 +79,11 @@ pub fn answer(tab: BrowserTab, replies: [Str]) {
     if reply[0].is_digit() { tab.type("Time, 24-hour", reply) } else { tab.click(reply) }
     if reply != stop { tab.click("Continue") }
   }
+}
+
+pub fn give_on_day(tab: BrowserTab, time: Str, day: Str) {
+  tab.type("Time, 24-hour", time)
+  tab.click("It was {time} {day}")
 }
 
 pub fn text_of(tab: BrowserTab, selector: Str) -> Text { tab.texts(css(selector)).join(" | ") }
@@ -83,8 +100,21 @@ pub fn change(tab: BrowserTab, topic: Str, replies: [Str]) {
   answer(tab, replies)
 }
 
-pub fn reschedule(tab: BrowserTab, scheduled: Str) {
-  tab.click("Edit")
+pub fn add_flight(tab: BrowserTab, destination: Str, scheduled: Str) {
+  tab.click("Report another flight")
+  tab.type("Flight number", "ZX 9")
+  tab.type("Destination", destination)
   tab.type("Scheduled departure", scheduled)
   tab.click("Save flight")
+}
+
+// Types over these fields of the open report's flight, each named by its label.
+pub fn edit_flight(tab: BrowserTab, fields: [(Str, Str)]) {
+  tab.click("Edit")
+  for (label, text) in fields { tab.type(label, text) }
+  tab.click("Save flight")
+}
+
+pub fn reschedule(tab: BrowserTab, scheduled: Str) {
+  edit_flight(tab, [("Scheduled departure", scheduled)])
 }

@@ -1,7 +1,8 @@
 // A job that stopped partway, as it's reported on the page.
 import test_tabs { BrowserTab, css }
-import ./rules/examples { lisbon, noon }
-import ./steps { answer, asked, change, figures, open_answered, revisit, stop, text_of }
+import ./steps {
+  answer, asked, change, figures, give_on_day, open_due_out, open_flight, revisit, stop, text_of,
+}
 
 with test_tabs
 
@@ -10,18 +11,12 @@ const waited_for_luggage: [Str] = [
   "Connecting flight was late", "Too few loaders",
 ]
 
-fn at_noon(replies: [Str]) -> BrowserTab {
-  tab = open_answered(noon, [])
-  answer(tab, replies)
-  tab
-}
-
 fn background(tab: BrowserTab) -> Text { text_of(tab, "#background") }
 
 fn statement(tab: BrowserTab) -> Text { text_of(tab, ".statement") }
 
 test "a stop takes its minutes from the job's overrun" {
-  tab = at_noon(waited_for_luggage[..4])
+  tab = open_due_out("1200", waited_for_luggage[..4])
   script = [
     (
       "Why did bag loading take so long?",
@@ -68,7 +63,7 @@ test "only bag loading and boarding can stop, each for its own things" {
     ("Boarding", "Cleaning | Fueling | Catering | Technical check | Crew"),
     ("Fueling", ""),
   )
-  tab = at_noon(["1230", job, "1225", "1130"])
+  tab = open_due_out("1200", ["1230", job, "1225", "1130"])
   expect asked(tab).ends_with("take so long?") and tab.is_visible(stop) == (offered != "")
   if offered == "" { return }
   tab.click(stop)
@@ -80,7 +75,7 @@ const late_aircraft: [Str] = ["Inbound aircraft", "1210", "Weather on the way in
 
 test "a short stop after a late start leaves the job nothing, even if its cause isn't known" {
   (cause, unexplained) = each(("Baggage sorter jammed", 0), ("Not known", 2))
-  tab = at_noon(late_then_stopped)
+  tab = open_due_out("1200", late_then_stopped)
   answer(tab, ["Connecting luggage", "1245", "1247"])
   expect background(tab)
     == "It stopped for the connecting luggage from 12:45 to 12:47. This accounts for 2 minutes."
@@ -91,7 +86,7 @@ test "a short stop after a late start leaves the job nothing, even if its cause 
 }
 
 test "the trail goes on past a stop that isn't fully known" {
-  tab = at_noon(late_then_stopped)
+  tab = open_due_out("1200", late_then_stopped)
   sentence = if each(false, true) {
     answer(tab, ["Not known"])
     "It stopped to wait, but for what is not known."
@@ -108,8 +103,16 @@ test "the trail goes on past a stop that isn't fully known" {
 }
 
 test "an overrun on both sides of a stop has one cause and one figure, across midnight" {
-  tab = open_answered(lisbon, [])
-  answer(tab, ["0030", "Boarding", "0025", "2320", stop, "Technical check", "2345", "0020"])
+  tab = open_due_out("2345", [
+    "0030",
+    "Boarding",
+    "0025",
+    "2320",
+    stop,
+    "Technical check",
+    "2345",
+    "0020",
+  ])
   answer(tab, ["A defect had to be repaired", "Too many cabin bags"])
   expect text_of(tab, ".causes td")
     == "A defect had to be repaired | T2 | Technical | Technical check | 35 | Too many cabin bags | P2 | Passengers | Boarding | 10"
@@ -118,7 +121,7 @@ test "an overrun on both sides of a stop has one cause and one figure, across mi
 }
 
 test "time made up after a stop comes off it" {
-  tab = at_noon([
+  tab = open_due_out("1200", [
     "1215",
     "Boarding",
     "1210",
@@ -134,7 +137,7 @@ test "time made up after a stop comes off it" {
 }
 
 test "a stop that the slack covers needs no cause" {
-  tab = at_noon(waited_for_luggage[..7])
+  tab = open_due_out("1200", waited_for_luggage[..7])
   answer(tab, ["1154"])
   expect asked(tab) == "Why did bag loading take so long?"
   answer(tab, ["Too few loaders"])
@@ -144,7 +147,16 @@ test "a stop that the slack covers needs no cause" {
 }
 
 test "the same thing can hold up a job's start and stop it, each with its own cause" {
-  tab = at_noon(["1230", "Bag loading", "1225", "1145", stop, "Loaders", "1155", "1215"])
+  tab = open_due_out("1200", [
+    "1230",
+    "Bag loading",
+    "1225",
+    "1145",
+    stop,
+    "Loaders",
+    "1155",
+    "1215",
+  ])
   answer(tab, ["Loaders were on another flight", "Loaders", "1145"])
   expect not tab.is_checked("Loaders were on another flight")
   answer(tab, ["Too few loaders"])
@@ -165,13 +177,13 @@ test "a stop's time that's out of order is refused, naming the one that it clash
     (7, "1149", "before bag loading stopped, at 11:50"),
     (7, "1226", "after bag loading finished, at 12:25"),
   )
-  tab = at_noon(waited_for_luggage[..answered])
+  tab = open_due_out("1200", waited_for_luggage[..answered])
   answer(tab, [time])
   expect text_of(tab, ".problem").starts_with("That can't be {clash}.")
 }
 
 test "a stop's time is compared with the one before it as it's typed" {
-  tab = at_noon(waited_for_luggage[..6])
+  tab = open_due_out("1200", waited_for_luggage[..6])
   tab.type("Time, 24-hour", "1129")
   expect text_of(tab, "output") == "11:29 is 1 minute before bag loading started."
   tab.type("Time, 24-hour", "1130")
@@ -182,18 +194,16 @@ test "a stop's time is compared with the one before it as it's typed" {
 }
 
 test "a stop can begin the evening before" {
-  tab = at_noon(waited_for_luggage[..3])
-  tab.type("Time, 24-hour", "2200")
-  tab.click("It was 22:00 the day before")
+  tab = open_due_out("1200", waited_for_luggage[..3])
+  give_on_day(tab, "22:00", "the day before")
   answer(tab, [stop, "Loaders"])
-  tab.type("Time, 24-hour", "2215")
-  tab.click("It was 22:15 the day before")
+  give_on_day(tab, "22:15", "the day before")
   answer(tab, ["1220", "Too few loaders"])
   expect statement(tab).contains("from 22:15 the day before to 12:20, which cost 30 minutes")
 }
 
 test "pressing the button by mistake changes nothing" {
-  tab = at_noon(waited_for_luggage[..5])
+  tab = open_due_out("1200", waited_for_luggage[..5])
   if each(false, true) { tab.reload() } else { tab.click("Back") }
   expect asked(tab) == "Why did bag loading take so long?"
   answer(tab, ["Too few loaders"])
@@ -204,7 +214,7 @@ test "pressing the button by mistake changes nothing" {
 }
 
 test "a stop's answers are listed, and Continue and Back walk through them" {
-  tab = at_noon(waited_for_luggage)
+  tab = open_due_out("1200", waited_for_luggage)
   expect tab.texts(css(".answers li"))[4..] == [
     "What bag loading stopped for Connecting luggage",
     "Bag loading stopped 11:50",
@@ -226,7 +236,7 @@ test "a stop's answers are listed, and Continue and Back walk through them" {
 }
 
 test "a stop is checked against a changed start, and set aside while there's no overrun" {
-  tab = at_noon(waited_for_luggage)
+  tab = open_due_out("1200", waited_for_luggage)
   first = statement(tab)
   change(tab, "Bag loading started", ["1155"])
   expect asked(tab) == "When did bag loading stop?" and tab.value("Time, 24-hour") == "11:50"
@@ -241,7 +251,7 @@ test "a stop is checked against a changed start, and set aside while there's no 
 }
 
 test "a stop's times belong to the job, and its cause and remarks to what it waited for" {
-  tab = at_noon(waited_for_luggage)
+  tab = open_due_out("1200", waited_for_luggage)
   tab.type("Remarks (optional)", "Bags from Oslo")
   first = statement(tab)
   expect first.ends_with("Remarks: Bags from Oslo")
@@ -278,7 +288,16 @@ test "a stop's times belong to the job, and its cause and remarks to what it wai
 }
 
 test "the notice on remarks names a thing once, though it was awaited twice" {
-  tab = at_noon(["1230", "Bag loading", "1225", "1145", stop, "Loaders", "1155", "1215"])
+  tab = open_due_out("1200", [
+    "1230",
+    "Bag loading",
+    "1225",
+    "1145",
+    stop,
+    "Loaders",
+    "1155",
+    "1215",
+  ])
   answer(tab, ["Not known", "Loaders", "1145", "Not known"])
   tab.type("Remarks (optional)", "Nobody came")
   change(tab, "What finished last", ["Everything was ready in time", "Not known"])
@@ -286,7 +305,7 @@ test "the notice on remarks names a thing once, though it was awaited twice" {
 }
 
 test "the Dublin sample's log has a stop" {
-  tab = steps.open_flight("TN 518 to Dublin")
+  tab = open_flight("TN 518 to Dublin")
   expect text_of(tab, ".log").contains("Bag loading stops to wait for connecting luggage.")
   answer(tab, ["1843", "Bag loading", "1838", "1745", stop, "Connecting luggage", "1801", "1831"])
   answer(tab, ["Connecting flight was late", "Too few loaders"])

@@ -4,6 +4,7 @@ import ./flight { Flight }
 import ./inquiry { Inquiry }
 import ./plan { Plan }
 import ./questions { Answer, Answers, Question }
+import ./tracing
 
 pub const lisbon = Flight {
   id: 1,
@@ -42,6 +43,11 @@ pub const long_chain_steps: List<(Question, Answer)> = [
 ]
 
 pub const long_chain = changed(Answers(), long_chain_steps)
+
+// Lisbon's report, with some of its answers changed.
+pub fn lisbon_with(changes: [(Question, Answer)]) -> Inquiry {
+  tracing.replay(lisbon, changed(long_chain, changes))
+}
 
 // The noon flight left 30 minutes late. Bag loading lost 25 waiting for luggage, and overran by 5.
 pub const stopped_loading_steps: List<(Question, Answer)> = [

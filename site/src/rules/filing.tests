@@ -1,5 +1,5 @@
 import ./clock { ClockTime }
-import ./examples { Walk, changed }
+import ./examples { Walk }
 import ./tracing
 
 test "after any corrections, each time lies as far from the pushback as it did" (

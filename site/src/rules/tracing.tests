@@ -1,10 +1,6 @@
 import ./clock
-import ./examples { Walk, at, changed, lisbon, long_chain, noon, stopped_loading }
+import ./examples { Walk, at, changed, lisbon, lisbon_with, long_chain, noon, stopped_loading }
 import ./plan { Job }
-
-fn after_changing(changes: [(Question, Answer)]) -> Inquiry {
-  replay(lisbon, changed(long_chain, changes))
-}
 
 fn losses(inquiry: Inquiry) -> List<Text> {
   inquiry.ledger.losses.map(loss => {
@@ -26,19 +22,18 @@ test "a chain across midnight is traced back to the inbound aircraft" {
 }
 
 test "cleaning isn't charged for minutes in which boarding had already begun" {
-  inquiry = after_changing([(:finished(:cleaning), at("00:12"))])
+  inquiry = lisbon_with([(:finished(:cleaning), at("00:12"))])
   expect losses(inquiry) == losses(replay(lisbon, long_chain))
 }
 
 test "a job that made up time passes on only what was left" {
-  inquiry =
-    after_changing([(:started(:pushback), at("00:10")), (:finished(:boarding), at("00:05"))])
+  inquiry = lisbon_with([(:started(:pushback), at("00:10")), (:finished(:boarding), at("00:05"))])
   expect losses(inquiry) == ["cleaning C2 23:39 +6", "inbound I2 22:55 +19"]
 }
 
 test "a late job that was done before it was needed isn't asked about further" {
   inquiry =
-    after_changing([(:waited_for(:pushback), :job(:fueling)), (:finished(:fueling), at("23:40"))])
+    lisbon_with([(:waited_for(:pushback), :job(:fueling)), (:finished(:fueling), at("23:40"))])
   expect losses(inquiry) == ["pushback R7 23:45 +37"]
   expect inquiry.stage == :done
 }
@@ -48,7 +43,7 @@ test "a job that kept to the plan after a late aircraft is charged nothing" {
     (Job.boarding, "23:50", "00:10", "00:15", "inbound I2 22:55 +30"),
     (Job.bags, "23:45", "00:05", "00:10", "inbound I2 23:00 +25"),
   )
-  inquiry = after_changing([
+  inquiry = lisbon_with([
     (:started(:pushback), at(pushback)),
     (:waited_for(:pushback), :job(job)),
     (:finished(job), at(finish)),
@@ -76,17 +71,17 @@ test "another branch drops the old one, and picks up the answers that they share
 }
 
 test "an unknown cause leaves its own minutes unexplained, and the trail goes on" {
-  inquiry = after_changing([(:why_slow(:cleaning), :unknown)])
+  inquiry = lisbon_with([(:why_slow(:cleaning), :unknown)])
   expect (inquiry.ledger.assigned(), inquiry.ledger.unexplained()) == (26, 11)
 }
 
 test "an unknown time ends the trail" {
-  inquiry = after_changing([(:started(:boarding), :unknown)])
+  inquiry = lisbon_with([(:started(:boarding), :unknown)])
   expect (inquiry.stage, inquiry.ledger.unexplained()) == (:done, 33)
 }
 
 test "a kept time that has become impossible is asked for again" {
-  inquiry = after_changing([(:started(:pushback), at("00:12"))])
+  inquiry = lisbon_with([(:started(:pushback), at("00:12"))])
   expect inquiry.question() == :finished(:boarding)
   expect inquiry.objection(at("00:13")) == :later_than(:started(:pushback), clock.at("00:12"))
   expect inquiry.objection(at("00:12")) is none
@@ -146,5 +141,5 @@ test "without its stop, a job has the same minutes and every other loss is as it
 expect Inquiry(lisbon).objection(at("23:45")) == :not_late
 expect Inquiry(lisbon).objection(at("23:46")) is none
 expect Inquiry(lisbon).objection(:unknown) == :not_allowed
-expect after_changing([(:waited_for(:boarding), :job(:boarding))]).stage == :waiting(:boarding)
+expect lisbon_with([(:waited_for(:boarding), :job(:boarding))]).stage == :waiting(:boarding)
 expect replay(lisbon, long_chain).objection(:unknown) == :not_allowed

@@ -1,18 +1,13 @@
-import test_tabs { BrowserTab, css, open_tab }
+import test_tabs { css, open_tab }
 import ../rules/clock { ClockTime }
 import ../rules/examples { lisbon }
 import ../rules/questions { Answer, Question }
-import ../steps { answer, figures, lisbon_replies, open_answered, open_flight, text_of }
+import ../steps {
+  add_flight, answer, edit_flight, figures, lisbon_replies, open_answered, open_flight, store_desk,
+  text_of,
+}
 
 with test_tabs
-
-fn add_flight(tab: BrowserTab, destination: Str, scheduled: Str) {
-  tab.click("Report another flight")
-  tab.type("Flight number", "ZX 9")
-  tab.type("Destination", destination)
-  tab.type("Scheduled departure", scheduled)
-  tab.click("Save flight")
-}
 
 test "the list says how far each report has got" {
   tab = open_flight("TN 412 to Lisbon")
@@ -50,10 +45,7 @@ test "correcting a flight keeps its answers, and measures them again" {
   answer(tab, ["0030", "Boarding", "0025"])
   expect figures(tab) == "40 unexplained + 0 assigned = 40 min late"
 
-  tab.click("Edit")
-  tab.type("Scheduled departure", "0005")
-  tab.type("Turnaround plan", "Long haul, 90 minutes")
-  tab.click("Save flight")
+  edit_flight(tab, [("Scheduled departure", "0005"), ("Turnaround plan", "Long haul, 90 minutes")])
   expect figures(tab) == "25 unexplained + 0 assigned = 25 min late"
   expect text_of(tab, "#background") == "The plan gives it 35 minutes, from 23:25."
 }
@@ -90,10 +82,7 @@ test "correcting a flight leaves those before and after it as they were" {
   }
 
   tab.click("ZX 9 to Quito")
-  tab.click("Edit")
-  tab.type("Destination", "Lima")
-  tab.type("Scheduled departure", "1115")
-  tab.click("Save flight")
+  edit_flight(tab, [("Destination", "Lima"), ("Scheduled departure", "1115")])
   tab.click("All flights")
   tab.reload()
   expect text_of(tab, ".flight a").starts_with("ZX 9 to Hanoi | ZX 9 to Lima | ZX 9 to Accra | TN")
@@ -110,11 +99,9 @@ const saved_desk = `{"own_flights":[{"id":100,"number":"ZX 9","destination":"Acc
 
 test "a saved report opens, and a correction changes only what was typed over" {
   tab = open_tab("/")
-  tab.store(:local, "late-departure-reports", saved_desk)
+  store_desk(tab, saved_desk)
   tab.click("ZX 9 to Accra")
-  tab.click("Edit")
-  tab.type("Flight number", "ZX 10")
-  tab.click("Save flight")
+  edit_flight(tab, [("Flight number", "ZX 10")])
   expect text_of(tab, "h1") == "ZX 10 to Accra"
   expect tab.is_visible("Due out at 23:50 · 90-minute turnaround")
   expect figures(tab) == "35 unexplained + 5 assigned = 40 min late"
@@ -122,7 +109,7 @@ test "a saved report opens, and a correction changes only what was typed over" {
 
 test "saved text that would give two flights one id isn't used" {
   tab = open_tab("/")
-  tab.store(:local, "late-departure-reports", saved_desk.replace(`"next_id":101`, `"next_id":100`))
+  store_desk(tab, saved_desk.replace(`"next_id":101`, `"next_id":100`))
   add_flight(tab, "Quito", "1100")
   expect figures(tab) == "The delay is measured once you give the pushback time."
 }
@@ -178,7 +165,7 @@ test "a new flight doesn't get the answers of one that was lost with the browser
 
 test "reports that can't be read don't vanish without a word" {
   tab = open_tab("/")
-  tab.store(:local, "late-departure-reports", saved_desk.replace("no_tug", "deicing"))
+  store_desk(tab, saved_desk.replace("no_tug", "deicing"))
   tab.reload()
   expect text_of(tab, "[role=alert]").contains("couldn't be read")
 
@@ -194,7 +181,7 @@ test "every screen has the saved flight or says why not, however its text is cut
   from = Int(at) % saved_desk.size
   damaged = saved_desk[..from] + saved_desk[min(from + Int(count) % 8, saved_desk.size)..]
   tab = open_tab("/")
-  tab.store(:local, "late-departure-reports", damaged)
+  store_desk(tab, damaged)
   is_listed = tab.count(css(".flight")) == samples.all.size + 1
   expect text_of(tab, "[role=alert]").contains("couldn't be read") == not is_listed
   tab.click("TN 412 to Lisbon")
@@ -204,7 +191,7 @@ test "every screen has the saved flight or says why not, however its text is cut
 test "a field whose name is damaged isn't quietly skipped" {
   tab = open_tab("/")
   name = each("own_flights", "drafts", "answers", "remarks")
-  tab.store(:local, "late-departure-reports", saved_desk.replace(name, name[1..]))
+  store_desk(tab, saved_desk.replace(name, name[1..]))
   expect text_of(tab, "[role=alert]").contains("couldn't be read")
 }
 

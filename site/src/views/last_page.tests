@@ -1,7 +1,5 @@
 import test_tabs { BrowserTab, css }
-import ../steps {
-  answer, asked, change, figures, finished_report, lisbon_replies, open_flight, revisit, text_of,
-}
+import ../steps { answer, asked, change, figures, finished_report, open_flight, revisit, text_of }
 
 with test_tabs
 
@@ -47,8 +45,7 @@ test "the table lists the minutes that have no cause too" {
 }
 
 test "the statement says nothing of an abandoned branch" {
-  tab = open_flight("TN 412 to Lisbon")
-  answer(tab, lisbon_replies)
+  tab = finished_report()
   expect text_of(tab, ".statement").contains("Boarding")
   revisit(tab, "What finished last")
   answer(tab, ["Everything was ready in time"])
@@ -61,8 +58,7 @@ test "the statement says nothing of an abandoned branch" {
 }
 
 test "starting over asks first, and then forgets everything" {
-  tab = open_flight("TN 412 to Lisbon")
-  answer(tab, lisbon_replies)
+  tab = finished_report()
   tab.click("Start over")
   tab.click("Cancel")
   expect asked(tab) == "Statement of delay"

@@ -59,8 +59,7 @@ fn expect_fits_everywhere(tab: BrowserTab, minutes: [Int], delay: Int) {
 
 test "a bar of five causes fits a phone and a sheet of paper" {
   set_time_limit(120s)
-  tab = open_due_out("1200")
-  answer(tab, [
+  tab = open_due_out("1200", [
     "1240",
     "Bag loading",
     "1230",
@@ -82,8 +81,7 @@ test "a bar of five causes fits a phone and a sheet of paper" {
 
 test "a bar of nine causes fits a phone and a sheet of paper" {
   set_time_limit(120s)
-  tab = open_due_out("1200")
-  answer(tab, [
+  tab = open_due_out("1200", [
     "1400",
     "Loadsheet",
     "1350",

@@ -1,8 +1,8 @@
-import test_tabs { BrowserTab, css, open_tab, wait }
+import test_tabs { css, open_tab, wait }
 import ../rules/examples { Walk }
 import ../steps {
-  answer, asked, figures, finished_report, lisbon_replies, open_answered, open_flight, revisit,
-  text_of,
+  answer, asked, figures, finished_report, give_on_day, lisbon_replies, open_answered, open_flight,
+  revisit, text_of,
 }
 
 with test_tabs
@@ -93,8 +93,7 @@ test "a time that wasn't known can be given later" {
 test "a time keeps its day when it's confirmed, and can be moved to the other one" {
   tab = open_flight("TN 655 to Naples")
   answer(tab, ["1530", "Technical check", "1525", "1505", "Inbound aircraft"])
-  tab.type("Time, 24-hour", "1500")
-  tab.click("It was 15:00 the day before")
+  give_on_day(tab, "15:00", "the day before")
   tab.click("Back")
   expect text_of(tab, "output") == "15:00 the day before is 940 minutes ahead of the plan."
   tab.click("Continue")

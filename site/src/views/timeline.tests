@@ -1,6 +1,6 @@
 import test_tabs { BrowserTab, css }
-import ../rules/examples { lisbon, noon }
-import ../steps { answer, open_answered, open_flight, stop, text_of }
+import ../rules/examples { lisbon }
+import ../steps { answer, open_due_out, open_flight, stop, text_of }
 
 with test_tabs
 
@@ -29,8 +29,16 @@ test "the plan, the real times and the lost minutes are drawn where they happene
 
 // Here the axis runs for 100 minutes from 11:05.
 test "a stop is a break in the job, and its minutes are drawn while they're asked about" {
-  tab = open_answered(noon, [])
-  answer(tab, ["1240", "Bag loading", "1235", "1130", stop, "Loaders", "1150", "1220"])
+  tab = open_due_out("1200", [
+    "1240",
+    "Bag loading",
+    "1235",
+    "1130",
+    stop,
+    "Loaders",
+    "1150",
+    "1220",
+  ])
   expect text_of(tab, ".lane-bags p")
     == "Bag loading 11:30–12:35 | Stopped for the loaders 11:50–12:20"
   expect place(tab, ".lane-bags .planned + .actual") == "left: 25%; width: 20%;"
@@ -46,8 +54,16 @@ test "a stop is a break in the job, and its minutes are drawn while they're aske
 
 test "an overrun is drawn on both sides of a stop, on a phone and in print too" {
   set_time_limit(120s)
-  tab = open_answered(lisbon, [])
-  answer(tab, ["0030", "Boarding", "0025", "2320", stop, "Technical check", "2345", "0020"])
+  tab = open_due_out("2345", [
+    "0030",
+    "Boarding",
+    "0025",
+    "2320",
+    stop,
+    "Technical check",
+    "2345",
+    "0020",
+  ])
   answer(tab, ["A defect had to be repaired", "Too many cabin bags"])
   if each(false, true) { tab.set_printing(true) } else { tab.resize(360, 700) }
   expect not tab.overflows_horizontally(css("html"))

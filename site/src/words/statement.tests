@@ -1,14 +1,12 @@
 import ../rules/clock { ClockTime }
-import ../rules/examples { Walk, at, changed, lisbon, long_chain, noon, stopped_loading }
+import ../rules/examples {
+  Walk, at, changed, lisbon, lisbon_with, long_chain, noon, stopped_loading,
+}
 import ../rules/questions { Answer, Question }
 import ../rules/tracing
 
-fn after_changing(changes: [(Question, Answer)]) -> Inquiry {
-  tracing.replay(lisbon, changed(long_chain, changes))
-}
-
 test "the chain is told in the order that it happened" {
-  expect write(after_changing([]), " Tug 4 had a flat tire. ").lines() == [
+  expect write(lisbon_with([]), " Tug 4 had a flat tire. ").lines() == [
     "TN 412 to Lisbon was due out at 23:45 and pushed back at 00:22 the next day, 37 minutes late.",
     "",
     "1. The inbound aircraft arrived at 23:14. Late arrival cost 19 minutes: weather on the way in (I2).",
@@ -23,38 +21,38 @@ test "the chain is told in the order that it happened" {
 }
 
 test "a job isn't cleared while the untraced minutes could be its own" {
-  expect closing(after_changing([(:started(:boarding), :unknown)]))
+  expect closing(lisbon_with([(:started(:boarding), :unknown)]))
     == "It is not known when boarding started, so 33 minutes could not be traced. Assigned: 4 minutes. Unexplained: 33 minutes."
-  expect finding(after_changing([(:waited_for(:boarding), :unknown)])) is none
-  expect finding(after_changing([(:finished(:cleaning), :unknown)])) is none
-  expect finding(after_changing([(:started(:cleaning), :unknown)])) is not none
+  expect finding(lisbon_with([(:waited_for(:boarding), :unknown)])) is none
+  expect finding(lisbon_with([(:finished(:cleaning), :unknown)])) is none
+  expect finding(lisbon_with([(:started(:cleaning), :unknown)])) is not none
 }
 
 test "minutes with no known cause are listed as such" {
-  text = write(after_changing([(:why_slow(:cleaning), :unknown)]), "")
+  text = write(lisbon_with([(:why_slow(:cleaning), :unknown)]), "")
   expect text.contains("Overrun cost 11 minutes: cause not known.")
   expect text.ends_with("Assigned: 26 minutes. Unexplained: 11 minutes.")
 }
 
 test "the finding gives the last job's share" {
-  expect finding(after_changing([(:finished(:boarding), at("23:40"))]))
+  expect finding(lisbon_with([(:finished(:boarding), at("23:40"))]))
     == "Boarding finished last, but accounts for none of the delay."
-  expect finding(after_changing([(:started(:boarding), at("23:20"))]))
+  expect finding(lisbon_with([(:started(:boarding), at("23:20"))]))
     == "Boarding finished last, and accounts for 33 of the 37 minutes."
-  expect finding(after_changing([
+  expect finding(lisbon_with([
     (:started(:boarding), at("23:20")), (:finished(:boarding), at("00:17")),
   ])) == "Boarding finished last, and accounts for all of the delay."
 }
 
 test "nothing is said to have waited for a job that was done in time" {
-  expect write(after_changing([(:finished(:boarding), at("23:40"))]), "").lines()[2..4] == [
+  expect write(lisbon_with([(:finished(:boarding), at("23:40"))]), "").lines()[2..4] == [
     "1. Boarding finished at 23:40.",
     "2. Pushback began at 00:22. Late start cost 37 minutes: no tug at the stand (R7).",
   ]
 }
 
 test "a single minute that's passed back and then lost track of is still told" {
-  inquiry = after_changing([(:finished(:boarding), at("23:41")), (:started(:boarding), :unknown)])
+  inquiry = lisbon_with([(:finished(:boarding), at("23:41")), (:started(:boarding), :unknown)])
   expect write(inquiry, "").lines()[2..] == [
     "1. Boarding finished at 23:41.",
     "2. Pushback waited for boarding and began at 00:22. Late start cost 36 minutes: no tug at the stand (R7).",
@@ -64,18 +62,18 @@ test "a single minute that's passed back and then lost track of is still told" {
 }
 
 test "a job that started ahead of the plan is told with its real times" {
-  expect write(after_changing([(:started(:boarding), at("23:10"))]), "").lines()[2]
+  expect write(lisbon_with([(:started(:boarding), at("23:10"))]), "").lines()[2]
     == "1. Boarding ran from 23:10 to 00:13. Overrun cost 33 minutes: too many cabin bags (P2)."
 }
 
 test "half of the delay isn't played down" {
-  expect finding(after_changing([
+  expect finding(lisbon_with([
     (:started(:pushback), at("00:21")), (:started(:boarding), at("23:35")),
   ])) == "Boarding finished last, and accounts for 18 of the 36 minutes."
 }
 
 test "the job that finished last isn't blamed for a delay that nobody can explain" {
-  inquiry = after_changing([
+  inquiry = lisbon_with([
     (:finished(:boarding), at("00:17")),
     (:started(:boarding), at("23:57")),
     (:finished(:cleaning), at("23:20")),
