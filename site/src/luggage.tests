@@ -1,9 +1,11 @@
 // No time is refused for the connecting luggage, so the form asks when its day is in doubt.
-import test_tabs { BrowserTab }
+import test_tabs { BrowserTab, css }
 import ./rules/clock { ClockTime }
 import ./rules/examples { at, noon }
 import ./rules/flight { Flight }
-import ./steps { answer, asked, give_on_day, open_answered, open_due_out, revisit, text_of }
+import ./steps {
+  answer, asked, change, give_on_day, open_answered, open_due_out, open_flight, revisit, text_of,
+}
 
 with test_tabs
 
@@ -129,4 +131,35 @@ test "luggage is said to have missed loading just when it did, on whichever day 
 test "the day is asked for from the minute that it's in doubt" {
   (loaded, arrival) = each((25, 239), (25, 240), (25, -240), (25, -241), (300, 300), (300, 301))
   report_arrival(clock.at(each("00:10", "20:00")), loaded, arrival)
+}
+
+test "luggage that missed the flight can be reported, but loaders who did can't" {
+  tab = open_due_out("1200", ["1230", "Bag loading", "1225", "1155", "Too few loaders"])
+  answer(tab, ["Connecting luggage", "1240"])
+  expect text_of(tab, ".problem") == ""
+  answer(tab, ["Connecting flight was late"])
+  expect text_of(tab, ".segment") == "10 Bag loading | 20 Connecting luggage"
+  expect text_of(tab, ".statement p:nth-child(3)")
+    == "1. The connecting luggage arrived at 12:40. It came too late to be loaded. Late arrival cost 20 minutes: connecting flight was late (I4)."
+  expect text_of(tab, ".lane-connecting_luggage p") == "Connecting luggage 12:40"
+
+  // The axis runs for 100 minutes from 11:05.
+  expect tab.attribute(css(".lane-connecting_luggage .actual"), "style") == "left: 95%; width: 0%;"
+
+  change(tab, "The connecting luggage arrived", ["1225"])
+  expect text_of(tab, ".segment") == "10 Bag loading | 20 Connecting luggage"
+  expect text_of(tab, ".statement").contains("arrived at 12:25. Late arrival cost 20 minutes")
+
+  change(tab, "What bag loading waited for", ["Loaders", "1240"])
+  expect text_of(tab, ".problem").starts_with("That can't be after bag loading finished, at 12:25.")
+}
+
+test "luggage that came the evening before can still be given that day" {
+  tab = open_flight("TN 655 to Naples")
+  answer(tab, ["0742", "Bag loading", "0737", "0717", "Connecting luggage"])
+  give_on_day(tab, "23:00", "the day before")
+  expect asked(tab) == "Why didn't bag loading start sooner?"
+  answer(tab, ["Belt loader broke down"])
+  expect text_of(tab, ".statement p:nth-child(3)")
+    == "1. The connecting luggage arrived at 23:00 the day before."
 }

@@ -1,11 +1,51 @@
-// The page never looks saved when it isn't.
+// Answers are saved as they're given, and the page never looks saved when it isn't.
 import test_tabs { BrowserTab, css, open_tab }
 import ./rules/examples { lisbon, long_chain_steps }
 import ./steps {
-  add_flight, answer, figures, lisbon_replies, open_answered, open_flight, reschedule, text_of,
+  add_flight, answer, asked, figures, lisbon_replies, open_answered, open_flight, reschedule,
+  text_of,
 }
 
 with test_tabs
+
+test "answers outlast a reload, and belong to their own flight" {
+  tab = open_flight("TN 412 to Lisbon")
+  answer(tab, ["0022", "Boarding"])
+  tab.reload()
+  expect asked(tab) == "When did boarding finish?"
+  tab.click("Late Departure Report")
+  tab.click("TN 230 to Oslo")
+  expect asked(tab) == "When did the aircraft push back?"
+
+  answer(tab, ["0038"])
+  tab.click("Start over")
+  tab.click("Erase")
+  tab.visit("/?flight=1")
+  expect asked(tab) == "When did boarding finish?"
+}
+
+test "two tabs keep each other's flights, and a removed one goes from both" {
+  (tab, other) = (open_tab("/"), open_tab("/"))
+  add_flight(tab, "Accra", "1000")
+  add_flight(other, "Quito", "1100")
+  answer(tab, ["1010"])
+  answer(other, ["1120"])
+  expect figures(tab) == "10 unexplained + 0 assigned = 10 min late"
+
+  other.visit(tab.address())
+  tab.click("Remove")
+  tab.click("Erase")
+  expect tab.address() == "/"
+  expect text_of(other, ".flight a").starts_with("ZX 9 to Quito | TN 412 to Lisbon")
+  expect text_of(other, ".flight .status") == "In progress, 0 of 20 min assigned"
+}
+
+test "the form can be finished even if nothing can be saved" {
+  tab = open_flight("TN 412 to Lisbon")
+  tab.set_storage_full(true)
+  answer(tab, lisbon_replies)
+  expect figures(tab) == "0 unexplained + 37 assigned = 37 min late"
+}
 
 const warning = "Your changes aren't saved, and a reload will lose them."
 

@@ -287,23 +287,6 @@ test "a stop's times belong to the job, and its cause and remarks to what it wai
     .ends_with("This accounts for 28 minutes. You gave this cause for 25 minutes.")
 }
 
-test "the notice on remarks names a thing once, though it was awaited twice" {
-  tab = open_due_out("1200", [
-    "1230",
-    "Bag loading",
-    "1225",
-    "1145",
-    stop,
-    "Loaders",
-    "1155",
-    "1215",
-  ])
-  answer(tab, ["Not known", "Loaders", "1145", "Not known"])
-  tab.type("Remarks (optional)", "Nobody came")
-  change(tab, "What finished last", ["Everything was ready in time", "Not known"])
-  expect text_of(tab, ".set-aside p").ends_with("includes bag loading or the loaders.")
-}
-
 test "the Dublin sample's log has a stop" {
   tab = open_flight("TN 518 to Dublin")
   expect text_of(tab, ".log").contains("Bag loading stops to wait for connecting luggage.")

@@ -24,7 +24,7 @@ pub view CauseTable(ledger: Ledger) {
 }
 
 // The unexplained minutes have lines too, so that the column adds up to the delay.
-fn lines(ledger: Ledger) -> List<Line> {
+pub fn lines(ledger: Ledger) -> List<Line> {
   var all = charges.of(ledger.losses).map(charge => Line {
     id: "{charge.job.name} {statement.fault_of(charge.job, charge.fault)}",
     cause: charge.cause?.title else "Not known",

@@ -1,89 +1,165 @@
 import test_tabs
-import ../steps { asked, change, figures, finished_report, revisit, text_of }
+import ../rules/examples { Walk }
+import ../steps {
+  answer, asked, change, finished_report, open_answered, open_due_out, open_flight, revisit,
+  text_of,
+}
 
 with test_tabs
 
-test "a mistyped pushback doesn't charge the tug with 724 minutes" {
-  tab = finished_report()
-  change(tab, "The aircraft pushed back", ["1222"])
-  expect figures(tab) == "757 unexplained + 0 assigned = 757 min late"
+test "each question compares what it has been told with the plan" {
+  tab = open_flight("TN 87 to Montreal")
+  script = [
+    ("When did the aircraft push back?", "It was due out at 13:10.", "1338"),
+    (
+      "What finished last?",
+      "The flight left 28 minutes late. Naming a job here doesn't blame it.",
+      "Bag loading",
+    ),
+    (
+      "When did bag loading finish?",
+      "The plan says 12:58. For pushback, 13:05 was soon enough.",
+      "1333",
+    ),
+    ("When did bag loading start?", "The plan gives it 40 minutes, from 12:18.", "1244"),
+    (
+      "Why did bag loading take so long?",
+      "It took 49 minutes, and the plan allows 40. This accounts for 9 minutes.",
+      "Belt loader broke down",
+    ),
+    (
+      "What was bag loading waiting for?",
+      "Bag loading started at 12:44, and had to start by 12:25. If it waited for several things, choose the last to be ready.",
+      "Connecting luggage",
+    ),
+    (
+      "When did the connecting luggage arrive?",
+      "The plan says 12:18. For bag loading, 12:25 was soon enough.",
+      "1241",
+    ),
+    (
+      "Why didn't bag loading start sooner?",
+      "The connecting luggage arrived at 12:41, so bag loading could have started at 12:41. It started at 12:44. This accounts for 3 minutes.",
+      "Loaders were on another flight",
+    ),
+    (
+      "Why did the connecting luggage arrive late?",
+      "The connecting luggage arrived at 12:41, and had to be there by 12:25. This accounts for 16 minutes.",
+      "Baggage sorter jammed",
+    ),
+  ]
+  for (question, background, reply) in script {
+    expect asked(tab) == question
+    expect text_of(tab, "#background") == background
+    answer(tab, [reply])
+  }
+}
+
+test "a job that finished early doesn't make the pushback any later" {
+  tab = open_flight("TN 412 to Lisbon")
+  answer(tab, ["0022", "Fueling", "2319"])
   expect text_of(tab, "#background")
-    .ends_with("This accounts for 724 minutes. You gave this cause for 4 minutes.")
+    == "Fueling finished at 23:19, in time for pushback, which had to start by 23:45. It started at 00:22. This accounts for 37 minutes."
 }
 
-test "a cause that has outgrown its minutes is unanswered until it's confirmed" {
-  tab = finished_report()
-  first = text_of(tab, ".statement")
-  change(tab, "What finished last", ["Everything was ready in time"])
-  if each(false, true) { tab.reload() }
-  expect asked(tab) == "Why did pushback start late?" and tab.is_checked("No tug at the stand")
+test "a job that was ready with time to spare is said to have been in time" {
+  tab = open_due_out("1200", ["1230", "Fueling", "1225", "1213", "Deboarding", "1122"])
   expect text_of(tab, "#background")
-    .ends_with("This accounts for 37 minutes. You gave this cause for 4 minutes.")
-  expect figures(tab) == "37 unexplained + 0 assigned = 37 min late"
-
-  tab.click("Continue")
-  expect text_of(tab, ".statement").contains("Late start cost 37 minutes: no tug at the stand")
-  change(tab, "What finished last", ["Boarding"])
-  expect text_of(tab, ".statement") == first
-}
-
-test "a cause can shrink and grow back, and later answers wait behind one that has grown" {
-  tab = finished_report()
-  change(tab, "The aircraft pushed back", ["0020"])
-  expect figures(tab) == "0 unexplained + 35 assigned = 35 min late"
-  expect text_of(tab, ".statement").contains("cost 2 minutes: no tug")
-  change(tab, "The aircraft pushed back", ["0022"])
-  expect text_of(tab, ".statement").contains("cost 4 minutes: no tug")
-
-  change(tab, "Cleaning started", ["2320"])
-  expect asked(tab) == "Why did cleaning take so long?"
+    == "Deboarding finished at 11:22, in time for fueling, which had to start by 11:43. It started at 12:13. This accounts for 30 minutes."
+  change(tab, "Deboarding finished", ["1150"])
   expect text_of(tab, "#background")
-    .ends_with("This accounts for 17 minutes. You gave this cause for 11 minutes.")
-  expect figures(tab) == "30 unexplained + 7 assigned = 37 min late"
+    == "Deboarding finished at 11:50, so fueling could have started at 11:50. It started at 12:13. This accounts for 23 minutes."
+}
+
+test "the form doesn't say that the aircraft could come 20 minutes late and delay nothing" {
+  tab = open_flight("TN 655 to Naples")
+  answer(tab, ["0800", "Technical check", "0755", "0735", "Inbound aircraft"])
+  expect text_of(tab, "#background")
+    == "The plan says 06:40. For the technical check, 07:00 was soon enough."
+}
+
+test "a time is compared with the plan as it's typed" {
+  tab = open_flight("TN 412 to Lisbon")
+  tab.type("Time, 24-hour", "0022")
+  expect text_of(tab, "output") == "00:22 the next day is 37 minutes behind the plan."
+  tab.type("Time, 24-hour", "23:44")
+  expect text_of(tab, "output") == "23:44 is 1 minute ahead of the plan."
+  answer(tab, ["0022", "Boarding"])
+  tab.type("Time, 24-hour", "2340")
+  expect text_of(tab, "output") == "23:40 is exactly as planned."
+  answer(tab, ["0017"])
+  tab.type("Time, 24-hour", "2340")
+  expect text_of(tab, "output") == "23:40 is 20 minutes behind the plan."
+}
+
+test "a missing or impossible answer is explained, and the form stays where it is" {
+  tab = open_flight("TN 412 to Lisbon")
+  answer(tab, ["2575"])
+  expect text_of(tab, ".problem") == "Enter a 24-hour time, such as 0935 or 21:05."
+  answer(tab, ["2345"])
+  expect text_of(tab, ".problem").starts_with("That isn't after the scheduled time")
+
+  answer(tab, ["0022"])
+  expect text_of(tab, ".problem") == ""
   tab.click("Continue")
-  expect asked(tab) == "Statement of delay"
-  expect text_of(tab, ".segment") == "4 Pushback | 3 Boarding | 17 Cleaning | 13 Inbound aircraft"
+  expect text_of(tab, ".problem") == "Choose one of the answers."
+
+  answer(tab, ["Boarding", "0023"])
+  expect text_of(tab, ".problem")
+    .starts_with("That can't be after the aircraft pushed back, at 00:22.")
+  expect asked(tab) == "When did boarding finish?"
 }
 
-test "a cause that isn't known is kept at any size" {
-  tab = finished_report()
-  change(tab, "Why pushback was late", ["Not known"])
-  change(tab, "The aircraft pushed back", ["0025"])
-  expect text_of(tab, ".statement").ends_with("Assigned: 33 minutes. Unexplained: 7 minutes.")
+test "each question takes the focus, so that the keyboard is enough" {
+  tab = open_flight("TN 412 to Lisbon")
+  expect tab.is_focused("Time, 24-hour")
+  tab.type("Time, 24-hour", "0022")
+  tab.press("enter")
+  expect tab.is_focused("Boarding")
+  tab.press("space")
+  tab.press("enter")
+  expect asked(tab) == "When did boarding finish?" and tab.is_focused("Time, 24-hour")
 }
 
-test "a cause that's confirmed for fewer minutes is good for just those" {
+test "a time that's been rubbed out isn't confirmed" {
   tab = finished_report()
-  change(tab, "The aircraft pushed back", ["0019"])
-  revisit(tab, "Why pushback was late")
-  expect text_of(tab, "#background").ends_with("This accounts for 1 minute.")
+  revisit(tab, "Cleaning started")
+  tab.type("Time, 24-hour", "")
   tab.click("Continue")
-  expect asked(tab) == "When did boarding start?"
-  change(tab, "The aircraft pushed back", ["0020"])
-  expect text_of(tab, "#background").ends_with("2 minutes. You gave this cause for 1 minute.")
+  expect text_of(tab, ".problem") == "Enter a 24-hour time, such as 0935 or 21:05."
 }
 
-test "putting a mistyped time right brings its cause back with no question" {
-  tab = finished_report()
-  change(tab, "The aircraft pushed back", ["1222"])
-  change(tab, "The aircraft pushed back", ["0022"])
-  expect figures(tab) == "0 unexplained + 37 assigned = 37 min late"
+test "a time that wasn't known can be given later" {
+  tab = open_flight("TN 412 to Lisbon")
+  answer(tab, ["0022", "Boarding"])
+  tab.click("Time not known")
+  expect text_of(tab, ".answers b") == "00:22 | Boarding | Not known"
+  revisit(tab, "Boarding finished")
+  answer(tab, ["0013"])
+  expect asked(tab) == "Why didn't pushback start sooner?"
 }
 
-test "the form doesn't say that another cause was given" {
-  tab = finished_report()
-  change(tab, "The aircraft pushed back", ["0023"])
-  tab.click("Jet bridge fault")
-  expect text_of(tab, "#background").ends_with("This accounts for 5 minutes.")
-  tab.click("Continue")
-  expect text_of(tab, ".statement").contains("cost 5 minutes: jet bridge fault")
+test "a gap after one late job leads on to the other that overlapped it" {
+  tab = open_flight("TN 230 to Oslo")
+  answer(tab, ["0038", "Boarding", "0033", "0013", "Cleaning", "0004"])
+  expect asked(tab) == "Why didn't boarding start sooner?"
+  tab.click("It was still waiting for another job")
+  answer(tab, ["Fueling", "0016"])
+  expect text_of(tab, ".lane b") == "Fueling | Boarding | Pushback"
 }
 
-test "another tab, and the list of flights, count an outgrown cause as unanswered" {
-  tab = finished_report()
-  (other, list) = (test_tabs.open_tab("/?flight=1"), test_tabs.open_tab("/"))
-  change(tab, "The aircraft pushed back", ["0023"])
-  expect text_of(list, ".flight .status") == "In progress, 0 of 38 min assigned"
-  other.click("Continue")
-  expect figures(tab) == "0 unexplained + 38 assigned = 38 min late"
+test "a job that can only wait for the aircraft isn't offered another to wait for" {
+  tab = open_flight("TN 655 to Naples")
+  answer(tab, ["0800", "Technical check", "0755", "0735", "Inbound aircraft", "0700"])
+  expect asked(tab) == "Why didn't the technical check start sooner?"
+  expect not tab.is_visible("It was still waiting for another job")
+}
+
+test "a gap offers another job to wait for just when there is one" (walk: Walk) {
+  set_time_limit(120s)
+  report = walk.reports().last_where(it => it.stage is :handover(_, _, _)) else return
+  :handover(named, waiter, _) = report.stage else never
+  tab = open_answered(report.flight, report.steps.map(step => (step.question, step.answer)))
+  expect tab.is_visible("It was still waiting for another job")
+    == Question.waited_for(waiter).choices().any(it => it is :job(other) and other != named)
 }

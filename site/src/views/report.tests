@@ -1,8 +1,6 @@
 import test_tabs { css, open_tab, wait }
-import ../rules/examples { Walk }
 import ../steps {
-  answer, asked, figures, finished_report, give_on_day, lisbon_replies, open_answered, open_flight,
-  revisit, text_of,
+  answer, asked, figures, finished_report, lisbon_replies, open_flight, revisit, text_of,
 }
 
 with test_tabs
@@ -72,48 +70,6 @@ test "Back from the last page opens the last question, and the bar keeps the who
   expect figures(tab) == "0 unexplained + 37 assigned = 37 min late"
 }
 
-test "a time that's been rubbed out isn't confirmed" {
-  tab = finished_report()
-  revisit(tab, "Cleaning started")
-  tab.type("Time, 24-hour", "")
-  tab.click("Continue")
-  expect text_of(tab, ".problem") == "Enter a 24-hour time, such as 0935 or 21:05."
-}
-
-test "a time that wasn't known can be given later" {
-  tab = open_flight("TN 412 to Lisbon")
-  answer(tab, ["0022", "Boarding"])
-  tab.click("Time not known")
-  expect text_of(tab, ".answers b") == "00:22 | Boarding | Not known"
-  revisit(tab, "Boarding finished")
-  answer(tab, ["0013"])
-  expect asked(tab) == "Why didn't pushback start sooner?"
-}
-
-test "a time keeps its day when it's confirmed, and can be moved to the other one" {
-  tab = open_flight("TN 655 to Naples")
-  answer(tab, ["1530", "Technical check", "1525", "1505", "Inbound aircraft"])
-  give_on_day(tab, "15:00", "the day before")
-  tab.click("Back")
-  expect text_of(tab, "output") == "15:00 the day before is 940 minutes ahead of the plan."
-  tab.click("Continue")
-  expect asked(tab) == "Why didn't the technical check start sooner?"
-
-  tab.click("Back")
-  tab.click("It was 15:00 the same day")
-  expect asked(tab) == "Why did the inbound aircraft arrive late?"
-}
-
-test "another day isn't offered for a pushback, or for a time that's only a little out" {
-  tab = open_flight("TN 655 to Naples")
-  tab.type("Time, 24-hour", "0315")
-  expect text_of(tab, "form .link") == ""
-  answer(tab, ["0800", "Technical check", "0801"])
-  expect text_of(tab, "form .link") == ""
-  answer(tab, ["0315"])
-  expect text_of(tab, "form .link") == "It was 03:15 the same day"
-}
-
 test "a question closes when another tab abandons its branch" {
   tab = finished_report()
   revisit(tab, "Cleaning started")
@@ -121,15 +77,6 @@ test "a question closes when another tab abandons its branch" {
   revisit(other, "What finished last")
   answer(other, ["Bag loading"])
   expect asked(tab) == "When did bag loading finish?"
-}
-
-test "a gap after one late job leads on to the other that overlapped it" {
-  tab = open_flight("TN 230 to Oslo")
-  answer(tab, ["0038", "Boarding", "0033", "0013", "Cleaning", "0004"])
-  expect asked(tab) == "Why didn't boarding start sooner?"
-  tab.click("It was still waiting for another job")
-  answer(tab, ["Fueling", "0016"])
-  expect text_of(tab, ".lane b") == "Fueling | Boarding | Pushback"
 }
 
 test "an earlier question can be left as it was" {
@@ -153,20 +100,4 @@ test "on a phone, nothing spills sideways and a reopened question comes into vie
   expect bar.y + bar.height <= heading.y < 400.0
   tab.click("All flights")
   expect not tab.overflows_horizontally(css("html"))
-}
-
-test "a job that can only wait for the aircraft isn't offered another to wait for" {
-  tab = open_flight("TN 655 to Naples")
-  answer(tab, ["0800", "Technical check", "0755", "0735", "Inbound aircraft", "0700"])
-  expect asked(tab) == "Why didn't the technical check start sooner?"
-  expect not tab.is_visible("It was still waiting for another job")
-}
-
-test "a gap offers another job to wait for just when there is one" (walk: Walk) {
-  set_time_limit(120s)
-  report = walk.reports().last_where(it => it.stage is :handover(_, _, _)) else return
-  :handover(named, waiter, _) = report.stage else never
-  tab = open_answered(report.flight, report.steps.map(step => (step.question, step.answer)))
-  expect tab.is_visible("It was still waiting for another job")
-    == Question.waited_for(waiter).choices().any(it => it is :job(other) and other != named)
 }
