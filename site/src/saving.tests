@@ -40,13 +40,6 @@ test "two tabs keep each other's flights, and a removed one goes from both" {
   expect text_of(other, ".flight .status") == "In progress, 0 of 20 min assigned"
 }
 
-test "the form can be finished even if nothing can be saved" {
-  tab = open_flight("TN 412 to Lisbon")
-  tab.set_storage_full(true)
-  answer(tab, lisbon_replies)
-  expect figures(tab) == "0 unexplained + 37 assigned = 37 min late"
-}
-
 const warning = "Your changes aren't saved, and a reload will lose them."
 
 fn is_warned(tab: BrowserTab) -> Bool {
@@ -62,6 +55,7 @@ test "while storage is full every page says so, until a save succeeds" {
     expect is_warned(tab)
   }
 
+  expect figures(tab) == "0 unexplained + 37 assigned = 37 min late"
   statement = text_of(tab, ".statement")
   tab.click("Copy statement")
   expect tab.copied() == tab.texts(css(".statement p")).join("\n")
