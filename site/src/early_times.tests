@@ -4,7 +4,9 @@ import ./rules/clock { ClockTime }
 import ./rules/examples { lisbon }
 import ./rules/flight { Flight }
 import ./rules/questions { Answer, Question }
-import ./steps { answer, asked, figures, give_on_day, open_answered, open_flight, text_of }
+import ./steps {
+  answer, asked, change, figures, give_on_day, open_answered, open_due_out, open_flight, text_of,
+}
 
 with test_tabs
 
@@ -32,6 +34,19 @@ test "a time keeps its day when it's confirmed, and can be moved to the other on
   tab.click("Back")
   tab.click("It was 15:00 the same day")
   expect asked(tab) == "Why did the inbound aircraft arrive late?"
+}
+
+test "an early time that's typed again keeps its day, but another time has to be given one" {
+  tab = open_due_out("0730", ["0800", "Technical check", "0755"])
+  give_on_day(tab, "23:00", "the day before")
+  answer(tab, ["A defect had to be repaired"])
+
+  change(tab, "The technical check started", ["2310"])
+  expect text_of(tab, ".problem")
+    .starts_with("That can't be after the technical check finished, at 07:55.")
+  expect text_of(tab, "form .link") == "It was 23:10 the day before"
+  answer(tab, ["2300"])
+  expect text_of(tab, "#background").starts_with("It took 535 minutes")
 }
 
 test "another day isn't offered for a pushback, or for a time that's only a little out" {

@@ -163,3 +163,42 @@ test "luggage that came the evening before can still be given that day" {
   expect text_of(tab, ".statement p:nth-child(3)")
     == "1. The connecting luggage arrived at 23:00 the day before."
 }
+
+test "luggage whose day is in doubt can be given as not known, and Continue confirms that" {
+  tab = with_day_in_doubt()
+  tab.click("Time not known")
+  statement = text_of(tab, ".statement")
+  expect statement.contains(
+    "It is not known when the connecting luggage arrived, so 30 minutes could not be traced."
+  )
+  expect text_of(tab, ".log-line") == "ZX 9, 30 min late: no codes. Unexplained 30."
+
+  tab.click("Back")
+  expect tab.value("Time, 24-hour") == "" and text_of(tab, ".problem") == ""
+  tab.click("Continue")
+  expect text_of(tab, ".statement") == statement
+}
+
+test "the luggage's day is named only if it had to be chosen, and only in sentences" {
+  line = "ZX 9, 330 min late: I4 330. Unexplained 0."
+  tab = open_due_out("2000", ["0130", "Bag loading", "0125", "0105", "Connecting luggage", "0105"])
+  answer(tab, ["Connecting flight was late"])
+  for words in [
+    "pushed back at 01:30 the next day",
+    "The connecting luggage arrived at 01:05.",
+    "ran from 01:05 to 01:25.",
+  ] {
+    expect text_of(tab, ".statement").contains(words)
+  }
+
+  expect text_of(tab, ".log-line") == line
+
+  change(tab, "The connecting luggage arrived", ["0126"])
+  expect text_of(tab, "form .link") == "It was 01:26 the same day | It was 01:26 the next day"
+  tab.click("It was 01:26 the next day")
+  expect text_of(tab, ".statement")
+    .contains("arrived at 01:26 the next day. It came too late to be loaded.")
+  expect tab.texts(css(".answers b"))[5] == "01:26"
+  expect text_of(tab, ".lane-connecting_luggage p") == "Connecting luggage 01:26"
+  expect text_of(tab, ".log-line") == line
+}

@@ -1,7 +1,8 @@
 // Correcting the scheduled departure leaves a report's times as far apart as they were.
-import test_tabs { open_tab }
+import test_tabs { BrowserTab, open_tab }
 import ./steps {
-  answer, asked, change, give_on_day, open_due_out, open_saved, reschedule, revisit, text_of,
+  answer, asked, change, give_on_day, open_due_out, open_saved, reschedule, revisit, stop,
+  storage_key, text_of,
 }
 
 with test_tabs
@@ -102,4 +103,66 @@ test "a time on an abandoned branch keeps its day too, when another tab corrects
   reschedule(open_tab(tab.address()), "1330")
   change(tab, "What bag loading waited for", ["Connecting luggage"])
   expect text_of(tab, ".log-line") == "ZX 9, 30 min late: R3 30. Unexplained 0."
+}
+
+test "a report with a stop follows its flight, even by way of a pushback that isn't late" {
+  tab = open_due_out("1200", ["1230", "Bag loading", "1225", "1130", stop, "Connecting luggage"])
+  answer(tab, ["1150", "1220", "Connecting flight was late", "Too few loaders"])
+  reschedule(tab, "1210")
+  expect text_of(tab, ".log-line") == "ZX 9, 20 min late: I4 15, R2 5. Unexplained 0."
+
+  reschedule(tab, "1240")
+  expect asked(tab) == "When did the aircraft push back?" and tab.value("Time, 24-hour") == "12:30"
+  expect text_of(tab, ".problem").starts_with("That isn't after the scheduled time")
+
+  reschedule(tab, "1200")
+  expect text_of(tab, ".log-line") == "ZX 9, 30 min late: I4 25, R2 5. Unexplained 0."
+}
+
+fn with_luggage_out_of_reach() -> BrowserTab {
+  tab = open_due_out("1200", ["1230", "Bag loading", "1225", "1205", "Connecting luggage"])
+  give_on_day(tab, "07:50", "the next day")
+  answer(tab, ["Connecting flight was late"])
+  tab.type("Remarks (optional)", "Bags from Oslo")
+  reschedule(tab, "1140")
+  tab
+}
+
+// What those steps save. Browsers hold this text already, so it has to go on being read.
+const desk_out_of_reach = `{"own_flights":[{"id":100,"number":"ZX 9","destination":"Lisbon",`
+  + `"scheduled":700,"plan":"short_haul"}],"next_id":101,"drafts":[[100,{"stet_version":2,`
+  + `"answers":{"given":[[{"started":"pushback"},{"time":750}],`
+  + `[{"waited_for":"pushback"},{"job":"bags"}],[{"finished":"bags"},{"time":745}],`
+  + `[{"started":"bags"},{"time":725}],[{"waited_for":"bags"},{"job":"connecting_luggage"}],`
+  + `[{"finished":"connecting_luggage"},{"distant_time":1210}],`
+  + `[{"why_late":"connecting_luggage"},{"cause":"late_connection"}]],`
+  + `"cause_minutes":[[{"why_late":"connecting_luggage"},30]]},`
+  + `"remarks":{"text":"Bags from Oslo","jobs":["bags","connecting_luggage"]},`
+  + `"is_unmeasured":false}]]}`
+
+fn expect_luggage_asked_again(tab: BrowserTab) {
+  expect asked(tab) == "When did the connecting luggage arrive?"
+    and tab.value("Time, 24-hour") == ""
+  expect text_of(tab, "#background b")
+    .starts_with("You gave 07:50, which is now 20 hours or more after the scheduled departure.")
+}
+
+test "luggage that's out of reach can be given the same time again, which is then that morning" {
+  tab = with_luggage_out_of_reach()
+  expect_luggage_asked_again(tab)
+  expect tab.stored(:local, storage_key) == desk_out_of_reach
+
+  answer(tab, ["0750", "Belt loader broke down"])
+  expect text_of(tab, ".log-line") == "ZX 9, 50 min late: R3 50. Unexplained 0."
+  expect text_of(tab, ".statement").ends_with("Remarks: Bags from Oslo")
+}
+
+test "a report that was saved with a time out of reach opens there, and comes back with its flight" {
+  tab = open_saved(desk_out_of_reach)
+  expect_luggage_asked_again(tab)
+
+  reschedule(tab, "1200")
+  expect text_of(tab, ".statement").contains("arrived at 07:50 the next day")
+  expect text_of(tab, ".statement").ends_with("Remarks: Bags from Oslo")
+  expect text_of(tab, ".log-line") == "ZX 9, 30 min late: I4 30. Unexplained 0."
 }

@@ -25,7 +25,7 @@ pub const lisbon_replies: [Str] = [
   "Weather on the way in",
 ]
 
-const storage_key = "late-departure-reports"
+pub const storage_key = "late-departure-reports"
 
 // An open page hears this as another tab's save.
 pub fn store_desk(tab: BrowserTab, text: Str) { tab.store(:local, storage_key, text) }

@@ -1,7 +1,8 @@
 // A job that stopped partway, as it's reported on the page.
 import test_tabs { BrowserTab, css }
 import ./steps {
-  answer, asked, change, figures, give_on_day, open_due_out, open_flight, revisit, stop, text_of,
+  answer, asked, change, edit_flight, figures, give_on_day, open_due_out, open_flight, revisit,
+  stop, text_of,
 }
 
 with test_tabs
@@ -294,4 +295,16 @@ test "the Dublin sample's log has a stop" {
   answer(tab, ["Connecting flight was late", "Too few loaders"])
   expect text_of(tab, ".segment") == "3 Bag loading | 25 Connecting luggage"
   expect text_of(tab, ".stamp") == "Every minute assigned"
+}
+
+test "a long-haul boarding can stop for the crew, before midnight" {
+  tab = open_due_out("2330")
+  edit_flight(tab, [("Turnaround plan", "Long haul, 90 minutes")])
+  answer(tab, ["0030", "Boarding", "0025", "2250", stop, "Crew", "2310", "2350"])
+  answer(tab, ["A crew member was replaced", "Search for a missing passenger"])
+  expect statement(tab)
+    .contains("It stopped for the crew from 23:10 to 23:50, which cost 40 minutes")
+  expect statement(tab)
+    .contains("Boarding finished last, but accounts for only 20 of the 60 minutes.")
+  expect text_of(tab, ".log-line") == "ZX 9, 60 min late: D2 40, P1 20. Unexplained 0."
 }
