@@ -1,11 +1,12 @@
 // No time is refused for the connecting luggage, so the form asks when its day is in doubt.
 import test_tabs { BrowserTab, css }
 import ./rules/clock { ClockTime }
-import ./rules/examples { at, noon }
+import ./rules/examples { noon }
 import ./rules/flight { Flight }
 import ./steps {
   answer, asked, change, give_on_day, open_answered, open_due_out, open_flight, revisit, text_of,
 }
+import ./words/times
 
 with test_tabs
 
@@ -88,13 +89,13 @@ test "luggage that was hours late, but was loaded, needs no extra step" {
 fn report_arrival(scheduled: ClockTime, loaded: Int, arrival: Int) {
   flight = Flight { ..noon, scheduled }
   tab = open_answered(flight, [
-    (:started(:pushback), at(flight.clock_at(loaded + 5))),
+    (:started(:pushback), :time(clock.time_at(loaded + 5, scheduled))),
     (:waited_for(:pushback), :job(:bags)),
-    (:finished(:bags), at(flight.clock_at(loaded))),
-    (:started(:bags), at(flight.clock_at(loaded - 20))),
+    (:finished(:bags), :time(clock.time_at(loaded, scheduled))),
+    (:started(:bags), :time(clock.time_at(loaded - 20, scheduled))),
     (:waited_for(:bags), :job(:connecting_luggage)),
   ])
-  time = flight.clock_at(arrival)
+  time = times.without_day(arrival, flight)
   answer(tab, [time])
 
   later = if arrival < -4 * 60 { arrival + 24 * 60 } else { arrival }

@@ -5,7 +5,7 @@ const day = 24 * 60
 
 // Unless it's said to be early, a clock time is taken to be at most this long before the scheduled
 // departure, and otherwise after it.
-const look_back = 4 * 60
+pub const look_back = 4 * 60
 
 // Minutes since midnight.
 pub type ClockTime = Int where 0 <= it < day
@@ -64,20 +64,6 @@ pub fn parse(typed: Str) -> ClockTime? {
 }
 
 pub fn show(time: ClockTime) -> Text { "{(time / 60).zero_pad(2)}:{(time % 60).zero_pad(2)}" }
-
-// Also says so if the time isn't on the day of the scheduled departure.
-pub fn show_with_day(offset: Int, scheduled: ClockTime) -> Text {
-  (time, since_midnight) = (time_at(offset, scheduled), scheduled + offset)
-  if since_midnight < 0 { return "{show(time)} the day before" }
-  if since_midnight >= day { return "{show(time)} the next day" }
-  show(time)
-}
-
-// Gives the day only for a time so early that a reader would take it for a late one.
-pub fn show_in_sentence(offset: Int, scheduled: ClockTime) -> Text {
-  if offset < -look_back { return show_with_day(offset, scheduled) }
-  show(time_at(offset, scheduled))
-}
 
 // For a time that's written in the source.
 pub fn at(text: Str) -> ClockTime { parse(text) else panic("that isn't a time") }

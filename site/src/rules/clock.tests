@@ -26,9 +26,3 @@ expect offset_of(at("00:22"), at("23:45")) == 37
 expect offset_of(at("23:30"), at("00:20")) == -50
 expect offset_of(at("08:00"), at("12:00")) == -240
 expect offset_of(at("07:59"), at("12:00")) == 1199
-
-expect show_with_day(15, at("23:45")) == "00:00 the next day"
-expect show_with_day(-21, at("00:20")) == "23:59 the day before"
-expect show_with_day(-20, at("00:20")) == "00:00"
-expect show_in_sentence(-240, at("00:20")) == "20:20"
-expect show_in_sentence(-241, at("00:20")) == "20:19 the day before"

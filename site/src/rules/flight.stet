@@ -39,6 +39,3 @@ pub fn Flight.answer_at(self, moment: Int) -> Answer {
   time = clock.time_at(moment, @scheduled)
   if Offset.of(moment) is none { :early_time(time) } else { :time(time) }
 }
-
-// What the clock shows, so many minutes after the scheduled departure.
-pub fn Flight.clock_at(self, offset: Int) -> Text { clock.show(clock.time_at(offset, @scheduled)) }

@@ -118,6 +118,11 @@ pub fn Inquiry.moment_of(self, question: Question) -> Int? {
   @flight.moment_of(try @answer_to(question))
 }
 
+// For a time that the report can't be without by now.
+pub fn Inquiry.known_moment(self, question: Question) -> Int {
+  @moment_of(question) else panic("an earlier step should have asked for that time")
+}
+
 pub fn Inquiry.objection(self, answer: Answer) -> Objection? {
   question = @question() else return :not_allowed
   if not question.allows(answer) { return :not_allowed }

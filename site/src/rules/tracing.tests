@@ -1,11 +1,12 @@
 import ./clock
 import ./examples { Walk, at, changed, lisbon, lisbon_with, long_chain, noon, stopped_loading }
 import ./plan { Job }
+import ../words/times
 
 fn losses(inquiry: Inquiry) -> List<Text> {
   inquiry.ledger.losses.map(loss => {
     code = loss.cause?.code else "?"
-    "{loss.job.name} {code} {lisbon.clock_at(loss.from)} +{loss.minutes()}"
+    "{loss.job.name} {code} {times.without_day(loss.from, lisbon)} +{loss.minutes()}"
   })
 }
 

@@ -7,6 +7,7 @@ import ../rules/plan
 import ../rules/questions { Answer, Answers, Question }
 import ../words/phrases { minutes }
 import ../words/prompts
+import ../words/times
 
 pub view QuestionForm(
   inquiry: Inquiry,
@@ -35,8 +36,10 @@ pub view QuestionForm(
   }
 
   // A time that's saved already has its day.
-  live needs_day =
-    @answer is some(answer) and answer != @kept and days.has_to_be_chosen(question, answer, inquiry)
+  live needs_day = @answer is some(answer)
+    and answer != @kept
+    and inquiry.flight.moment_of(answer) is some(moment)
+    and days.has_to_be_chosen(question, moment, inquiry)
 
   live problem: Text? = if @needs_day {
     prompts.day_needed
@@ -156,7 +159,7 @@ view DayOffer(time: Answer, flight: Flight, on.choose) {
   moment = flight.moment_of(time) else panic("only a time has a day")
 
   <button type="button" class="link" on.click={on.choose()}>
-    {prompts.day_offer(flight, moment)}
+    {times.day_offer(moment, flight)}
   </button>
 }
 

@@ -4,6 +4,7 @@ import ../rules/flight { Flight }
 import ../rules/inquiry { Inquiry }
 import ../rules/ledger { Loss }
 import ../words/statement
+import ../words/times
 import ./axis { Axis }
 
 pub view Timeline(report: Inquiry) {
@@ -14,7 +15,7 @@ pub view Timeline(report: Inquiry) {
   <div class="timeline">
     <div class="ticks" aria-hidden="true">
       for tick in @scale.ticks(report.flight) {
-        <span style.left="{@scale.position(tick)}%">{report.flight.clock_at(tick)}</span>
+        <span style.left="{@scale.position(tick)}%">{times.without_day(tick, report.flight)}</span>
       }
     </div>
     for link in @links {
@@ -54,7 +55,7 @@ view Lane(link: Link, flight: Flight, scale: Axis) {
     if link.stop is some(stop) {
       <p class="awaited">
         "Stopped for {stop.awaited.noun} "
-        <small>"{flight.clock_at(stop.from)}–{flight.clock_at(stop.to)}"</small>
+        <small>"{times.without_day(stop.from, flight)}–{times.without_day(stop.to, flight)}"</small>
       </p>
       <Track
         losses={link.losses.filter(loss => loss.fault is :stop(_))}
@@ -102,9 +103,10 @@ view LostMinutes(loss: Loss, scale: Axis) {
 
 fn real_times(link: Link, flight: Flight) -> Text {
   match (link.start, link.finish) {
-    (some(start), some(end)) => "{flight.clock_at(start)}–{flight.clock_at(end)}"
-    (none, some(end)) if not link.job.is_arrival => "until {flight.clock_at(end)}"
-    (some(moment), none) | (none, some(moment)) => flight.clock_at(moment)
+    (some(start), some(end)) =>
+      "{times.without_day(start, flight)}–{times.without_day(end, flight)}"
+    (none, some(end)) if not link.job.is_arrival => "until {times.without_day(end, flight)}"
+    (some(moment), none) | (none, some(moment)) => times.without_day(moment, flight)
     (none, none) => "no time given"
   }
 }

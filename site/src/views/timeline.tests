@@ -1,6 +1,7 @@
 import test_tabs { BrowserTab, css }
 import ../rules/examples { lisbon }
 import ../steps { answer, open_due_out, open_flight, stop, text_of }
+import ../words/times
 
 with test_tabs
 
@@ -81,7 +82,10 @@ fn drawn_at(tab: BrowserTab, selector: Str) -> Text {
   expect box.height > 10.0
   [box.x, box.x + box.width]
     .map(
-      x => lisbon.clock_at(((20.0 * (x - ruler.x) / ruler.width).round().to_int() else never) - 25)
+      x => times.without_day(
+        ((20.0 * (x - ruler.x) / ruler.width).round().to_int() else never) - 25,
+        lisbon,
+      )
     )
     .join("–")
 }

@@ -1,31 +1,15 @@
-import ../rules/clock
-import ../rules/days
-import ../rules/flight { Flight }
 import ../rules/inquiry { Inquiry }
 import ../rules/ledger { Stop }
+import ../rules/plan { Job }
 import ../rules/questions { Question }
+import ./times
 
 pub fn minutes(count: Int) -> Text {
   if count == 1 { "1 minute" } else { "{count} minutes" }
 }
 
-pub fn time_of_day(moment: Int, flight: Flight) -> Text {
-  clock.show_in_sentence(moment, flight.scheduled)
-}
-
-// The time that a report gives for something, which it has to have.
-pub fn time_of(inquiry: Inquiry, question: Question) -> Text {
-  answer = inquiry.answer_to(question) else panic("an earlier step should have asked for that time")
-  moment = inquiry.flight.moment_of(answer) else panic("that time isn't known")
-  if days.has_to_be_chosen(question, answer, inquiry) {
-    return clock.show_with_day(moment, inquiry.flight.scheduled)
-  }
-
-  time_of_day(moment, inquiry.flight)
-}
-
-pub fn stopped_for(stop: Stop, flight: Flight) -> Text {
-  (from, to) = (time_of_day(stop.from, flight), time_of_day(stop.to, flight))
+pub fn stopped_for(job: Job, stop: Stop, report: Inquiry) -> Text {
+  (from, to) = (times.of_event(report, :stopped(job)), times.of_event(report, :resumed(job)))
   "stopped for {stop.awaited.noun} from {from} to {to}"
 }
 

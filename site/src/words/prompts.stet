@@ -5,7 +5,8 @@ import ../rules/flight { Flight }
 import ../rules/inquiry { Inquiry, Objection }
 import ../rules/plan { Job }
 import ../rules/questions { Answer, Question }
-import ./phrases { capitalized, minutes, stopped_for, time_of, topic }
+import ./phrases { capitalized, minutes, stopped_for, topic }
+import ./times
 
 pub const time_format = "Enter a 24-hour time, such as 0935 or 21:05."
 pub const day_in_doubt = "That could be early or late, depending on the day."
@@ -34,7 +35,7 @@ pub fn heading(inquiry: Inquiry) -> Text {
 // Says why the form is asking, by comparing what it has been told with the plan.
 pub fn background(inquiry: Inquiry) -> Text {
   (flight, ledger) = (inquiry.flight, inquiry.ledger)
-  due = flight.clock_at(ledger.due)
+  due = times.without_day(ledger.due, flight)
   match inquiry.stage {
     :departure => "It was due out at {due}."
     :waiting(:pushback) =>
@@ -43,12 +44,12 @@ pub fn background(inquiry: Inquiry) -> Text {
       "{late_start(inquiry, job)} If it waited for several things, choose the last to be ready."
     :finish(job, waiter) => deadline(inquiry, job, waiter)
     :handover(job, waiter, ready) => handover(inquiry, job, waiter, ready)
-    :start(job) => "The plan gives it {minutes(flight.plan.duration(job))}, from {flight.clock_at(flight.plan.start(job))}."
+    :start(job) => "The plan gives it {minutes(flight.plan.duration(job))}, from {times.without_day(flight.plan.start(job), flight)}."
     :overrun(job, _) | :own_overrun(job) => overrun(inquiry, job)
     :stop(job, _) => "{run(inquiry, job)} If it stopped more than once, give the longest stop."
     :stopping(job, _, _) => run(inquiry, job)
     :resuming(job, _, _, _) =>
-      "{fact(inquiry, :stopped(job))}, and finished at {time_of(inquiry, :finished(job))}."
+      "{fact(inquiry, :stopped(job))}, and finished at {times.of_event(inquiry, :finished(job))}."
     :kept_waiting(job, _) => wait(inquiry, job)
     :origin(job) if job.is_arrival =>
       "{fact(inquiry, :finished(job))}, and had to be there by {due}."
@@ -63,32 +64,32 @@ fn deadline(inquiry: Inquiry, job: Job, waiter: Job) -> Text {
   needed = inquiry.ledger.due - flight.plan.lead(job, waiter)
   planned = flight.plan.finish(job)
   slack = if needed > planned {
-    " For {waiter.noun}, {flight.clock_at(needed)} was soon enough."
+    " For {waiter.noun}, {times.without_day(needed, flight)} was soon enough."
   } else {
     ""
   }
 
-  "The plan says {flight.clock_at(planned)}.{slack}"
+  "The plan says {times.without_day(planned, flight)}.{slack}"
 }
 
 fn late_start(inquiry: Inquiry, job: Job) -> Text {
-  "{fact(inquiry, :started(job))}, and had to start by {inquiry.flight.clock_at(inquiry.ledger.due)}."
+  "{fact(inquiry, :started(job))}, and had to start by {times.without_day(inquiry.ledger.due, inquiry.flight)}."
 }
 
 fn handover(inquiry: Inquiry, job: Job, waiter: Job, ready: Int) -> Text {
   (flight, due) = (inquiry.flight, inquiry.ledger.due)
   effect = if ready < due {
-    "in time for {waiter.noun}, which had to start by {flight.clock_at(due)}"
+    "in time for {waiter.noun}, which had to start by {times.without_day(due, flight)}"
   } else {
-    "so {waiter.noun} could have started at {flight.clock_at(ready)}"
+    "so {waiter.noun} could have started at {times.without_day(ready, flight)}"
   }
 
-  actual = flight.clock_at(known(inquiry, :started(waiter)))
+  actual = times.without_day(inquiry.known_moment(:started(waiter)), flight)
   "{fact(inquiry, :finished(job))}, {effect}. It started at {actual}."
 }
 
 fn run(inquiry: Inquiry, job: Job) -> Text {
-  "It ran from {time_of(inquiry, :started(job))} to {time_of(inquiry, :finished(job))}."
+  "It ran from {times.of_event(inquiry, :started(job))} to {times.of_event(inquiry, :finished(job))}."
 }
 
 fn wait(inquiry: Inquiry, job: Job) -> Text {
@@ -99,11 +100,11 @@ fn wait(inquiry: Inquiry, job: Job) -> Text {
     ""
   }
 
-  "It {stopped_for(stop, inquiry.flight)}.{caveat}"
+  "It {stopped_for(job, stop, inquiry)}.{caveat}"
 }
 
 fn overrun(inquiry: Inquiry, job: Job) -> Text {
-  ran = known(inquiry, :finished(job)) - known(inquiry, :started(job))
+  ran = inquiry.known_moment(:finished(job)) - inquiry.known_moment(:started(job))
   (verb, worked) = if chain.stop_of(inquiry, job) is some(stop) {
     ("worked for", ran - stop.minutes())
   } else {
@@ -121,11 +122,7 @@ fn overrun(inquiry: Inquiry, job: Job) -> Text {
 }
 
 fn fact(inquiry: Inquiry, question: Question) -> Text {
-  "{capitalized(topic(question))} at {time_of(inquiry, question)}"
-}
-
-fn known(inquiry: Inquiry, question: Question) -> Int {
-  inquiry.moment_of(question) else panic("an earlier step should have asked for that time")
+  "{capitalized(topic(question))} at {times.of_event(inquiry, question)}"
 }
 
 pub fn answer_text(question: Question, answer: Answer) -> Text {
@@ -159,7 +156,7 @@ pub fn outgrown_cause(given_for: Int?) -> Text {
 // Says why a time has to be given again.
 pub fn distant_time(flight: Flight, moment: Int) -> Text {
   distance = if moment < 0 { "over 24 hours before" } else { "20 hours or more after" }
-  "You gave {flight.clock_at(moment)}, which is now {distance} the scheduled departure. This form can't hold that, so check the flight's details or answer again."
+  "You gave {times.without_day(moment, flight)}, which is now {distance} the scheduled departure. This form can't hold that, so check the flight's details or answer again."
 }
 
 // Compares a time with the plan while it's being typed. The plan has no stops, so each of their
@@ -181,24 +178,18 @@ pub fn comparison(inquiry: Inquiry, question: Question, moment: Int) -> Text {
     "{minutes(late.abs())} {if late > 0 { "behind" } else { "ahead of" }} the plan"
   }
 
-  "{clock.show_with_day(moment, flight.scheduled)} is {verdict}."
+  "{times.with_day(moment, flight)} is {verdict}."
 }
 
 fn comparison_with(event: Question, inquiry: Inquiry, moment: Int) -> Text {
-  since = moment - known(inquiry, event)
+  since = moment - inquiry.known_moment(event)
   verdict = if since == 0 {
     "just when"
   } else {
     "{minutes(since.abs())} {if since > 0 { "after" } else { "before" }}"
   }
 
-  "{clock.show_with_day(moment, inquiry.flight.scheduled)} is {verdict} {topic(event)}."
-}
-
-// Offers to read a typed time as being on one particular day.
-pub fn day_offer(flight: Flight, moment: Int) -> Text {
-  shown = clock.show_with_day(moment, flight.scheduled)
-  if shown == flight.clock_at(moment) { "It was {shown} the same day" } else { "It was {shown}" }
+  "{times.with_day(moment, inquiry.flight)} is {verdict} {topic(event)}."
 }
 
 // Says what a new answer did to the others, if it did anything.

@@ -71,9 +71,9 @@ fn check_gap(report: Inquiry) {
   needed = latest_start(report, waiter)
   expect background(report).contains(
     if ready < needed {
-      ", in time for {waiter.noun}, which had to start by {flight.clock_at(needed)}. It started"
+      ", in time for {waiter.noun}, which had to start by {times.without_day(needed, flight)}. It started"
     } else {
-      ", so {waiter.noun} could have started at {flight.clock_at(ready)}. It started"
+      ", so {waiter.noun} could have started at {times.without_day(ready, flight)}. It started"
     }
   )
 }

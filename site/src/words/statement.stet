@@ -3,11 +3,11 @@
 import ../rules/chain { Link }
 import ../rules/charges
 import ../rules/clock
-import ../rules/flight { Flight }
 import ../rules/inquiry { Inquiry }
 import ../rules/ledger { Fault }
 import ../rules/plan { Job }
-import ./phrases { capitalized, minutes, stopped_for, time_of, time_of_day, topic, uncapitalized }
+import ./phrases { capitalized, minutes, stopped_for, topic, uncapitalized }
+import ./times
 
 // As plain text, with a blank line between paragraphs.
 pub fn write(inquiry: Inquiry, remarks: Str) -> Text {
@@ -23,20 +23,20 @@ pub fn write(inquiry: Inquiry, remarks: Str) -> Text {
 
 fn opening(inquiry: Inquiry) -> Text {
   (flight, delay) = (inquiry.flight, inquiry.ledger.delay)
-  pushback = clock.show_with_day(delay, flight.scheduled)
+  pushback = times.with_day(delay, flight)
   "{flight.title()} was due out at {clock.show(flight.scheduled)} and pushed back at {pushback}, "
     + "{minutes(delay)} late."
 }
 
 // Gives none for a job whose times aren't known.
 fn describe(link: Link, inquiry: Inquiry) -> Text? {
-  flight = inquiry.flight
-  timing = match (link.start, link.finish) {
-    (some(start), some(end)) =>
-      "ran from {time_of_day(start, flight)} to {time_of_day(end, flight)}"
-    (some(start), none) => "began at {time_of_day(start, flight)}"
-    (none, some(_)) if link.job.is_arrival => "arrived at {time_of(inquiry, :finished(link.job))}"
-    (none, some(end)) => "finished at {time_of_day(end, flight)}"
+  start = link.start.map(_ => times.of_event(inquiry, :started(link.job)))
+  finish = link.finish.map(_ => times.of_event(inquiry, :finished(link.job)))
+  timing = match (start, finish) {
+    (some(from), some(to)) => "ran from {from} to {to}"
+    (some(time), none) => "began at {time}"
+    (none, some(time)) if link.job.is_arrival => "arrived at {time}"
+    (none, some(time)) => "finished at {time}"
     (none, none) => return none
   }
 
@@ -60,7 +60,7 @@ fn describe_stop(link: Link, inquiry: Inquiry) -> Text {
   stop = link.stop else return " It stopped for {awaited.noun}, at times not known."
 
   effect = if cost_of(link, :stop(awaited)) is some(cost) { ", which {cost}" } else { "" }
-  " It {stopped_for(stop, inquiry.flight)}{effect}."
+  " It {stopped_for(link.job, stop, inquiry)}{effect}."
 }
 
 // Gives none if the job lost no minutes in that way.

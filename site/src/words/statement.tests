@@ -2,6 +2,7 @@ import ../rules/clock { ClockTime }
 import ../rules/examples {
   Walk, at, changed, lisbon, lisbon_with, long_chain, noon, stopped_loading,
 }
+import ../rules/flight { Flight }
 import ../rules/questions { Answer, Question }
 import ../rules/tracing
 
@@ -112,20 +113,20 @@ test "luggage is charged until loading starts, and is too late just if it comes 
 ) {
   flight = Flight { ..lisbon, scheduled }
   report = tracing.replay(flight, changed(long_chain, [
-    (:started(:pushback), at(flight.clock_at(30))),
+    (:started(:pushback), :time(clock.time_at(30, scheduled))),
     (:waited_for(:pushback), :job(:bags)),
-    (:finished(:bags), at(flight.clock_at(25))),
-    (:started(:bags), at(flight.clock_at(-5))),
+    (:finished(:bags), :time(clock.time_at(25, scheduled))),
+    (:started(:bags), :time(clock.time_at(-5, scheduled))),
     (:why_slow(:bags), :cause(:too_few_loaders)),
     (:waited_for(:bags), :job(:connecting_luggage)),
-    (:finished(:connecting_luggage), at(flight.clock_at(arrival))),
+    (:finished(:connecting_luggage), :time(clock.time_at(arrival, scheduled))),
     (:why_late(:connecting_luggage), :cause(:sorter)),
   ]))
 
   missed = if arrival > 25 { " It came too late to be loaded." } else { "" }
   day = if arrival >= 4 * 60 and scheduled + arrival >= 24 * 60 { " the next day" } else { "" }
   expect write(report, "").lines()[2]
-    == "1. The connecting luggage arrived at {flight.clock_at(arrival)}{day}.{missed} Late arrival cost 20 minutes: baggage sorter jammed (R6)."
+    == "1. The connecting luggage arrived at {times.without_day(arrival, flight)}{day}.{missed} Late arrival cost 20 minutes: baggage sorter jammed (R6)."
   expect write(report, "").lines()[3..].all(line => not line.contains("too late"))
 }
 
