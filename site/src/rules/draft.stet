@@ -1,9 +1,10 @@
 // What's saved for one flight, and how a draft from an earlier version of the page is taken over.
 import json { Json }
+import ./answers { Answers }
 import ./chain
 import ./flight { Flight }
 import ./inquiry { Inquiry }
-import ./questions { Answer, Answers, Question }
+import ./questions { Answer, Question }
 import ./remarks { Remarks }
 
 pub data Draft {

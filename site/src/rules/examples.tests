@@ -1,9 +1,10 @@
 // Turnarounds that several files' tests share.
+import ./answers { Answers }
 import ./clock { ClockTime }
 import ./flight { Flight }
 import ./inquiry { Inquiry }
 import ./plan { Plan }
-import ./questions { Answer, Answers, Question }
+import ./questions { Answer, Question }
 import ./tracing
 
 pub const lisbon = Flight {

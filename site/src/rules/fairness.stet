@@ -1,10 +1,12 @@
 // What every report owes to the people that it names, in terms of the times that were given. These
 // are proofs, so nothing here runs.
+import ./answers { Answers }
+import ./days
 import ./flight { Flight }
 import ./inquiry { Inquiry, remaining }
 import ./ledger { Loss, Stop }
 import ./plan { Job }
-import ./questions { Answer, Answers, Question }
+import ./questions { Answer, Question }
 import ./tracing { advance, follow, replay, skips_no_stop, usable_answer }
 import ./trail { given }
 
@@ -39,8 +41,8 @@ spec fn spares_a_waiting_job(loss: Loss, flight: Flight, answers: Answers) -> Bo
 spec fn given_stop(job: Job, flight: Flight, answers: Answers) -> Stop? {
   if job is not :bags | :boarding { return none }
   some(:job(awaited)) = answers.get(:stopped_for(job)) else return none
-  from = try flight.moment_of(try answers.get(:stopped(job)))
-  to = try flight.moment_of(try answers.get(:resumed(job)))
+  from = try days.moment_of(try answers.get(:stopped(job)), flight)
+  to = try days.moment_of(try answers.get(:resumed(job)), flight)
   Stop { awaited, from, to }
 }
 

@@ -1,9 +1,10 @@
 // The flights and answers that are kept. Each change says what it does, and that it leaves the rest
 // alone.
 import json { Json }
+import ./answers { Answers }
 import ./draft { Draft }
 import ./flight { Flight }
-import ./questions { Answer, Answers, Question }
+import ./questions { Answer, Question }
 import ./remarks { Remarks }
 
 // The ids below this are left for the samples.

@@ -1,4 +1,5 @@
 import ./clock { ClockTime }
+import ./days
 import ./examples { Walk }
 import ./tracing
 
@@ -19,7 +20,7 @@ test "after any corrections, each time lies as far from the pushback as it did" 
       kept = desk.draft(id).answers.get(step.question) else never
       if report.moment_of(step.question) is some(given) {
         moment = given - walk.delay + delay
-        expect flight.moment_of(kept)
+        expect days.moment_of(kept, flight)
           == if -24 * 60 <= moment < 20 * 60 { some(moment) } else { none }
       } else {
         expect kept == step.answer

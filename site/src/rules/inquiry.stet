@@ -1,7 +1,8 @@
 // The questioning, one answer at a time. It works backward from the pushback, and stops as soon as
 // no minutes are left to trace.
 import ./causes { Cause }
-import ./clock { ClockTime, Reading }
+import ./clock { ClockTime }
+import ./days { Reading }
 import ./flight { Flight }
 import ./ledger { Ledger, Stop }
 import ./plan { Job }
@@ -115,7 +116,7 @@ pub fn Inquiry.answer_to(self, question: Question) -> Answer? {
 }
 
 pub fn Inquiry.moment_of(self, question: Question) -> Int? {
-  @flight.moment_of(try @answer_to(question))
+  days.moment_of(try @answer_to(question), @flight)
 }
 
 // For a time that the report can't be without by now.
@@ -127,13 +128,23 @@ pub fn Inquiry.objection(self, answer: Answer) -> Objection? {
   question = @question() else return :not_allowed
   if not question.allows(answer) { return :not_allowed }
 
-  moment = try @flight.moment_of(answer)
+  moment = try days.moment_of(answer, @flight)
   if @stage == :departure and moment <= 0 { return :not_late }
   if @earliest() is some((limit, earliest)) and moment < earliest {
     return :earlier_than(limit, clock.time_at(earliest, @flight.scheduled))
   }
 
   @conflict(moment)
+}
+
+// A time's other day is offered only if the form would accept it.
+pub fn Inquiry.other_reading(self, answer: Answer) -> Answer? {
+  other = try days.other_reading(answer, @flight)
+  if @objection(other) is none { other } else { none }
+}
+
+pub fn Inquiry.doubts_day(self, event: Question, moment: Int) -> Bool {
+  days.is_in_doubt(event, moment, @moment_of(:finished(:bags)))
 }
 
 // Only a stop's times are asked for after one that they can't come before.
@@ -188,7 +199,7 @@ pub fn Inquiry.after(self, answer: Answer) -> Inquiry {
   var next = self
   next.steps.push(Step { question: @question() else never, answer })
   match (@stage, answer) {
-    (_, :time(_) | :early_time(_)) => next.accept_time(@flight.moment_of(answer) else never)
+    (_, :time(_) | :early_time(_)) => next.accept_time(days.moment_of(answer, @flight) else never)
     (_, :cause(cause)) => next.accept_cause(cause)
     (:waiting(job), :job(awaited)) => next.stage = :finish(awaited, job)
     (:waiting(job), :nothing) => next.stage = :origin(job)

@@ -1,7 +1,7 @@
 // The account of the delay. It hands out real minutes of the clock, from the pushback backward, so
 // a minute that has gone to one job is out of reach of the next.
 import ./causes { Cause }
-import ./clock { Reading }
+import ./days { Reading }
 import ./plan { Job }
 
 // A job loses time by starting or arriving late, by taking too long, or by stopping to wait.

@@ -1,8 +1,6 @@
 // What the form can ask, and what it can be told.
-import json { Json }
 import ./causes { Cause }
 import ./clock { ClockTime }
-import ./flight { Flight }
 import ./plan { Job }
 
 // A question names a fact about the turnaround, and not a place in the form. So its answer still
@@ -29,70 +27,6 @@ pub type Answer =
   | cause(Cause)
   | unknown
   | distant_time(Int)
-
-// Everything that the form has been told, including on branches that were abandoned.
-pub type Answers { given: Map<Question, Answer> = Map(), cause_minutes: Map<Question, Int> = Map() }
-
-pub Answers is Json
-
-pub fn Answers.new(take given: Map<Question, Answer> = Map()) -> Answers { Answers { given } }
-
-pub fn Answers.is_empty(self) -> Bool { @given.is_empty() }
-
-pub fn Answers.get(self, question: Question) -> Answer? { @given.get(question) }
-
-// The minutes that a question showed when a cause was last given for it. Gives none for a cause
-// that an earlier version of the page had set aside.
-pub fn Answers.given_for(self, question: Question) -> Int? { @cause_minutes.get(question) }
-
-// Whether the question has a cause that isn't good for so many minutes.
-pub fn Answers.is_outgrown(self, question: Question, minutes: Int) -> Bool {
-  if @get(question) is not some(:cause(_)) { return false }
-  most = @given_for(question) else return true
-  minutes > most
-}
-
-pub fn Answers.record(edit self, question: Question, answer: Answer, minutes_shown: Int) {
-  @given[question] = answer
-  if answer is :cause(_) { @cause_minutes[question] = minutes_shown }
-}
-
-// A time gets its day from the scheduled departure, so each has to be restated when that changes.
-pub fn Answers.reschedule(edit self, was: Flight, now: Flight) {
-  claim @cause_minutes == old @cause_minutes
-  claim every asked: Question {
-    if old @kept_moment(asked, was) is some(moment) {
-      @kept_moment(asked, now) == moment + old @shift(was, now)
-        and (@get(asked) is some(:distant_time(_)))
-          == not (-24 * 60 <= moment + old @shift(was, now) < 20 * 60)
-    } else {
-      @get(asked) == old @get(asked)
-    }
-  }
-
-  shift = @shift(was, now)
-  for _, edit answer in @given {
-    if was.kept_moment(answer) is some(moment) { answer = now.answer_at(moment + shift) }
-  }
-}
-
-// The pushback is read as if it had just been typed, and the other times keep their distance from
-// it.
-fn Answers.shift(self, was: Flight, now: Flight) -> Int {
-  claim now.scheduled + result - was.scheduled is -1440 | 0 | 1440
-
-  anchor = if @get(:started(:pushback)) is some(:time(time)) { time } else { was.scheduled }
-  clock.offset_of(anchor, now.scheduled) - clock.offset_of(anchor, was.scheduled)
-}
-
-pub spec fn Answers.kept_moment(self, question: Question, flight: Flight) -> Int? {
-  flight.kept_moment(try @get(question))
-}
-
-pub fn Answers.without(take self, question: Question) -> Answers {
-  _ = @given.swap_remove(question)
-  self
-}
 
 pub fn Question.asks_for_time(self) -> Bool {
   self is :started(_) | :finished(_) | :stopped(_) | :resumed(_)

@@ -1,22 +1,24 @@
 // The form refuses a time for just README.md's reasons. These are proofs, so nothing here runs.
+import ./answers { Answers }
+import ./days
 import ./flight { Flight }
 import ./inquiry { Inquiry, Step, remaining }
-import ./questions { Answer, Answers, Question }
+import ./plan { Job }
+import ./questions { Answer, Question }
 import ./tracing { advance, follow, replay, usable_answer }
 import ./trail { given, has_time, is_in_order, one_answer_is_in_order, reported, waited }
-import ./plan { Job }
 
 pub proof fn just_the_possible_times_are_accepted(flight: Flight, answers: Answers, time: Answer) {
   spec report = replay(flight, answers)
   claim if report.question() is some(asked)
       and asked is :started(_) | :finished(_) | :stopped(_) | :resumed(_)
-      and flight.moment_of(time) is some(moment) {
+      and days.moment_of(time, flight) is some(moment) {
     (report.objection(time) is none) == is_possible(asked, moment, report)
   }
 
   keeps_its_times(Inquiry(flight), answers)
   question = report.question() else return
-  moment = flight.moment_of(time) else return
+  moment = days.moment_of(time, flight) else return
   if report.objection(time) is none {
     an_accepted_time_is_possible(report, answers, question, time, moment)
   } else if question.asks_for_time() {
@@ -36,10 +38,22 @@ pub proof fn a_distant_time_is_refused(inquiry: Inquiry, moment: Int) {
   claim inquiry.objection(:distant_time(moment)) is not none
 }
 
+// However a time came to be a day out, the true one is on offer if the form would accept it, and
+// it's no more than 20 hours before the scheduled departure.
+pub proof fn a_wrong_day_can_be_put_right(inquiry: Inquiry, wrong: Answer, right: Answer) {
+  require inquiry.objection(right) is none
+  claim if days.moment_of(wrong, inquiry.flight) is some(read)
+      and days.moment_of(right, inquiry.flight) is some(meant)
+      and read - meant is -1440 | 1440
+      and meant >= -20 * 60 {
+    inquiry.other_reading(wrong) == right
+  }
+}
+
 // A time is set against every other in the report, in both directions.
 spec fn is_possible(event: Question, moment: Int, report: Inquiry) -> Bool {
   (event != :started(:pushback) or moment > 0) and every step in report.steps {
-    if report.flight.moment_of(step.answer) is some(other) {
+    if days.moment_of(step.answer, report.flight) is some(other) {
       (moment <= other or not comes_first(event, step.question, report))
         and (other <= moment or not comes_first(step.question, event, report))
     }
@@ -143,12 +157,12 @@ proof fn an_accepted_time_is_possible(
 ) {
   require is_in_order(inquiry, answers) and has_its_times(inquiry, answers)
   require inquiry.question() == asked and inquiry.objection(time) is none
-  require inquiry.flight.moment_of(time) == moment
+  require days.moment_of(time, inquiry.flight) == moment
   claim is_possible(asked, moment, inquiry)
 
   prove every step in inquiry.steps {
     if comes_first(step.question, asked, inquiry)
-        and inquiry.flight.moment_of(step.answer) is some(other) {
+        and days.moment_of(step.answer, inquiry.flight) is some(other) {
       other <= moment
     }
   }
@@ -168,7 +182,7 @@ proof fn a_refused_time_is_impossible(
   require is_in_order(inquiry, answers) and has_its_times(inquiry, answers)
   require inquiry.question() == asked and asked.asks_for_time()
   require inquiry.objection(time) is not none
-  require inquiry.flight.moment_of(time) == moment
+  require days.moment_of(time, inquiry.flight) == moment
   claim not is_possible(asked, moment, inquiry)
 
   if not is_possible(asked, moment, inquiry) { return }

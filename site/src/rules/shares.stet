@@ -1,11 +1,12 @@
 // Exactly how much of the delay each job keeps, and how much it passes back. fairness.stet says
 // where on the clock those minutes may lie. These are proofs, so nothing here runs.
+import ./answers { Answers }
 import ./causes { Cause }
 import ./flight { Flight }
 import ./inquiry { Inquiry, Step, remaining }
 import ./ledger { Fault, Loss }
 import ./plan { Job, Plan }
-import ./questions { Answer, Answers, Question }
+import ./questions { Answer, Question }
 import ./tracing { advance, follow, replay, usable_answer }
 import ./trail { given, has_time, is_in_order, one_answer_is_in_order, reported, waited }
 

@@ -1,10 +1,11 @@
 // A report is never stored. It's worked out afresh from the answers, so that a change to one of
 // them can't leave anything stale behind.
+import ./answers { Answers }
 import ./flight { Flight }
 import ./inquiry { Inquiry, Stage, remaining }
 import ./ledger { Ledger }
 import ./plan { Job }
-import ./questions { Answer, Answers, Question }
+import ./questions { Answer, Question }
 
 // Goes as far as the answers allow, which is to the end or to the question that's to be asked next.
 pub fn replay(flight: Flight, answers: Answers) -> Inquiry {

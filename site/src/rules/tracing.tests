@@ -1,7 +1,7 @@
+import ../words/times
 import ./clock
 import ./examples { Walk, at, changed, lisbon, lisbon_with, long_chain, noon, stopped_loading }
 import ./plan { Job }
-import ../words/times
 
 fn losses(inquiry: Inquiry) -> List<Text> {
   inquiry.ledger.losses.map(loss => {

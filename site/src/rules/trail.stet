@@ -1,8 +1,10 @@
 // The order in which a report's answers come, which other proofs build on. Nothing here runs.
+import ./answers { Answers }
+import ./days
 import ./flight { Flight }
 import ./inquiry { Inquiry, Stage, Step, remaining }
 import ./plan { Job }
-import ./questions { Answer, Answers, Question }
+import ./questions { Answer, Question }
 import ./tracing { advance, follow, replay, usable_answer }
 
 pub proof fn nothing_is_asked_twice(flight: Flight, answers: Answers) {
@@ -14,12 +16,12 @@ pub proof fn nothing_is_asked_twice(flight: Flight, answers: Answers) {
 
 // The time that answers a question, in minutes from the scheduled departure.
 pub spec fn given(flight: Flight, answers: Answers, question: Question) -> Int? {
-  flight.moment_of(try answers.get(question))
+  days.moment_of(try answers.get(question), flight)
 }
 
 pub spec fn has_time(question: Question, inquiry: Inquiry, answers: Answers) -> Bool {
   answers.get(question) is some(answer)
-    and inquiry.flight.moment_of(answer) is not none
+    and days.moment_of(answer, inquiry.flight) is not none
     and inquiry.steps.has(Step { question, answer })
 }
 

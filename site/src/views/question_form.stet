@@ -1,10 +1,11 @@
 // One step of the form.
+import ../rules/answers { Answers }
 import ../rules/clock
 import ../rules/days
 import ../rules/flight { Flight }
 import ../rules/inquiry { Inquiry }
 import ../rules/plan
-import ../rules/questions { Answer, Answers, Question }
+import ../rules/questions { Answer, Question }
 import ../words/phrases { minutes }
 import ../words/prompts
 import ../words/times
@@ -29,17 +30,15 @@ pub view QuestionForm(
     @chosen
   } else if @typed.is_blank() and @kept == :unknown {
     @kept
-  } else if @kept is some(:early_time(time)) and clock.parse(@typed) == time {
-    @kept
   } else {
-    clock.parse(@typed).map(time => Answer.time(time))
+    clock.parse(@typed).map(time => days.read_typed(time, @kept))
   }
 
   // A time that's saved already has its day.
   live needs_day = @answer is some(answer)
     and answer != @kept
-    and inquiry.flight.moment_of(answer) is some(moment)
-    and days.has_to_be_chosen(question, moment, inquiry)
+    and days.moment_of(answer, inquiry.flight) is some(moment)
+    and inquiry.doubts_day(question, moment)
 
   live problem: Text? = if @needs_day {
     prompts.day_needed
@@ -76,11 +75,12 @@ pub view QuestionForm(
         >
           if @needs_day {
             {prompts.day_in_doubt}
-          } else if @answer is some(answer) and inquiry.flight.moment_of(answer) is some(moment) {
+          } else if @answer is some(answer)
+              and days.moment_of(answer, inquiry.flight) is some(moment) {
             {prompts.comparison(inquiry, question, moment)}
           }
         </TimeField>
-        if @answer is some(answer) and days.other_reading(answer, inquiry) is some(other) {
+        if @answer is some(answer) and inquiry.other_reading(answer) is some(other) {
           <DayOffer time={other} flight={inquiry.flight} on.choose={on.answer(other)}/>
           if @needs_day {
             <DayOffer time={answer} flight={inquiry.flight} on.choose={on.answer(answer)}/>
@@ -156,7 +156,7 @@ view TimeField(edit typed: Text, is_wrong: Bool, on.typing, children: view()) {
 }
 
 view DayOffer(time: Answer, flight: Flight, on.choose) {
-  moment = flight.moment_of(time) else panic("only a time has a day")
+  moment = days.moment_of(time, flight) else panic("only a time has a day")
 
   <button type="button" class="link" on.click={on.choose()}>
     {times.day_offer(moment, flight)}

@@ -1,3 +1,4 @@
+import ../rules/days
 import ../rules/examples { Walk, at, lisbon }
 import ../rules/handbook
 import ../rules/plan { Plan }
@@ -44,7 +45,7 @@ test "a deadline is safe for the whole flight, or says which job it's safe for" 
     :finish(job, waiter) = report.stage else continue
     text = background(report)
     last_time = text.words().list().filter_map(word => clock.parse(word.first_bytes(5))).last()
-    quoted = clock.offset_of(last_time else never, walk.scheduled)
+    quoted = days.offset_of(last_time else never, walk.scheduled)
     expect quoted <= latest_for_all(walk.kind, job) or text.contains(waiter.noun)
   }
 }

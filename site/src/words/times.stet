@@ -22,7 +22,7 @@ pub fn with_day(moment: Int, flight: Flight) -> Text {
 // follow a turnaround across midnight, so this has its day only if the time would mislead without.
 pub fn of_event(report: Inquiry, event: Question) -> Text {
   (moment, flight) = (report.known_moment(event), report.flight)
-  is_misleading = days.reads_a_day_late(moment) or days.has_to_be_chosen(event, moment, report)
+  is_misleading = days.reads_a_day_late(moment) or report.doubts_day(event, moment)
   if is_misleading { with_day(moment, flight) } else { without_day(moment, flight) }
 }
 
