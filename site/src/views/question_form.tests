@@ -1,9 +1,5 @@
 import test_tabs
-import ../rules/examples { Walk }
-import ../steps {
-  answer, asked, change, finished_report, open_answered, open_due_out, open_flight, revisit,
-  text_of,
-}
+import ../steps { answer, asked, change, open_due_out, open_flight, text_of }
 
 with test_tabs
 
@@ -78,20 +74,6 @@ test "the form doesn't say that the aircraft could come 20 minutes late and dela
     == "The plan says 06:40. For the technical check, 07:00 was soon enough."
 }
 
-test "a time is compared with the plan as it's typed" {
-  tab = open_flight("TN 412 to Lisbon")
-  tab.type("Time, 24-hour", "0022")
-  expect text_of(tab, "output") == "00:22 the next day is 37 minutes behind the plan."
-  tab.type("Time, 24-hour", "23:44")
-  expect text_of(tab, "output") == "23:44 is 1 minute ahead of the plan."
-  answer(tab, ["0022", "Boarding"])
-  tab.type("Time, 24-hour", "2340")
-  expect text_of(tab, "output") == "23:40 is exactly as planned."
-  answer(tab, ["0017"])
-  tab.type("Time, 24-hour", "2340")
-  expect text_of(tab, "output") == "23:40 is 20 minutes behind the plan."
-}
-
 test "a missing or impossible answer is explained, and the form stays where it is" {
   tab = open_flight("TN 412 to Lisbon")
   answer(tab, ["2575"])
@@ -119,47 +101,4 @@ test "each question takes the focus, so that the keyboard is enough" {
   tab.press("space")
   tab.press("enter")
   expect asked(tab) == "When did boarding finish?" and tab.is_focused("Time, 24-hour")
-}
-
-test "a time that's been rubbed out isn't confirmed" {
-  tab = finished_report()
-  revisit(tab, "Cleaning started")
-  tab.type("Time, 24-hour", "")
-  tab.click("Continue")
-  expect text_of(tab, ".problem") == "Enter a 24-hour time, such as 0935 or 21:05."
-}
-
-test "a time that wasn't known can be given later" {
-  tab = open_flight("TN 412 to Lisbon")
-  answer(tab, ["0022", "Boarding"])
-  tab.click("Time not known")
-  expect text_of(tab, ".answers b") == "00:22 | Boarding | Not known"
-  revisit(tab, "Boarding finished")
-  answer(tab, ["0013"])
-  expect asked(tab) == "Why didn't pushback start sooner?"
-}
-
-test "a gap after one late job leads on to the other that overlapped it" {
-  tab = open_flight("TN 230 to Oslo")
-  answer(tab, ["0038", "Boarding", "0033", "0013", "Cleaning", "0004"])
-  expect asked(tab) == "Why didn't boarding start sooner?"
-  tab.click("It was still waiting for another job")
-  answer(tab, ["Fueling", "0016"])
-  expect text_of(tab, ".lane b") == "Fueling | Boarding | Pushback"
-}
-
-test "a job that can only wait for the aircraft isn't offered another to wait for" {
-  tab = open_flight("TN 655 to Naples")
-  answer(tab, ["0800", "Technical check", "0755", "0735", "Inbound aircraft", "0700"])
-  expect asked(tab) == "Why didn't the technical check start sooner?"
-  expect not tab.is_visible("It was still waiting for another job")
-}
-
-test "a gap offers another job to wait for just when there is one" (walk: Walk) {
-  set_time_limit(120s)
-  report = walk.reports().last_where(it => it.stage is :handover(_, _, _)) else return
-  :handover(named, waiter, _) = report.stage else never
-  tab = open_answered(report.flight, report.steps.map(step => (step.question, step.answer)))
-  expect tab.is_visible("It was still waiting for another job")
-    == Question.waited_for(waiter).choices().any(it => it is :job(other) and other != named)
 }

@@ -1,9 +1,3 @@
-mark { padding: 0.1em 0.3em; background: var(--signal); color: var(--night); font-weight: 700; white-space: nowrap }
-
-.time-field { display: flex; flex-wrap: wrap; gap: 0.5rem 1rem; align-items: end }
-.time-field input { width: 9rem; height: 3.5rem; border-width: 2px; font-size: 2rem; text-align: center }
-output { padding-bottom: 1rem; font-weight: 700 }
-
 .choices { display: grid; grid-template-columns: repeat(auto-fill, minmax(min(17rem, 100%), 1fr)); gap: 0.5rem }
 
 .choice {
