@@ -4,6 +4,7 @@ import widgets/toasts
 import ../rules/inquiry { Inquiry }
 import ../rules/remarks { Remarks }
 import ../words/log_line
+import ../words/notices
 import ../words/phrases { minutes }
 import ../words/prompts
 import ../words/statement
@@ -39,7 +40,7 @@ pub view LastPage(report: Inquiry, remarks: Remarks, on.remarks: Remarks, on.bac
       </label>
       if remarks.are_set_aside(report) {
         <div class="set-aside row screen-only" role="status">
-          <p>{prompts.remarks_notice(remarks.missing_jobs(report))}</p>
+          <p>{notices.about_remarks(remarks.missing_jobs(report))}</p>
           <button on.click={keep_remarks()}>"Keep these remarks"</button>
         </div>
       }

@@ -5,7 +5,7 @@ import ../rules/flight { Flight }
 import ../rules/questions { Answer, Question }
 import ../rules/tracing
 import ../samples
-import ../words/prompts
+import ../words/notices
 import ./answer_list { AnswerList }
 import ./cause_table { CauseTable }
 import ./flight_heading { FlightHeading }
@@ -40,7 +40,7 @@ pub view Report(flight: Flight) {
     }
 
     @revisited = none
-    if prompts.change_notice(before, @report, question) is some(notice) { toasts.show(notice) }
+    if notices.about_answers(before, @report, question) is some(notice) { toasts.show(notice) }
   }
 
   // The list of answers can be a long way below the question that it opens.
