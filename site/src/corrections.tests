@@ -1,7 +1,7 @@
 // Corrects a report at random, and compares the page with a plain record of what it was told.
 import test_tabs { BrowserTab, css }
 import ./rules/clock
-import ./rules/examples { lisbon, long_chain_steps }
+import ./rules/examples { lisbon, lisbon_steps }
 import ./rules/flight { Flight }
 import ./rules/inquiry { Inquiry }
 import ./rules/plan { Job, Plan }
@@ -190,11 +190,11 @@ fn Model.make(edit self, tab: BrowserTab, move: Move) {
 test "whatever is corrected, the report holds just what still fits" (moves: [Move; 8]) {
   set_time_limit(120s)
   var model = Model { flight: lisbon }
-  for (question, answer) in long_chain_steps {
+  for (question, answer) in lisbon_steps {
     model.told[question] = (answer, model.report().at_stake())
   }
 
-  tab = open_answered(lisbon, long_chain_steps)
+  tab = open_answered(lisbon, lisbon_steps)
   model.remark(tab, "Cleaners were slow")
   for move in moves { model.make(tab, move) }
 }

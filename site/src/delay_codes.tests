@@ -1,6 +1,6 @@
 // The line of delay codes, as it's shown, copied and printed.
 import test_tabs { BrowserTab, css }
-import ./rules/examples { lisbon, long_chain_steps }
+import ./rules/examples { lisbon, lisbon_steps }
 import ./rules/flight { Flight }
 import ./steps {
   answer, asked, change, edit_flight, finished_report, open_answered, open_due_out, open_flight,
@@ -105,7 +105,7 @@ test "a report with five codes gives four, and still adds up" {
 }
 
 test "the line follows a correction to the flight, and one that's made in another tab" {
-  tab = open_answered(lisbon, long_chain_steps)
+  tab = open_answered(lisbon, lisbon_steps)
   expect line(tab) == lisbon_line
   edit_flight(tab, [("Flight number", "ZX 9"), ("Scheduled departure", "2355")])
   expect line(tab) == "ZX 9, 27 min late: C2 11, I2 9, R7 4, P2 3. Unexplained 0."
@@ -119,7 +119,7 @@ test "the line follows a correction to the flight, and one that's made in anothe
 test "the line is under the statement, on a phone and in print, however long the flight number" {
   set_time_limit(120s)
   number = each("TN 412", "TN  412", "W".repeat(80))
-  tab = open_answered(Flight { ..lisbon, number }, long_chain_steps)
+  tab = open_answered(Flight { ..lisbon, number }, lisbon_steps)
   expected = lisbon_line.replace("TN 412", number)
   tab.resize(360, 700)
   tab.click("Copy codes")

@@ -15,7 +15,7 @@ live saved =
 // A lenient reader would skip a field whose name is damaged, and everything in it.
 fn read_desk(text: Str) -> Desk? {
   var desk = json.decode_strict<Desk>(text) catch _ { return none }
-  desk.measure_old_drafts(samples.all.map(sample => sample.flight))
+  desk.finish_upgrades(samples.all.map(sample => sample.flight))
   desk
 }
 

@@ -54,7 +54,7 @@ test "an old report's causes are read as given for the minutes that they had" {
   causes: List<Question> = [
     :why_late(:pushback), :why_slow(:boarding), :why_slow(:cleaning), :why_late(:inbound),
   ]
-  expect causes.filter_map(question => answers.given_for(question)) == [4, 3, 11, 19]
+  expect causes.filter_map(question => answers.minutes_shown_for(question)) == [4, 3, 11, 19]
 }
 
 test "correcting an old report's flight asks about just the cause that has grown" {

@@ -1,6 +1,6 @@
 // Answers are saved as they're given, and the page never looks saved when it isn't.
 import test_tabs { BrowserTab, css, open_tab }
-import ./rules/examples { lisbon, long_chain_steps }
+import ./rules/examples { lisbon, lisbon_steps }
 import ./steps {
   add_flight, answer, asked, figures, lisbon_replies, open_answered, open_flight, reschedule,
   text_of,
@@ -73,7 +73,7 @@ test "while storage is full every page says so, until a save succeeds" {
 
 test "the warning stays in view on a phone, has no button, and isn't printed" {
   set_time_limit(120s)
-  tab = open_answered(lisbon, long_chain_steps)
+  tab = open_answered(lisbon, lisbon_steps)
   tab.resize(320, 568)
   tab.set_storage_full(true)
   tab.type("Remarks (optional)", "The tug came late")
@@ -134,7 +134,7 @@ fn contents(tab: BrowserTab) -> (Text, Bool, Bool) {
 
 test "whatever is changed, the page warns unless a reload would bring it all back" {
   set_time_limit(120s)
-  tab = open_answered(lisbon, long_chain_steps)
+  tab = open_answered(lisbon, lisbon_steps)
   tab.set_storage_full(true)
   make(tab, Change.all[each(0..Change.all.size)])
 

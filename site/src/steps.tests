@@ -55,10 +55,10 @@ pub fn open_answered(flight: Flight, answers: [(Question, Answer)]) -> BrowserTa
   var desk = Desk()
   id = desk.add_flight(flight)
   var report = Inquiry(flight)
-  for (question, given) in answers {
+  for (question, reply) in answers {
     if report.stop_question() == question { report = report.asking_about_stop() }
-    desk.record(id, question, given, report.at_stake())
-    report = report.after(given)
+    desk.record(id, question, reply, report.at_stake())
+    report = report.after(reply)
   }
 
   open_saved(json.encode(desk), id: id)

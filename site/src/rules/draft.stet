@@ -10,17 +10,18 @@ import ./remarks { Remarks }
 pub data Draft {
   answers: Answers = Answers(),
   remarks: Remarks = Remarks {},
-  // An upgrade can't see the draft's flight, so it leaves the rest of its work to `measure`.
-  is_unmeasured: Bool = false,
+  // An upgrade can't see the draft's flight, so it leaves the rest of its work to `finish_upgrade`.
+  is_half_upgraded: Bool = false,
 }
 
 pub Draft is Json {
   version = 2
+  is_half_upgraded as "is_unmeasured"
   fn upgrade(take old: DraftV1) -> Draft {
     Draft {
-      answers: Answers(given: old.answers),
+      answers: Answers(by_question: old.answers),
       remarks: Remarks { text: old.remarks },
-      is_unmeasured: true,
+      is_half_upgraded: true,
     }
   }
 }
@@ -29,12 +30,12 @@ data DraftV1 { answers: Map<Question, Answer> = Map(), remarks: Text = "" }
 pub DraftV1 is Json
 
 // Counts an old draft's causes and remarks as given for its report as it stood.
-pub fn Draft.measure(edit self, flight: Flight) {
+pub fn Draft.finish_upgrade(edit self, flight: Flight) {
   claim every asked: Question { @answers.get(asked) == old @answers.get(asked) }
-  claim @remarks.text == old @remarks.text and not @is_unmeasured
-  claim old @is_unmeasured or identical(self, old self)
+  claim @remarks.text == old @remarks.text and not @is_half_upgraded
+  claim old @is_half_upgraded or identical(self, old self)
 
-  if not @is_unmeasured { return }
+  if not @is_half_upgraded { return }
 
   var report = Inquiry(flight)
   while report.question() is some(question) {
@@ -48,5 +49,5 @@ pub fn Draft.measure(edit self, flight: Flight) {
   }
 
   @remarks = Remarks.about(report, @remarks.text)
-  @is_unmeasured = false
+  @is_half_upgraded = false
 }

@@ -25,9 +25,9 @@ pub fn changed(take answers: Answers, changes: [(Question, Answer)]) -> Answers 
   answers
 }
 
-// The flight left 37 minutes late. The aircraft came in 19 late, cleaning overran by 11 and
+// Lisbon's flight left 37 minutes late. The aircraft came in 19 late, cleaning overran by 11 and
 // boarding by 3, and the tug took 4 more.
-pub const long_chain_steps: List<(Question, Answer)> = [
+pub const lisbon_steps: List<(Question, Answer)> = [
   (:started(:pushback), at("00:22")),
   (:waited_for(:pushback), :job(:boarding)),
   (:finished(:boarding), at("00:13")),
@@ -43,11 +43,11 @@ pub const long_chain_steps: List<(Question, Answer)> = [
   (:why_late(:inbound), :cause(:weather_en_route)),
 ]
 
-pub const long_chain = changed(Answers(), long_chain_steps)
+pub const lisbon_answers = changed(Answers(), lisbon_steps)
 
 // Lisbon's report, with some of its answers changed.
 pub fn lisbon_with(changes: [(Question, Answer)]) -> Inquiry {
-  tracing.replay(lisbon, changed(long_chain, changes))
+  tracing.replay(lisbon, changed(lisbon_answers, changes))
 }
 
 // The noon flight left 30 minutes late. Bag loading lost 25 waiting for luggage, and overran by 5.

@@ -8,14 +8,14 @@ import ./ledger { Loss, Stop }
 import ./plan { Job }
 import ./questions { Answer, Question }
 import ./tracing { advance, follow, replay, skips_no_stop, usable_answer }
-import ./trail { given }
+import ./trail { saved_moment }
 
 pub proof fn every_report_is_fair(flight: Flight, answers: Answers) {
   spec report = replay(flight, answers)
   spec ledger = report.ledger
 
   // The minutes add up to the time from the scheduled departure to the pushback.
-  claim if given(flight, answers, :started(:pushback)) is some(delay) and delay > 0 {
+  claim if saved_moment(flight, answers, :started(:pushback)) is some(delay) and delay > 0 {
     ledger.delay == delay and ledger.assigned() + ledger.unexplained() == delay
   }
 
@@ -33,12 +33,12 @@ pub proof fn every_report_is_fair(flight: Flight, answers: Answers) {
 // No job is charged for a minute in which it's known to have stood waiting. Times from before its
 // start aren't a stop, but answers that were refused or set aside.
 spec fn spares_a_waiting_job(loss: Loss, flight: Flight, answers: Answers) -> Bool {
-  stop = given_stop(loss.job, flight, answers) else return true
-  start = given(flight, answers, :started(loss.job)) else return false
+  stop = saved_stop(loss.job, flight, answers) else return true
+  start = saved_moment(flight, answers, :started(loss.job)) else return false
   loss.fault is :stop(_) or stop.from < start or loss.to <= stop.from or stop.to <= loss.from
 }
 
-spec fn given_stop(job: Job, flight: Flight, answers: Answers) -> Stop? {
+spec fn saved_stop(job: Job, flight: Flight, answers: Answers) -> Stop? {
   if job is not :bags | :boarding { return none }
   some(:job(awaited)) = answers.get(:stopped_for(job)) else return none
   from = try days.moment_of(try answers.get(:stopped(job)), flight)
@@ -61,22 +61,22 @@ spec fn has_vague_stop(job: Job, answers: Answers) -> Bool {
 // held up. A stop's minutes lie within it, and go to what it was for.
 spec fn is_deserved(loss: Loss, flight: Flight, answers: Answers) -> Bool {
   job = loss.job
-  finish = given(flight, answers, :finished(job))
-  start =
-    (if job.is_arrival { finish } else { given(flight, answers, :started(job)) }) else return false
+  finish = saved_moment(flight, answers, :finished(job))
+  start = (if job.is_arrival { finish } else { saved_moment(flight, answers, :started(job)) })
+    else return false
 
   match loss.fault {
     :overrun => start + flight.plan.duration(job) <= loss.from
       and finish is some(end)
       and loss.to <= end
-      and (if given_stop(job, flight, answers) is some(stop) and loss.to > stop.from {
+      and (if saved_stop(job, flight, answers) is some(stop) and loss.to > stop.from {
         stop.to <= loss.from
           and start + flight.plan.duration(job) + stop.to - stop.from <= loss.from
       })
     :lateness => flight.plan.start(job) <= loss.from
       and loss.to <= start
       and is_free(job, loss.from, flight, answers)
-    :stop(awaited) => given_stop(job, flight, answers) is some(stop)
+    :stop(awaited) => saved_stop(job, flight, answers) is some(stop)
       and stop.awaited == awaited
       and stop.from <= loss.from
       and loss.to <= stop.to
@@ -86,7 +86,7 @@ spec fn is_deserved(loss: Loss, flight: Flight, answers: Answers) -> Bool {
 spec fn is_free(job: Job, moment: Int, flight: Flight, answers: Answers) -> Bool {
   if job.is_arrival { return true }
   some(:job(awaited)) = answers.get(:waited_for(job)) else return true
-  given(flight, answers, :finished(awaited)) is some(end)
+  saved_moment(flight, answers, :finished(awaited)) is some(end)
     and end + flight.plan.lead(awaited, job) <= moment
 }
 
@@ -108,7 +108,7 @@ spec fn has_its_cause(loss: Loss, answers: Answers) -> Bool {
 
   cause = loss.cause else return answers.get(why) == :unknown
   answers.get(why) == :cause(cause)
-    and answers.given_for(why) is some(most)
+    and answers.minutes_shown_for(why) is some(most)
     and loss.to - loss.from <= most
 }
 
@@ -149,7 +149,7 @@ spec fn is_sound(inquiry: Inquiry, answers: Answers) -> Bool {
 
 spec fn has_the_delay(inquiry: Inquiry, answers: Answers) -> Bool {
   inquiry.stage == :departure
-    or given(inquiry.flight, answers, :started(:pushback)) == inquiry.ledger.delay
+    or saved_moment(inquiry.flight, answers, :started(:pushback)) == inquiry.ledger.delay
 }
 
 spec fn has_dropped_nothing(inquiry: Inquiry) -> Bool {
@@ -167,7 +167,7 @@ spec fn is_on_track(inquiry: Inquiry, answers: Answers) -> Bool {
       inquiry.ledger.untraced == 0 or is_at_start(job, inquiry, answers)
     :finish(job, waiter) => is_held_by(job, waiter, inquiry, answers)
     :handover(job, waiter, ready) => is_held_by(job, waiter, inquiry, answers)
-      and given(flight, answers, :finished(job)) is some(end)
+      and saved_moment(flight, answers, :finished(job)) is some(end)
       and ready == end + flight.plan.lead(job, waiter)
     :start(job) => not job.is_arrival and is_at_finish(job, inquiry, answers)
     :overrun(job, start)
@@ -175,7 +175,7 @@ spec fn is_on_track(inquiry: Inquiry, answers: Answers) -> Bool {
       | :stopping(job, start, _)
       | :resuming(job, start, _, _) => not job.is_arrival
         and is_at_finish(job, inquiry, answers)
-        and given(flight, answers, :started(job)) == start
+        and saved_moment(flight, answers, :started(job)) == start
     :origin(job) if job.is_arrival => is_at_finish(job, inquiry, answers)
     :origin(job) => is_at_start(job, inquiry, answers) and answers.get(:waited_for(job)) == :nothing
   }
@@ -188,7 +188,7 @@ spec fn follows_the_stop(inquiry: Inquiry, answers: Answers) -> Bool {
       job is :bags | :boarding and answers.get(:stopped_for(job)) == :job(awaited)
     :resuming(job, _, awaited, stopped) => job is :bags | :boarding
       and answers.get(:stopped_for(job)) == :job(awaited)
-      and given(inquiry.flight, answers, :stopped(job)) == stopped
+      and saved_moment(inquiry.flight, answers, :stopped(job)) == stopped
     :kept_waiting(job, _) | :own_overrun(job) => not has_vague_stop(job, answers)
     else => true
   }
@@ -201,13 +201,13 @@ spec fn is_held_by(job: Job, waiter: Job, inquiry: Inquiry, answers: Answers) ->
 }
 
 spec fn is_at_start(job: Job, inquiry: Inquiry, answers: Answers) -> Bool {
-  start = given(inquiry.flight, answers, :started(job)) else return false
+  start = saved_moment(inquiry.flight, answers, :started(job)) else return false
   not job.is_arrival
     and inquiry.flight.plan.start(job) <= inquiry.ledger.due <= start - inquiry.ledger.untraced
 }
 
 spec fn is_at_finish(job: Job, inquiry: Inquiry, answers: Answers) -> Bool {
-  end = given(inquiry.flight, answers, :finished(job)) else return false
+  end = saved_moment(inquiry.flight, answers, :finished(job)) else return false
   inquiry.flight.plan.finish(job) <= inquiry.ledger.due <= end - inquiry.ledger.untraced
 }
 

@@ -83,11 +83,11 @@ pub fn Desk.record(edit self, id: Int, question: Question, answer: Answer, minut
   }
 
   claim every asked: Question {
-    @draft(id).answers.given_for(asked)
+    @draft(id).answers.minutes_shown_for(asked)
       == if asked == question and answer is :cause(_) {
         some(minutes_shown)
       } else {
-        before.answers.given_for(asked)
+        before.answers.minutes_shown_for(asked)
       }
   }
 
@@ -110,12 +110,12 @@ pub fn Desk.start_over(edit self, id: Int) {
 }
 
 // This has to come before any other change, while the reports still stand as they were saved.
-pub fn Desk.measure_old_drafts(edit self, samples: [Flight]) {
+pub fn Desk.finish_upgrades(edit self, samples: [Flight]) {
   claim @own_flights == old @own_flights and @next_id == old @next_id
-  claim every id, before in old @drafts { before.is_unmeasured or @drafts.get(id) == before }
+  claim every id, before in old @drafts { before.is_half_upgraded or @drafts.get(id) == before }
 
   for flight in @own_flights + samples {
-    if edit @drafts.get(flight.id) is some(found) { found.measure(flight) }
+    if edit @drafts.get(flight.id) is some(found) { found.finish_upgrade(flight) }
   }
 }
 
@@ -123,7 +123,7 @@ pub fn Desk.measure_old_drafts(edit self, samples: [Flight]) {
 // if it's over 24 hours before the scheduled departure, or 20 or more after it.
 spec fn is_restated(before: Answers, was: Flight, after: Answers, now: Flight) -> Bool {
   every asked: Question {
-    after.given_for(asked) == before.given_for(asked)
+    after.minutes_shown_for(asked) == before.minutes_shown_for(asked)
       and if before.kept_moment(asked, was) is some(earlier) {
         after.kept_moment(asked, now) is some(moment)
           and now.scheduled + moment - was.scheduled - earlier is -1440 | 0 | 1440

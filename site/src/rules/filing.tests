@@ -18,8 +18,8 @@ test "after any corrections, each time lies as far from the pushback as it did" 
     delay = (walk.scheduled + walk.delay - scheduled + 4 * 60).floor_mod(24 * 60) - 4 * 60
     for step in report.steps {
       kept = desk.draft(id).answers.get(step.question) else never
-      if report.moment_of(step.question) is some(given) {
-        moment = given - walk.delay + delay
+      if report.moment_of(step.question) is some(was) {
+        moment = was - walk.delay + delay
         expect days.moment_of(kept, flight)
           == if -24 * 60 <= moment < 20 * 60 { some(moment) } else { none }
       } else {

@@ -205,12 +205,12 @@ pub fn Inquiry.after(self, answer: Answer) -> Inquiry {
     (:waiting(job), :nothing) => next.stage = :origin(job)
     (:stop(job, start), :job(awaited)) => next.stage = :stopping(job, start, awaited)
     (:stop(job, start), :nothing) => {
-      next.charge_whole_overrun(job, start, none)
+      next.add_whole_overrun(job, start, none)
       next.ask_about_own_overrun(job)
     }
     // The trail goes on past an unknown cause or stop, but ends at any other unknown time or job.
     (:stop(job, start) | :stopping(job, start, _) | :resuming(job, start, _, _), _) =>
-      next.charge_whole_overrun(job, start, none)
+      next.add_whole_overrun(job, start, none)
     (:handover(_, _, _) | :overrun(_, _) | :kept_waiting(_, _) | :own_overrun(_) | :origin(_), _) =>
       next.accept_cause(none)
     else => next.stage = :done
@@ -254,10 +254,10 @@ fn Inquiry.accept_cause(edit self, cause: Cause?) {
 
   match @stage {
     :handover(job, waiter, ready) => {
-      @ledger.charge(waiter, :lateness, after: ready, cause: cause)
+      @ledger.add_loss(waiter, :lateness, after: ready, cause: cause)
       @rewind_to_finish(job, waiter)
     }
-    :overrun(job, start) => @charge_whole_overrun(job, start, cause)
+    :overrun(job, start) => @add_whole_overrun(job, start, cause)
     :kept_waiting(job, awaited) => {
       @ledger.explain(job, :stop(awaited), cause)
       @ask_about_own_overrun(job)
@@ -267,15 +267,15 @@ fn Inquiry.accept_cause(edit self, cause: Cause?) {
       @go_on(:waiting(job))
     }
     :origin(job) => {
-      @ledger.charge(job, :lateness, after: @ledger.due, cause: cause)
+      @ledger.add_loss(job, :lateness, after: @ledger.due, cause: cause)
       @stage = :done
     }
     else => panic("no cause was asked for")
   }
 }
 
-fn Inquiry.charge_whole_overrun(edit self, job: Job, start: Reading, cause: Cause?) {
-  @ledger.charge(job, :overrun, after: start + @flight.plan.duration(job), cause: cause)
+fn Inquiry.add_whole_overrun(edit self, job: Job, start: Reading, cause: Cause?) {
+  @ledger.add_loss(job, :overrun, after: start + @flight.plan.duration(job), cause: cause)
   @rewind_to_start(job)
 }
 

@@ -75,7 +75,7 @@ pub fn Ledger.untraced_after(self, moment: Int) -> Int {
 }
 
 // Puts down to a job all the untraced minutes that came after a moment.
-pub fn Ledger.charge(edit self, job: Job, fault: Fault, after: Int, cause: Cause?) {
+pub fn Ledger.add_loss(edit self, job: Job, fault: Fault, after: Int, cause: Cause?) {
   minutes = @untraced_after(after)
   if minutes == 0 { return }
 
@@ -103,10 +103,10 @@ pub fn Ledger.divide(edit self, job: Job, planned: Size, start: Reading, stop: S
   claim @unexplained() == old @unexplained()
 
   used = min(stop.from - start, planned)
-  @charge(job, :overrun, after: stop.to + planned - used, cause: none)
+  @add_loss(job, :overrun, after: stop.to + planned - used, cause: none)
   @rewind(planned - used)
-  @charge(job, :stop(stop.awaited), after: stop.from, cause: none)
-  @charge(job, :overrun, after: start + used, cause: none)
+  @add_loss(job, :stop(stop.awaited), after: stop.from, cause: none)
+  @add_loss(job, :overrun, after: start + used, cause: none)
   @rewind(used)
 }
 

@@ -6,7 +6,7 @@ import ./inquiry { Inquiry, Step, remaining }
 import ./plan { Job }
 import ./questions { Answer, Question }
 import ./tracing { advance, follow, replay, usable_answer }
-import ./trail { given, has_time, is_in_order, one_answer_is_in_order, reported, waited }
+import ./trail { saved_moment, has_time, is_in_order, one_answer_is_in_order, reported, waited }
 
 pub proof fn just_the_possible_times_are_accepted(flight: Flight, answers: Answers, time: Answer) {
   spec report = replay(flight, answers)
@@ -122,8 +122,8 @@ spec fn is_open(job: Job, inquiry: Inquiry) -> Bool {
 
 spec fn has_run(job: Job, inquiry: Inquiry, answers: Answers) -> Bool {
   has_time(:started(job), inquiry, answers)
-    and given(inquiry.flight, answers, :started(job)) is some(start)
-    and given(inquiry.flight, answers, :finished(job)) is some(end)
+    and saved_moment(inquiry.flight, answers, :started(job)) is some(start)
+    and saved_moment(inquiry.flight, answers, :finished(job)) is some(end)
     and start <= end
 }
 

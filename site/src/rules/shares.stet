@@ -8,7 +8,7 @@ import ./ledger { Fault, Loss }
 import ./plan { Job, Plan }
 import ./questions { Answer, Question }
 import ./tracing { advance, follow, replay, usable_answer }
-import ./trail { given, has_time, is_in_order, one_answer_is_in_order, reported, waited }
+import ./trail { saved_moment, has_time, is_in_order, one_answer_is_in_order, reported, waited }
 
 pub proof fn each_job_keeps_its_share(flight: Flight, answers: Answers, job: Job, awaited: Job) {
   spec report = replay(flight, answers)
@@ -63,7 +63,8 @@ spec fn ends_earlier_charges(job: Job, report: Inquiry, answers: Answers) -> Boo
 // An overrun's cause is good for both sides of a stop together, and not for each.
 spec fn fits_its_cause(job: Job, report: Inquiry, answers: Answers) -> Bool {
   assigned_overrun(job, report) == 0
-    or (answers.given_for(:why_slow(job)) is some(most) and assigned_overrun(job, report) <= most)
+    or (answers.minutes_shown_for(:why_slow(job)) is some(most)
+      and assigned_overrun(job, report) <= most)
 }
 
 spec fn assigned_overrun(job: Job, report: Inquiry) -> Int {

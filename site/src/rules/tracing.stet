@@ -23,7 +23,7 @@ pub fn replay(flight: Flight, answers: Answers) -> Inquiry {
 spec fn has_to_ask(inquiry: Inquiry, answers: Answers) -> Bool {
   next = inquiry.question() else return true
   kept = answers.get(next) else return true
-  is_covered = answers.given_for(next) is some(most) and inquiry.at_stake() <= most
+  is_covered = answers.minutes_shown_for(next) is some(most) and inquiry.at_stake() <= most
   (kept is :cause(_) and not is_covered) or inquiry.objection(kept) is not none
 }
 
@@ -97,7 +97,7 @@ spec fn agree_around(question: Question, answers: Answers, others: Answers) -> B
 spec fn agree_at(question: Question, answers: Answers, others: Answers) -> Bool {
   others.get(question) == answers.get(question)
     and (if answers.get(question) is some(:cause(_)) {
-      others.given_for(question) == answers.given_for(question)
+      others.minutes_shown_for(question) == answers.minutes_shown_for(question)
     })
 }
 

@@ -1,6 +1,6 @@
 import ../words/times
 import ./clock
-import ./examples { Walk, at, changed, lisbon, lisbon_with, long_chain, noon, stopped_loading }
+import ./examples { Walk, at, changed, lisbon, lisbon_answers, lisbon_with, noon, stopped_loading }
 import ./plan { Job }
 
 fn losses(inquiry: Inquiry) -> List<Text> {
@@ -11,8 +11,8 @@ fn losses(inquiry: Inquiry) -> List<Text> {
 }
 
 test "a chain across midnight is traced back to the inbound aircraft" {
-  inquiry = replay(lisbon, long_chain)
-  expect inquiry.steps.map(step => step.question) == examples.long_chain_steps.map(step => step.0)
+  inquiry = replay(lisbon, lisbon_answers)
+  expect inquiry.steps.map(step => step.question) == examples.lisbon_steps.map(step => step.0)
   expect losses(inquiry) == [
     "pushback R7 00:18 +4",
     "boarding P2 00:10 +3",
@@ -24,7 +24,7 @@ test "a chain across midnight is traced back to the inbound aircraft" {
 
 test "cleaning isn't charged for minutes in which boarding had already begun" {
   inquiry = lisbon_with([(:finished(:cleaning), at("00:12"))])
-  expect losses(inquiry) == losses(replay(lisbon, long_chain))
+  expect losses(inquiry) == losses(replay(lisbon, lisbon_answers))
 }
 
 test "a job that made up time passes on only what was left" {
@@ -56,7 +56,7 @@ test "a job that kept to the plan after a late aircraft is charged nothing" {
 }
 
 test "another branch drops the old one, and picks up the answers that they share" {
-  turned = changed(long_chain, [(:waited_for(:boarding), :job(:fueling))])
+  turned = changed(lisbon_answers, [(:waited_for(:boarding), :job(:fueling))])
   expect replay(lisbon, turned).question() == :finished(:fueling)
   expect losses(replay(lisbon, turned)) == ["pushback R7 00:18 +4", "boarding P2 00:10 +3"]
 
@@ -95,13 +95,13 @@ test "times that can't be true are refused" {
     (Question.finished(:inbound), "23:27", Question.started(:cleaning)),
     (Question.finished(:inbound), "00:30", Question.started(:cleaning)),
   )
-  objection = replay_until(lisbon, long_chain, question).objection(at(time))
+  objection = replay_until(lisbon, lisbon_answers, question).objection(at(time))
   expect objection is some(:later_than(named, _)) and named == limit
 }
 
 test "a job further along the chain can't start before the aircraft is there" {
   // Boarding began even before cleaning, which is the job that waited for the aircraft.
-  answers = changed(long_chain, [(:started(:boarding), at("23:24"))])
+  answers = changed(lisbon_answers, [(:started(:boarding), at("23:24"))])
   inquiry = replay_until(lisbon, answers, :finished(:inbound))
   expect inquiry.objection(at("23:25")) == :later_than(:started(:boarding), clock.at("23:24"))
   expect inquiry.objection(at("23:24")) is none
@@ -143,4 +143,4 @@ expect Inquiry(lisbon).objection(at("23:45")) == :not_late
 expect Inquiry(lisbon).objection(at("23:46")) is none
 expect Inquiry(lisbon).objection(:unknown) == :not_allowed
 expect lisbon_with([(:waited_for(:boarding), :job(:boarding))]).stage == :waiting(:boarding)
-expect replay(lisbon, long_chain).objection(:unknown) == :not_allowed
+expect replay(lisbon, lisbon_answers).objection(:unknown) == :not_allowed

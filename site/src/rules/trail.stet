@@ -14,19 +14,20 @@ pub proof fn nothing_is_asked_twice(flight: Flight, answers: Answers) {
   stays_in_order(Inquiry(flight), answers)
 }
 
-// The time that answers a question, in minutes from the scheduled departure.
-pub spec fn given(flight: Flight, answers: Answers, question: Question) -> Int? {
+// The time that's saved for a question, whether or not the report reaches it.
+pub spec fn saved_moment(flight: Flight, answers: Answers, question: Question) -> Int? {
   days.moment_of(try answers.get(question), flight)
+}
+
+// The same, but only for a time that's in the report.
+pub spec fn reported(event: Question, report: Inquiry, answers: Answers) -> Int? {
+  if has_time(event, report, answers) { saved_moment(report.flight, answers, event) } else { none }
 }
 
 pub spec fn has_time(question: Question, inquiry: Inquiry, answers: Answers) -> Bool {
   answers.get(question) is some(answer)
     and days.moment_of(answer, inquiry.flight) is not none
     and inquiry.steps.has(Step { question, answer })
-}
-
-pub spec fn reported(event: Question, report: Inquiry, answers: Answers) -> Int? {
-  if has_time(event, report, answers) { given(report.flight, answers, event) } else { none }
 }
 
 pub spec fn waited(waiter: Job, job: Job, report: Inquiry) -> Bool {

@@ -1,4 +1,4 @@
-import ../rules/examples { Walk, at, changed, lisbon, long_chain }
+import ../rules/examples { Walk, at, changed, lisbon, lisbon_answers }
 import ../rules/tracing
 
 test "everything on the timeline lies within its axis" (walk: Walk) {
@@ -15,6 +15,6 @@ test "everything on the timeline lies within its axis" (walk: Walk) {
 }
 
 test "the axis reaches back to a job that started before the aircraft was due" {
-  report = tracing.replay(lisbon, changed(long_chain, [(:started(:boarding), at("22:42"))]))
+  report = tracing.replay(lisbon, changed(lisbon_answers, [(:started(:boarding), at("22:42"))]))
   expect Axis.around(chain.links(report), lisbon) == Axis { from: -68, to: 42 }
 }

@@ -2,7 +2,7 @@ import fields
 import extra/data_table
 import ../rules/charges
 import ../rules/ledger { Ledger }
-import ../words/statement
+import ../words/phrases { fault_label }
 
 pub data Line { id: Text, cause: Text, code: Text, category: Text, job: Text, minutes: Int }
 pub Line is fields.Fields
@@ -26,7 +26,7 @@ pub view CauseTable(ledger: Ledger) {
 // The unexplained minutes have lines too, so that the column adds up to the delay.
 pub fn lines(ledger: Ledger) -> List<Line> {
   var all = charges.of(ledger.losses).map(charge => Line {
-    id: "{charge.job.name} {statement.fault_of(charge.job, charge.fault)}",
+    id: "{charge.job.name} {fault_label(charge.job, charge.fault)}",
     cause: charge.cause?.title else "Not known",
     code: charge.cause?.code else "–",
     category: charge.cause?.category.title else "Unexplained",

@@ -26,7 +26,7 @@ pub view ChoiceForm(
   // This is about the saved cause, so it goes once another is picked.
   live reminder: Text? = if @chosen == answers.get(question)
       and answers.is_outgrown(question, inquiry.at_stake()) {
-    prompts.outgrown_cause(answers.given_for(question))
+    prompts.outgrown_cause(answers.minutes_shown_for(question))
   } else {
     none
   }

@@ -74,6 +74,8 @@ view DelayCodes(line: Str) {
   </section>
 }
 
+// Each button has its own action, so that one isn't skipped while the browser is still deciding
+// whether to allow the other's copy.
 action copy_statement(text: Text) {
   skip if running
 

@@ -3,7 +3,7 @@ import ../rules/chain { Link }
 import ../rules/flight { Flight }
 import ../rules/inquiry { Inquiry }
 import ../rules/ledger { Loss }
-import ../words/statement
+import ../words/phrases { fault_label }
 import ../words/times
 import ./axis { Axis }
 
@@ -95,7 +95,7 @@ view LostMinutes(loss: Loss, scale: Axis) {
     class.unexplained={loss.cause is none}
     style.left="{scale.position(loss.from)}%"
     style.width="{scale.width(loss.from, loss.to)}%"
-    data-tip="{statement.fault_of(loss.job, loss.fault)}: {loss.cause?.title else "Unexplained"}"
+    data-tip="{fault_label(loss.job, loss.fault)}: {loss.cause?.title else "Unexplained"}"
   >
     "{loss.minutes()}"
   </span>

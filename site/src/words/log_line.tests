@@ -7,7 +7,7 @@ import ../views/cause_table { Line, lines }
 fn line_for(losses: [(Cause?, Int)], untraced: Int = 0) -> Text {
   var account = Ledger(losses.sum(loss => loss.1) + untraced)
   for (cause, minutes) in losses {
-    account.charge(:boarding, :overrun, after: account.untraced - minutes, cause)
+    account.add_loss(:boarding, :overrun, after: account.untraced - minutes, cause)
   }
 
   write(lisbon, account)
@@ -74,7 +74,7 @@ test "the line of codes follows the table when it has many small rows" (
 ) {
   var account = Ledger(losses.sum(loss => loss.2) + 1)
   for (job, cause, minutes) in losses {
-    account.charge(job, :lateness, after: account.untraced - minutes, cause)
+    account.add_loss(job, :lateness, after: account.untraced - minutes, cause)
   }
 
   expect write(lisbon, account) == by_hand(lines(account))

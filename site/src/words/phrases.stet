@@ -1,5 +1,5 @@
 import ../rules/inquiry { Inquiry }
-import ../rules/ledger { Stop }
+import ../rules/ledger { Fault, Stop }
 import ../rules/plan { Job }
 import ../rules/questions { Question }
 import ./times
@@ -16,6 +16,15 @@ pub fn stopped_for(job: Job, stop: Stop, report: Inquiry) -> Text {
 pub fn capitalized(text: Str) -> Text { text[..1].upper_ascii() + text[1..] }
 
 pub fn uncapitalized(text: Str) -> Text { text[..1].lower_ascii() + text[1..] }
+
+// Names a way of losing time, for the statement, the table and the timeline.
+pub fn fault_label(job: Job, fault: Fault) -> Text {
+  match fault {
+    :lateness => if job.is_arrival { "Late arrival" } else { "Late start" }
+    :overrun => "Overrun"
+    :stop(awaited) => "Wait for {awaited.noun}"
+  }
+}
 
 // What a question is about, as it would read in the middle of a sentence.
 pub fn topic(question: Question) -> Text {

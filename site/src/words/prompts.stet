@@ -148,8 +148,8 @@ pub fn objection_text(objection: Objection) -> Text {
 }
 
 // Says why a cause has to be confirmed.
-pub fn outgrown_cause(given_for: Int?) -> Text {
-  count = given_for else return "Check that this cause still applies."
+pub fn outgrown_cause(minutes_shown: Int?) -> Text {
+  count = minutes_shown else return "Check that this cause still applies."
   "You gave this cause for {minutes(count)}."
 }
 

@@ -5,8 +5,7 @@ import ../rules/charges
 import ../rules/clock
 import ../rules/inquiry { Inquiry }
 import ../rules/ledger { Fault }
-import ../rules/plan { Job }
-import ./phrases { capitalized, minutes, stopped_for, topic, uncapitalized }
+import ./phrases { capitalized, fault_label, minutes, stopped_for, topic, uncapitalized }
 import ./times
 
 // As plain text, with a blank line between paragraphs.
@@ -50,7 +49,7 @@ fn describe(link: Link, inquiry: Inquiry) -> Text? {
 
 fn describe_fault(link: Link, fault: Fault) -> Text {
   cost = cost_of(link, fault) else return ""
-  " {fault_of(link.job, fault)} {cost}."
+  " {fault_label(link.job, fault)} {cost}."
 }
 
 fn describe_stop(link: Link, inquiry: Inquiry) -> Text {
@@ -73,14 +72,6 @@ fn cost_of(link: Link, fault: Fault) -> Text? {
   }
 
   "cost {minutes(charge.minutes)}: {reason}"
-}
-
-pub fn fault_of(job: Job, fault: Fault) -> Text {
-  match fault {
-    :lateness => if job.is_arrival { "Late arrival" } else { "Late start" }
-    :overrun => "Overrun"
-    :stop(awaited) => "Wait for {awaited.noun}"
-  }
 }
 
 fn closing(inquiry: Inquiry) -> Text {

@@ -1,6 +1,6 @@
 import ../rules/clock { ClockTime }
 import ../rules/examples {
-  Walk, at, changed, lisbon, lisbon_with, long_chain, noon, stopped_loading,
+  Walk, at, changed, lisbon, lisbon_answers, lisbon_with, noon, stopped_loading,
 }
 import ../rules/flight { Flight }
 import ../rules/questions { Answer, Question }
@@ -112,7 +112,7 @@ test "luggage is charged until loading starts, and is too late just if it comes 
   arrival: Arrival,
 ) {
   flight = Flight { ..lisbon, scheduled }
-  report = tracing.replay(flight, changed(long_chain, [
+  report = tracing.replay(flight, changed(lisbon_answers, [
     (:started(:pushback), :time(clock.time_at(30, scheduled))),
     (:waited_for(:pushback), :job(:bags)),
     (:finished(:bags), :time(clock.time_at(25, scheduled))),
