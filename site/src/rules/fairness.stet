@@ -3,12 +3,13 @@
 import ./answers { Answers }
 import ./days
 import ./flight { Flight }
-import ./inquiry { Inquiry, remaining }
+import ./inquiry { Inquiry }
 import ./ledger { Loss, Stop }
 import ./plan { Job }
 import ./questions { Answer, Question }
+import ./stages { remaining }
 import ./tracing { advance, follow, replay, skips_no_stop, usable_answer }
-import ./trail { saved_moment }
+import ./trail { may_stop, saved_moment }
 
 pub proof fn every_report_is_fair(flight: Flight, answers: Answers) {
   spec report = replay(flight, answers)
@@ -39,7 +40,7 @@ spec fn spares_a_waiting_job(loss: Loss, flight: Flight, answers: Answers) -> Bo
 }
 
 spec fn saved_stop(job: Job, flight: Flight, answers: Answers) -> Stop? {
-  if job is not :bags | :boarding { return none }
+  if not may_stop(job) { return none }
   some(:job(awaited)) = answers.get(:stopped_for(job)) else return none
   from = try days.moment_of(try answers.get(:stopped(job)), flight)
   to = try days.moment_of(try answers.get(:resumed(job)), flight)
@@ -48,7 +49,7 @@ spec fn saved_stop(job: Job, flight: Flight, answers: Answers) -> Stop? {
 
 // The job stopped, but it isn't known what for, or when.
 spec fn has_vague_stop(job: Job, answers: Answers) -> Bool {
-  job is :bags | :boarding and match answers.get(:stopped_for(job)) {
+  may_stop(job) and match answers.get(:stopped_for(job)) {
     some(:unknown) => true
     some(:job(_)) =>
       answers.get(:stopped(job)) == :unknown or answers.get(:resumed(job)) == :unknown
@@ -127,9 +128,7 @@ spec fn awaits_cause(loss: Loss, inquiry: Inquiry) -> Bool {
 spec fn stops_when_it_should(inquiry: Inquiry) -> Bool {
   last = inquiry.steps.last() else return inquiry.stage == :departure
   is_cold = last.answer == :unknown and last.question is :started(_) | :finished(_) | :waited_for(_)
-  if inquiry.stage is :kept_waiting(_, _) | :own_overrun(_) {
-    return inquiry.at_stake() > 0 and not is_cold
-  }
+  if inquiry.stage.divided_job() is not none { return inquiry.at_stake() > 0 and not is_cold }
 
   (inquiry.stage == :done) == (inquiry.ledger.untraced == 0 or is_cold)
 }
@@ -162,51 +161,50 @@ spec fn is_on_track(inquiry: Inquiry, answers: Answers) -> Bool {
   flight = inquiry.flight
   match inquiry.stage {
     :departure | :done => true
-    :waiting(job) => is_at_start(job, inquiry, answers)
-    :kept_waiting(job, _) | :own_overrun(job) =>
-      inquiry.ledger.untraced == 0 or is_at_start(job, inquiry, answers)
+    :waiting(job) => is_within_late_start(job, inquiry, answers)
     :finish(job, waiter) => is_held_by(job, waiter, inquiry, answers)
     :handover(job, waiter, ready) => is_held_by(job, waiter, inquiry, answers)
       and saved_moment(flight, answers, :finished(job)) is some(end)
       and ready == end + flight.plan.lead(job, waiter)
-    :start(job) => not job.is_arrival and is_at_finish(job, inquiry, answers)
-    :overrun(job, start)
-      | :stop(job, start)
-      | :stopping(job, start, _)
-      | :resuming(job, start, _, _) => not job.is_arrival
-        and is_at_finish(job, inquiry, answers)
-        and saved_moment(flight, answers, :started(job)) == start
-    :origin(job) if job.is_arrival => is_at_finish(job, inquiry, answers)
-    :origin(job) => is_at_start(job, inquiry, answers) and answers.get(:waited_for(job)) == :nothing
+    :start(job) => not job.is_arrival and is_within_late_finish(job, inquiry, answers)
+    :origin(job) if job.is_arrival => is_within_late_finish(job, inquiry, answers)
+    :origin(job) =>
+      is_within_late_start(job, inquiry, answers) and answers.get(:waited_for(job)) == :nothing
+    _ if inquiry.stage.unsettled() is some((job, start)) => not job.is_arrival
+      and is_within_late_finish(job, inquiry, answers)
+      and saved_moment(flight, answers, :started(job)) == start
+    else => inquiry.stage.divided_job() is some(job)
+      and (inquiry.ledger.untraced == 0 or is_within_late_start(job, inquiry, answers))
   }
 }
 
 spec fn follows_the_stop(inquiry: Inquiry, answers: Answers) -> Bool {
   match inquiry.stage {
-    :stop(job, _) => job is :bags | :boarding
-    :stopping(job, _, awaited) =>
-      job is :bags | :boarding and answers.get(:stopped_for(job)) == :job(awaited)
-    :resuming(job, _, awaited, stopped) => job is :bags | :boarding
+    :stop(job, _) => may_stop(job)
+    :stopping(job, _, awaited) => may_stop(job) and answers.get(:stopped_for(job)) == :job(awaited)
+    :resuming(job, _, awaited, stopped) => may_stop(job)
       and answers.get(:stopped_for(job)) == :job(awaited)
       and saved_moment(inquiry.flight, answers, :stopped(job)) == stopped
-    :kept_waiting(job, _) | :own_overrun(job) => not has_vague_stop(job, answers)
+    _ if inquiry.stage.divided_job() is some(job) => not has_vague_stop(job, answers)
     else => true
   }
 }
 
 spec fn is_held_by(job: Job, waiter: Job, inquiry: Inquiry, answers: Answers) -> Bool {
-  is_at_start(waiter, inquiry, answers)
+  is_within_late_start(waiter, inquiry, answers)
     and plan.can_wait_for(waiter).has(job)
     and answers.get(:waited_for(waiter)) == :job(job)
 }
 
-spec fn is_at_start(job: Job, inquiry: Inquiry, answers: Answers) -> Bool {
+// The untraced minutes lie between the job's planned start and its real one.
+spec fn is_within_late_start(job: Job, inquiry: Inquiry, answers: Answers) -> Bool {
   start = saved_moment(inquiry.flight, answers, :started(job)) else return false
   not job.is_arrival
     and inquiry.flight.plan.start(job) <= inquiry.ledger.due <= start - inquiry.ledger.untraced
 }
 
-spec fn is_at_finish(job: Job, inquiry: Inquiry, answers: Answers) -> Bool {
+// The same for its finish.
+spec fn is_within_late_finish(job: Job, inquiry: Inquiry, answers: Answers) -> Bool {
   end = saved_moment(inquiry.flight, answers, :finished(job)) else return false
   inquiry.flight.plan.finish(job) <= inquiry.ledger.due <= end - inquiry.ledger.untraced
 }

@@ -7,46 +7,7 @@ import ./flight { Flight }
 import ./ledger { Ledger, Stop }
 import ./plan { Job }
 import ./questions { Answer, Question }
-
-pub type Stage =
-  | departure
-  | waiting(job: Job)
-  | finish(job: Job, waiter: Job)
-  // The waiter could have started at `ready`, and didn't.
-  | handover(job: Job, waiter: Job, ready: Int)
-  | start(job: Job)
-  | overrun(job: Job, start: Reading)
-  // These five take the place of `overrun`, if the form is told of a stop.
-  | stop(job: Job, start: Reading)
-  | stopping(job: Job, start: Reading, awaited: Job)
-  | resuming(job: Job, start: Reading, awaited: Job, stopped: Reading)
-  // By now the overrun is in the ledger, and lacks only its causes.
-  | kept_waiting(job: Job, awaited: Job)
-  | own_overrun(job: Job)
-  // The job was late with nothing to wait for, so the chain begins with it.
-  | origin(job: Job)
-  | done
-
-// Counts down with each answer, which is why the questions come to an end.
-pub spec fn remaining(stage: Stage) -> Int {
-  claim result >= 0
-
-  match stage {
-    :departure => 10 * Job.all.size + 10
-    :finish(job, _) => 10 * (Job.all.size - Int(job)) + 9
-    :handover(job, _, _) => 10 * (Job.all.size - Int(job)) + 8
-    :start(job) => 10 * (Job.all.size - Int(job)) + 7
-    :overrun(job, _) => 10 * (Job.all.size - Int(job)) + 6
-    :stop(job, _) => 10 * (Job.all.size - Int(job)) + 5
-    :stopping(job, _, _) => 10 * (Job.all.size - Int(job)) + 4
-    :resuming(job, _, _, _) => 10 * (Job.all.size - Int(job)) + 3
-    :kept_waiting(job, _) => 10 * (Job.all.size - Int(job)) + 2
-    :own_overrun(job) => 10 * (Job.all.size - Int(job)) + 1
-    :waiting(job) => 10 * (Job.all.size - Int(job))
-    :origin(_) => 1
-    :done => 0
-  }
-}
+import ./stages { Stage, remaining }
 
 pub data Step { key question: Question, answer: Answer }
 

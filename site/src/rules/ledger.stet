@@ -64,9 +64,6 @@ pub fn Ledger.lost_in(self, job: Job) -> Int {
 pub fn Ledger.unexplained_in(self, job: Job, fault: Fault) -> Int {
   claim result >= 0 and (result == 0) == every loss in @losses { not lacks_cause(loss, job, fault) }
 
-  prove every loss in @losses { loss.to - loss.from <= @delay }
-  prove @losses.sum(loss => if lacks_cause(loss, job, fault) { loss.to - loss.from } else { 0 })
-    <= @delay
   @losses.sum(loss => if lacks_cause(loss, job, fault) { loss.minutes() } else { 0 })
 }
 

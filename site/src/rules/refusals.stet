@@ -2,9 +2,10 @@
 import ./answers { Answers }
 import ./days
 import ./flight { Flight }
-import ./inquiry { Inquiry, Step, remaining }
+import ./inquiry { Inquiry, Step }
 import ./plan { Job }
 import ./questions { Answer, Question }
+import ./stages { remaining }
 import ./tracing { advance, follow, replay, usable_answer }
 import ./trail { saved_moment, has_time, is_in_order, one_answer_is_in_order, reported, waited }
 
@@ -79,29 +80,9 @@ spec fn comes_first(earlier: Question, later: Question, report: Inquiry) -> Bool
 // The rest of the file is the induction. The times that the next one has to be compared with are
 // there, and each job that the form has left behind started before it finished.
 spec fn has_its_times(inquiry: Inquiry, answers: Answers) -> Bool {
-  (match inquiry.stage {
-    :waiting(job) | :finish(_, job) | :handover(job, _, _) | :start(job) | :overrun(job, _) =>
-      has_time(if job == :pushback { :started(job) } else { :finished(job) }, inquiry, answers)
-    :stop(job, _)
-      | :stopping(job, _, _)
-      | :resuming(job, _, _, _)
-      | :kept_waiting(job, _)
-      | :own_overrun(job) => has_time(:finished(job), inquiry, answers)
-    else => true
-  })
-    and (match inquiry.stage {
-      :overrun(job, start) | :stop(job, start) | :stopping(job, start, _) =>
-        reported(:started(job), inquiry, answers) == start
-      :resuming(job, _, _, stopped) => reported(:stopped(job), inquiry, answers) == stopped
-      else => true
-    })
-    and (if inquiry.stage is :start(job)
-        | :overrun(job, _)
-        | :stop(job, _)
-        | :stopping(job, _, _)
-        | :resuming(job, _, _, _) {
-          job != :pushback and not job.is_arrival
-        })
+  has_the_later_time(inquiry, answers)
+    and has_the_earlier_time(inquiry, answers)
+    and (if inquiry.stage.running_job() is some(job) { job != :pushback and not job.is_arrival })
     and (every step in inquiry.steps {
       if step.answer is :time(_) | :early_time(_) { step.question.asks_for_time() }
     })
@@ -110,6 +91,24 @@ spec fn has_its_times(inquiry: Inquiry, answers: Answers) -> Bool {
         job != :pushback and (is_open(job, inquiry) or has_run(job, inquiry, answers))
       }
     }
+}
+
+// The next time can't come after the end of its job, or of the one that waited for it.
+spec fn has_the_later_time(inquiry: Inquiry, answers: Answers) -> Bool {
+  if inquiry.stage is :origin(_) { return true }
+  latest = if inquiry.stage is :finish(_, waiter) { some(waiter) } else { inquiry.stage.job() }
+  job = latest else return true
+  has_time(if job == :pushback { :started(job) } else { :finished(job) }, inquiry, answers)
+}
+
+// A stop can't begin before its job did, or end before it began.
+spec fn has_the_earlier_time(inquiry: Inquiry, answers: Answers) -> Bool {
+  if inquiry.stage is :resuming(job, _, _, stopped) {
+    return reported(:stopped(job), inquiry, answers) == stopped
+  }
+
+  (job, start) = inquiry.stage.unsettled() else return true
+  reported(:started(job), inquiry, answers) == start
 }
 
 spec fn is_open(job: Job, inquiry: Inquiry) -> Bool {

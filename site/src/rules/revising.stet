@@ -2,10 +2,12 @@
 // here runs.
 import ./answers { Answers }
 import ./flight { Flight }
-import ./inquiry { Inquiry, Stage, remaining }
+import ./inquiry { Inquiry }
 import ./plan { Job }
 import ./questions { Question }
+import ./stages { Stage, remaining }
 import ./tracing { advance, follow, replay, replay_until, usable_answer }
+import ./trail { may_stop }
 
 // Two sets of answers give the same report if they agree on the questions that it asks or offers.
 // So nothing from an abandoned branch can show in it.
@@ -42,7 +44,7 @@ spec fn agree_on(report: Inquiry, answers: Answers, others: Answers) -> Bool {
 // The question on an overrun offers the one on a stop, if the job can have one.
 spec fn agree_around(question: Question, answers: Answers, others: Answers) -> Bool {
   agree_at(question, answers, others)
-    and (if question is :why_slow(job) and job is :bags | :boarding {
+    and (if question is :why_slow(job) and may_stop(job) {
       others.get(:stopped_for(job)) == answers.get(:stopped_for(job))
     })
 }
@@ -91,7 +93,7 @@ proof fn stops_at_the_offer(inquiry: Inquiry, answers: Answers, others: Answers,
     asked == :stopped_for(job) or asked == :why_slow(job) or agree_at(asked, answers, others)
   }
 
-  require job is :bags | :boarding and not is_past_the_offer(inquiry.stage, job)
+  require may_stop(job) and not is_past_the_offer(inquiry.stage, job)
 
   spec report = follow(inquiry, others)
   claim report.stop_question() == :stopped_for(job) or report == follow(inquiry, answers)
@@ -104,17 +106,14 @@ proof fn stops_at_the_offer(inquiry: Inquiry, answers: Answers, others: Answers,
   }
 }
 
+// The form has gone on to this job's stop.
 spec fn is_past_the_offer(stage: Stage, job: Job) -> Bool {
-  match stage {
-    :stop(it, _) | :stopping(it, _, _) | :resuming(it, _, _, _) => it == job
-    :kept_waiting(it, _) | :own_overrun(it) => it == job
-    else => false
-  }
+  (stage.unsettled_job() == job and stage is not :overrun(_, _)) or stage.divided_job() == job
 }
 
 // No other job offers a stop, so no other has one in the report to reopen.
 proof fn only_two_jobs_stop(inquiry: Inquiry, answers: Answers, job: Job) {
-  claim if job is not :bags | :boarding and has_no_stop(job, inquiry) {
+  claim if not may_stop(job) and has_no_stop(job, inquiry) {
     has_no_stop(job, follow(inquiry, answers))
   }
 

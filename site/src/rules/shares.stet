@@ -3,10 +3,11 @@
 import ./answers { Answers }
 import ./causes { Cause }
 import ./flight { Flight }
-import ./inquiry { Inquiry, Step, remaining }
+import ./inquiry { Inquiry, Step }
 import ./ledger { Fault, Loss }
 import ./plan { Job, Plan }
 import ./questions { Answer, Question }
+import ./stages { remaining }
 import ./tracing { advance, follow, replay, usable_answer }
 import ./trail { saved_moment, has_time, is_in_order, one_answer_is_in_order, reported, waited }
 
@@ -26,15 +27,9 @@ pub proof fn each_job_keeps_its_share(flight: Flight, answers: Answers, job: Job
 // A stop only divides those minutes, so it doesn't come into this or any other share.
 spec fn keeps_its_overrun(job: Job, report: Inquiry, answers: Answers) -> Bool {
   start = reported(:started(job), report, answers) else return true
-  is_unsettled(job, report)
+  report.stage.unsettled_job() == job
     or left_at_start(job, report)
       == min(passed_to(job, report), max(start - latest_start(job, report), 0))
-}
-
-// An overrun is charged once the form has been told why, or about the job's stop.
-spec fn is_unsettled(job: Job, report: Inquiry) -> Bool {
-  report.stage is :overrun(it, _) | :stop(it, _) | :stopping(it, _, _) | :resuming(it, _, _, _)
-    and it == job
 }
 
 // It passes back just the minutes by which the job that it waited for finished too late. In the
@@ -131,27 +126,26 @@ spec fn is_first(job: Job, report: Inquiry, answers: Answers) -> Bool {
 spec fn is_in_step(inquiry: Inquiry, answers: Answers) -> Bool {
   passed_to(:pushback, inquiry) == inquiry.ledger.delay and match inquiry.stage {
     :departure | :done => true
-    :waiting(job) | :kept_waiting(job, _) | :own_overrun(job) => is_at_start(job, inquiry)
-    :origin(job) => is_at_start(job, inquiry)
     :finish(job, waiter) => is_between(job, waiter, inquiry)
     :handover(job, waiter, ready) => is_between(job, waiter, inquiry)
       and reported(:finished(job), inquiry, answers) is some(end)
       and ready == end + inquiry.flight.plan.lead(job, waiter)
-    :start(job) => is_at_finish(job, inquiry)
-    :overrun(job, start)
-      | :stop(job, start)
-      | :stopping(job, start, _)
-      | :resuming(job, start, _, _) =>
-        is_at_finish(job, inquiry) and reported(:started(job), inquiry, answers) == start
+    :start(job) => is_rewound_to_finish(job, inquiry)
+    :waiting(job) | :origin(job) => is_rewound_to_start(job, inquiry)
+    _ if inquiry.stage.unsettled() is some((job, start)) =>
+      is_rewound_to_finish(job, inquiry) and reported(:started(job), inquiry, answers) == start
+    else => inquiry.stage.divided_job() is some(job) and is_rewound_to_start(job, inquiry)
   }
 }
 
-spec fn is_at_finish(job: Job, inquiry: Inquiry) -> Bool {
+// The ledger is due at the job's latest finish, and has charged nothing to it or beyond it.
+spec fn is_rewound_to_finish(job: Job, inquiry: Inquiry) -> Bool {
   inquiry.ledger.due == latest_finish(job, inquiry)
     and every loss in inquiry.ledger.losses { Int(loss.job) < Int(job) }
 }
 
-spec fn is_at_start(job: Job, inquiry: Inquiry) -> Bool {
+// The ledger is due at the job's latest start, and has charged it with its overrun alone.
+spec fn is_rewound_to_start(job: Job, inquiry: Inquiry) -> Bool {
   inquiry.ledger.due == latest_start(job, inquiry)
     and inquiry.ledger.untraced == left_at_start(job, inquiry)
     and charged(job, :lateness, inquiry) == 0
@@ -159,7 +153,7 @@ spec fn is_at_start(job: Job, inquiry: Inquiry) -> Bool {
 }
 
 spec fn is_between(job: Job, waiter: Job, inquiry: Inquiry) -> Bool {
-  is_at_start(waiter, inquiry)
+  is_rewound_to_start(waiter, inquiry)
     and latest_finish(job, inquiry) == inquiry.ledger.due - inquiry.flight.plan.lead(job, waiter)
 }
 
@@ -179,12 +173,12 @@ spec fn stays_before_start(job: Job, inquiry: Inquiry, answers: Answers) -> Bool
   ends_earlier_charges(job, inquiry, answers)
     and (inquiry.stage == :done
       or inquiry.ledger.untraced == 0
-      or is_unsettled(job, inquiry)
+      or inquiry.stage.unsettled_job() == job
       or inquiry.ledger.due + inquiry.ledger.untraced <= start)
 }
 
 spec fn is_assigned_once(job: Job, inquiry: Inquiry, answers: Answers) -> Bool {
-  if inquiry.stage is :kept_waiting(it, _) | :own_overrun(it) and it == job {
+  if inquiry.stage.divided_job() == job {
     assigned_overrun(job, inquiry) == 0
   } else {
     fits_its_cause(job, inquiry, answers)
@@ -229,16 +223,12 @@ proof fn one_answer_is_in_step(inquiry: Inquiry, answers: Answers, answer: Answe
     is_not_charged_yet(job, next)
   }
 
-  if inquiry.stage is :start(job)
-      | :overrun(job, _)
-      | :stop(job, _)
-      | :stopping(job, _, _)
-      | :resuming(job, _, _, _) {
+  if inquiry.stage.running_job() is some(job) {
     prove latest_finish(job, next) == latest_finish(job, inquiry)
     is_not_charged_yet(job, inquiry)
   }
 
-  if inquiry.stage is :resuming(job, _, _, _) | :kept_waiting(job, _) | :own_overrun(job) {
+  if inquiry.stage.sharing_job() is some(job) {
     a_stop_moves_no_minutes(inquiry, answer, job)
     a_stop_moves_no_minutes(inquiry, answer, :pushback)
   }
@@ -258,7 +248,7 @@ proof fn one_answer_is_shared(
   claim keeps_its_overrun(job, next, answers) by { cases inquiry.stage }
   claim keeps_its_idle_minutes(job, awaited, next, answers) by { cases inquiry.stage }
 
-  if inquiry.stage is :resuming(_, _, _, _) | :kept_waiting(_, _) | :own_overrun(_) {
+  if inquiry.stage.sharing_job() is not none {
     a_stop_moves_no_minutes(inquiry, answer, job)
     a_stop_moves_no_minutes(inquiry, answer, awaited)
   }
@@ -289,22 +279,20 @@ proof fn one_answer_is_assigned_once(inquiry: Inquiry, answers: Answers, answer:
   require is_next(answer, inquiry, answers) and is_assigned_once(job, inquiry, answers)
   claim is_assigned_once(job, inquiry.after(answer), answers) by { cases inquiry.stage }
 
-  if is_unsettled(job, inquiry) { prove assigned_overrun(job, inquiry) == 0 }
-  if inquiry.stage is :resuming(_, _, _, _) | :kept_waiting(_, _) | :own_overrun(_) {
-    a_stop_moves_no_minutes(inquiry, answer, job)
-  }
+  if inquiry.stage.unsettled_job() == job { prove assigned_overrun(job, inquiry) == 0 }
+  if inquiry.stage.sharing_job() is not none { a_stop_moves_no_minutes(inquiry, answer, job) }
 }
 
 // Dividing an overrun, or giving its parts their causes, changes no other total.
 proof fn a_stop_moves_no_minutes(inquiry: Inquiry, answer: Answer, job: Job) {
   require inquiry.objection(answer) is none
-  require inquiry.stage is :resuming(_, _, _, _) | :kept_waiting(_, _) | :own_overrun(_)
+  require inquiry.stage.sharing_job() is not none
 
   spec next = inquiry.after(answer)
   spec divided = inquiry.ledger.untraced - next.ledger.untraced
   spec is_earlier = inquiry.stage is :resuming(stopped, _, _, _) and Int(stopped) < Int(job)
   claim overrun_of(job, next)
-    == overrun_of(job, inquiry) + (if is_unsettled(job, inquiry) { divided } else { 0 })
+    == overrun_of(job, inquiry) + (if inquiry.stage.unsettled_job() == job { divided } else { 0 })
   claim passed_to(job, next) == passed_to(job, inquiry) - (if is_earlier { divided } else { 0 })
   claim charged(job, :lateness, next) == charged(job, :lateness, inquiry)
   claim latest_finish(job, next) == latest_finish(job, inquiry)

@@ -2,9 +2,10 @@
 // them can't leave anything stale behind.
 import ./answers { Answers }
 import ./flight { Flight }
-import ./inquiry { Inquiry, remaining }
+import ./inquiry { Inquiry }
 import ./ledger { Ledger }
 import ./questions { Answer, Question }
+import ./stages { remaining }
 
 // Goes as far as the answers allow, which is to the end or to the question that's to be asked next.
 pub fn replay(flight: Flight, answers: Answers) -> Inquiry {

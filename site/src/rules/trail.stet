@@ -2,9 +2,10 @@
 import ./answers { Answers }
 import ./days
 import ./flight { Flight }
-import ./inquiry { Inquiry, Stage, Step, remaining }
+import ./inquiry { Inquiry, Step }
 import ./plan { Job }
 import ./questions { Answer, Question }
+import ./stages { Stage, remaining }
 import ./tracing { advance, follow, replay, usable_answer }
 
 pub proof fn nothing_is_asked_twice(flight: Flight, answers: Answers) {
@@ -34,6 +35,9 @@ pub spec fn waited(waiter: Job, job: Job, report: Inquiry) -> Bool {
   report.steps.has(Step { question: :waited_for(waiter), answer: :job(job) })
 }
 
+// README.md's rule is written out here, so that it doesn't move with the plan.
+pub spec fn may_stop(job: Job) -> Bool { job is :bags | :boarding }
+
 // This holds before and after each answer.
 pub spec fn is_in_order(inquiry: Inquiry, answers: Answers) -> Bool {
   (every step in inquiry.steps {
@@ -47,17 +51,23 @@ pub spec fn is_in_order(inquiry: Inquiry, answers: Answers) -> Bool {
     and is_linked(inquiry)
 }
 
+// There are this many kinds of question about a job.
+const questions_per_job = 9
+
+// Each job has its own run of ranks, below those of every job that it can wait for.
+spec fn first_rank(job: Job) -> Int { questions_per_job * Int(job) }
+
 spec fn rank(question: Question) -> Int {
   match question {
-    :finished(job) => 9 * Int(job)
-    :started(job) => 9 * Int(job) + 1
-    :stopped_for(job) => 9 * Int(job) + 2
-    :stopped(job) => 9 * Int(job) + 3
-    :resumed(job) => 9 * Int(job) + 4
-    :why_kept_waiting(job, _) => 9 * Int(job) + 5
-    :why_slow(job) => 9 * Int(job) + 6
-    :waited_for(job) => 9 * Int(job) + 7
-    :why_late(job) => 9 * Int(job) + 8
+    :finished(job) => first_rank(job)
+    :started(job) => first_rank(job) + 1
+    :stopped_for(job) => first_rank(job) + 2
+    :stopped(job) => first_rank(job) + 3
+    :resumed(job) => first_rank(job) + 4
+    :why_kept_waiting(job, _) => first_rank(job) + 5
+    :why_slow(job) => first_rank(job) + 6
+    :waited_for(job) => first_rank(job) + 7
+    :why_late(job) => first_rank(job) + 8
   }
 }
 
@@ -85,10 +95,7 @@ spec fn has_reached(named: Job, by: Question, stage: Stage) -> Bool {
   rank(by) < rank(:finished(named)) and match stage {
     :finish(job, waiter) | :handover(job, waiter, _) =>
       Int(named) <= Int(waiter) or (named == job and by == :waited_for(waiter))
-    :start(job) | :overrun(job, _) | :waiting(job) | :origin(job) => Int(named) <= Int(job)
-    :stop(job, _) | :stopping(job, _, _) | :resuming(job, _, _, _) => Int(named) <= Int(job)
-    :kept_waiting(job, _) | :own_overrun(job) => Int(named) <= Int(job)
-    :departure | :done => true
+    else => if stage.job() is some(job) { Int(named) <= Int(job) } else { true }
   }
 }
 
